@@ -1,0 +1,114 @@
+// Decides the form of each reference. This module sees where the references are and which terms
+// they name, and none of the text around them.
+
+// Where a reference is. The numbers only tell one region of the document from another.
+pub data Place {
+  // The innermost standalone part.
+  part: Size,
+  // The heading or footnote within that part, or none in its main text.
+  aside: Size?,
+}
+
+// One reference. `term` is a position in the list of candidates.
+pub data Mention { term: Size, place: Place }
+
+// An explanation has to serve this many references, counting its own.
+pub type MinUses = Int where it >= 1
+
+// What the plan needs to know about a term.
+pub data Candidate { min_uses: MinUses }
+
+// `explained` is the long form followed by the short one.
+pub type Form = long | explained | short
+
+// The same mention, moved to the main text of its part.
+fn Mention.in_main_text(self) -> Mention {
+  Mention { ..self, place: Place { ..@place, aside: none } }
+}
+
+// Whether someone who reads `later` has also read an explanation at `earlier`.
+spec fn serves(earlier: Mention, later: Mention) -> Bool {
+  earlier.term == later.term
+    and earlier.place.part == later.place.part
+    and (earlier.place.aside is none or earlier.place.aside == later.place.aside)
+}
+
+spec fn is_explained_before(mentions: [Mention], forms: [Form], at: Int) -> Bool {
+  0 <= at < mentions.size and at <= forms.size and any earlier in 0..at {
+    forms[earlier] == :explained and serves(mentions[earlier], mentions[at])
+  }
+}
+
+// How many of `mentions` an explanation at `first` would serve.
+spec fn uses_served(first: Mention, mentions: [Mention]) -> Int {
+  mentions.count(later => serves(first, later))
+}
+
+// Returns a form for each mention. The mentions are in reading order.
+pub fn choose_forms(mentions: [Mention], candidates: [Candidate]) -> List<Form> {
+  require every mention in mentions { mention.term < candidates.size }
+  claim result.size == mentions.size
+
+  // An abbreviation stands alone only after an explanation in the same part, and that explanation
+  // is in the main text or in the very same heading or footnote.
+  claim every at in 0..mentions.size {
+    (result[at] == :short) == is_explained_before(mentions, result, at)
+  }
+
+  // Until then, a term is explained just where that would serve enough references.
+  claim every at in 0..mentions.size {
+    if result[at] != :short {
+      (result[at] == :explained)
+        == (uses_served(mentions[at], mentions[at..]) >= candidates[mentions[at].term].min_uses)
+    }
+  }
+
+  uses = count_uses_ahead(mentions)
+  var forms = List<Form>(), explanations = Set<Mention>()
+  for at, mention in mentions {
+    invariant forms.size == at
+    invariant every done in 0..at {
+      if forms[done] == :explained { explanations.has(mentions[done]) }
+    }
+
+    invariant every known in explanations {
+      any done in 0..at { forms[done] == :explained and mentions[done] == known }
+    }
+
+    invariant every done in 0..at {
+      (forms[done] == :short) == is_explained_before(mentions, forms, done)
+    }
+
+    if explanations.has(mention) or explanations.has(mention.in_main_text()) {
+      forms.push(:short)
+    } else if uses[at] >= candidates[mention.term].min_uses {
+      explanations.add(mention)
+      forms.push(:explained)
+    } else {
+      forms.push(:long)
+    }
+  }
+
+  forms
+}
+
+// For each mention, counts the references that an explanation there would serve.
+fn count_uses_ahead(mentions: [Mention]) -> List<Int> {
+  claim result.size == mentions.size
+  claim every at in 0..mentions.size { result[at] == uses_served(mentions[at], mentions[at..]) }
+
+  var uses = List.filled(mentions.size, 0), ahead = Map<Mention, Int>()
+  for at, mention in reverse mentions {
+    invariant uses.size == mentions.size
+    invariant every key: Mention { (ahead.get(key) else 0) == uses_served(key, mentions[at..]) }
+    invariant every done in at..mentions.size {
+      uses[done] == uses_served(mentions[done], mentions[done..])
+    }
+
+    ahead.increment(mention)
+    if mention.place.aside is not none { ahead.increment(mention.in_main_text()) }
+    uses[at] = ahead.get(mention) else panic("the mention was just counted")
+  }
+
+  uses
+}
