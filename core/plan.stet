@@ -3,7 +3,9 @@
 
 // Where a reference is. The numbers only tell one region of the document from another.
 pub data Place {
-  // The innermost standalone part.
+  // The outermost standalone part, within which a short form has one meaning.
+  outer_part: Size,
+  // The innermost standalone part, which needs its own explanations.
   part: Size,
   // The heading or footnote within that part, or none in its main text.
   aside: Size?,
@@ -16,7 +18,7 @@ pub data Mention { term: Size, place: Place }
 pub type MinUses = Int where it >= 1
 
 // What the plan needs to know about a term.
-pub data Candidate { min_uses: MinUses }
+pub data Candidate { short: Text, short_plural: Text, min_uses: MinUses }
 
 // `explained` is the long form followed by the short one.
 pub type Form = long | explained | short
@@ -29,11 +31,12 @@ fn Mention.in_main_text(self) -> Mention {
 // Whether someone who reads `later` has also read an explanation at `earlier`.
 spec fn serves(earlier: Mention, later: Mention) -> Bool {
   earlier.term == later.term
+    and earlier.place.outer_part == later.place.outer_part
     and earlier.place.part == later.place.part
     and (earlier.place.aside is none or earlier.place.aside == later.place.aside)
 }
 
-spec fn is_explained_before(mentions: [Mention], forms: [Form], at: Int) -> Bool {
+pub spec fn is_explained_before(mentions: [Mention], forms: [Form], at: Int) -> Bool {
   0 <= at < mentions.size and at <= forms.size and any earlier in 0..at {
     forms[earlier] == :explained and serves(mentions[earlier], mentions[at])
   }
@@ -44,7 +47,8 @@ spec fn uses_served(first: Mention, mentions: [Mention]) -> Int {
   mentions.count(later => serves(first, later))
 }
 
-// Returns a form for each mention. The mentions are in reading order.
+// Returns a form for each mention, as if no two terms shared a short form. The mentions are in
+// reading order.
 pub fn choose_forms(mentions: [Mention], candidates: [Candidate]) -> List<Form> {
   require every mention in mentions { mention.term < candidates.size }
   claim result.size == mentions.size

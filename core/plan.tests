@@ -1,13 +1,14 @@
 fn in_main(term: Size, part: Size = 0) -> Mention {
-  Mention { term, place: Place { part, aside: none } }
+  Mention { term, place: Place { outer_part: part, part, aside: none } }
 }
 
 fn in_aside(term: Size, aside: Size) -> Mention {
-  Mention { term, place: Place { part: 0, aside } }
+  Mention { term, place: Place { outer_part: 0, part: 0, aside } }
 }
 
 fn forms_of(mentions: [Mention], min_uses: MinUses = 2) -> List<Form> {
-  choose_forms(mentions, [Candidate { min_uses }, Candidate { min_uses }])
+  candidates = ["A", "B"].map(short => Candidate { short, short_plural: "{short}s", min_uses })
+  choose_forms(mentions, candidates)
 }
 
 test "a repeated term is explained at its first use, and a rare one is spelled out" {
