@@ -1,0 +1,78 @@
+// Terms, references to them, and the words that a reference becomes.
+
+import unicode
+import ./english { Capitals }
+import ./plan { Candidate, Form, MinUses }
+
+pub data Term {
+  // What references call the term. It's never printed.
+  key: Text,
+  short: Text,
+  // The long form as it's written in the middle of a sentence.
+  long: Text,
+  // If this is left out, it's the short form and an "s".
+  short_plural: Text? = none,
+  // If this is left out, the last word takes a regular English ending.
+  long_plural: Text? = none,
+  // Replaces the document's `min_uses` for this term. With 1, even a single use is explained.
+  min_uses: MinUses? = none,
+}
+
+pub data Reference {
+  key: Text,
+  is_plural: Bool = false,
+  is_possessive: Bool = false,
+  // This applies to the long form alone, since "mRNA" and "MRNA" aren't the same abbreviation.
+  capitals: Capitals = :as_written,
+}
+
+pub fn Term.has_blank(self) -> Bool {
+  fields: [Text?; 5] = [@key, @short, @long, @short_plural, @long_plural]
+  fields.any(field => field is some(text) and unicode.trim(text).is_empty())
+}
+
+// The spellings are normalized, since two encodings of "É" look the same to a reader.
+pub fn Term.candidate(self, default_min_uses: MinUses) -> Candidate {
+  Candidate {
+    short: unicode.nfc(@short),
+    short_plural: unicode.nfc(@plural_of_short()),
+    min_uses: @min_uses else default_min_uses,
+  }
+}
+
+fn Term.plural_of_short(self) -> Text { @short_plural else "{@short}s" }
+
+// Returns none if the term gives no plural, and its long form has no regular one.
+pub fn Term.plural_of_long(self) -> Text? { @long_plural else english.regular_plural(@long) }
+
+// Writes a reference to this term. If it's plural, `plural_of_long` has to have an answer.
+pub fn Term.write(self, reference: Reference, form: Form, apostrophe: Str) -> Text {
+  match form {
+    :long => @write_long(reference, apostrophe)
+    :short => @write_short(reference, apostrophe)
+    :explained => "{@write_long(reference, apostrophe)} ({@write_short(reference, apostrophe)})"
+  }
+}
+
+fn Term.write_long(self, reference: Reference, apostrophe: Str) -> Text {
+  var phrase = @long
+  if reference.is_plural {
+    phrase = @plural_of_long() else panic("the reference was checked")
+  }
+
+  if reference.is_possessive {
+    // A name that is its own plural, such as "United Nations", takes a plural's possessive.
+    phrase = english.possessive(phrase, reference.is_plural or @long_plural == @long, apostrophe)
+  }
+
+  english.with_capitals(phrase, reference.capitals)
+}
+
+fn Term.write_short(self, reference: Reference, apostrophe: Str) -> Text {
+  word = if reference.is_plural { @plural_of_short() } else { @short }
+  if reference.is_possessive {
+    english.possessive(word, reference.is_plural, apostrophe)
+  } else {
+    word
+  }
+}
