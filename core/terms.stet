@@ -1,4 +1,5 @@
-// Terms, references to them, and the words that a reference becomes.
+// Terms, references to them, and the words that a reference becomes. These are functions and not
+// methods, because a Term's methods would be part of the package's interface.
 
 import unicode
 import ./english { Capitals }
@@ -26,50 +27,54 @@ pub data Reference {
   capitals: Capitals = :as_written,
 }
 
-pub fn Term.has_blank(self) -> Bool {
-  fields: [Text?; 5] = [@key, @short, @long, @short_plural, @long_plural]
+pub fn has_blank(term: Term) -> Bool {
+  fields: [Text?; 5] = [term.key, term.short, term.long, term.short_plural, term.long_plural]
   fields.any(field => field is some(text) and unicode.trim(text).is_empty())
 }
 
 // The spellings are normalized, since two encodings of "É" look the same to a reader.
-pub fn Term.candidate(self, default_min_uses: MinUses) -> Candidate {
+pub fn candidate(term: Term, default_min_uses: MinUses) -> Candidate {
   Candidate {
-    short: unicode.nfc(@short),
-    short_plural: unicode.nfc(@plural_of_short()),
-    min_uses: @min_uses else default_min_uses,
+    short: unicode.nfc(term.short),
+    short_plural: unicode.nfc(plural_of_short(term)),
+    min_uses: term.min_uses else default_min_uses,
   }
 }
 
-fn Term.plural_of_short(self) -> Text { @short_plural else "{@short}s" }
+fn plural_of_short(term: Term) -> Text { term.short_plural else "{term.short}s" }
 
 // Returns none if the term gives no plural, and its long form has no regular one.
-pub fn Term.plural_of_long(self) -> Text? { @long_plural else english.regular_plural(@long) }
+pub fn plural_of_long(term: Term) -> Text? {
+  term.long_plural else english.regular_plural(term.long)
+}
 
-// Writes a reference to this term. If it's plural, `plural_of_long` has to have an answer.
-pub fn Term.write(self, reference: Reference, form: Form, apostrophe: Str) -> Text {
+// Writes a reference to the term. If it's plural, `plural_of_long` has to have an answer.
+pub fn write(term: Term, reference: Reference, form: Form, apostrophe: Str) -> Text {
   match form {
-    :long => @write_long(reference, apostrophe)
-    :short => @write_short(reference, apostrophe)
-    :explained => "{@write_long(reference, apostrophe)} ({@write_short(reference, apostrophe)})"
+    :long => write_long(term, reference, apostrophe)
+    :short => write_short(term, reference, apostrophe)
+    :explained =>
+      "{write_long(term, reference, apostrophe)} ({write_short(term, reference, apostrophe)})"
   }
 }
 
-fn Term.write_long(self, reference: Reference, apostrophe: Str) -> Text {
-  var phrase = @long
+fn write_long(term: Term, reference: Reference, apostrophe: Str) -> Text {
+  var phrase = term.long
   if reference.is_plural {
-    phrase = @plural_of_long() else panic("the reference was checked")
+    phrase = plural_of_long(term) else panic("the reference was checked")
   }
 
   if reference.is_possessive {
     // A name that is its own plural, such as "United Nations", takes a plural's possessive.
-    phrase = english.possessive(phrase, reference.is_plural or @long_plural == @long, apostrophe)
+    phrase =
+      english.possessive(phrase, reference.is_plural or term.long_plural == term.long, apostrophe)
   }
 
   english.with_capitals(phrase, reference.capitals)
 }
 
-fn Term.write_short(self, reference: Reference, apostrophe: Str) -> Text {
-  word = if reference.is_plural { @plural_of_short() } else { @short }
+fn write_short(term: Term, reference: Reference, apostrophe: Str) -> Text {
+  word = if reference.is_plural { plural_of_short(term) } else { term.short }
   if reference.is_possessive {
     english.possessive(word, reference.is_plural, apostrophe)
   } else {

@@ -1,7 +1,7 @@
 const authority = Term { key: "ca", short: "CA", long: "certificate authority" }
 
 fn in_every_form(term: Term, reference: Reference) -> List<Text> {
-  Form.all.map(form => term.write(reference, form, "'"))
+  Form.all.map(form => write(term, reference, form, "'"))
 }
 
 test "a plural or a possessive applies to both halves of an explanation" {
@@ -36,13 +36,13 @@ test "a term's own plurals replace the regular ones" {
 
 test "a name that is its own plural takes a bare apostrophe" {
   term = Term { key: "un", short: "UN", long: "United Nations", long_plural: "United Nations" }
-  expect term.write(Reference { key: "un", is_possessive: true }, :explained, "’")
+  expect write(term, Reference { key: "un", is_possessive: true }, :explained, "’")
     == "United Nations’ (UN’s)"
 }
 
 test "a blank field is noticed" {
-  expect not authority.has_blank()
-  expect Term { ..authority, key: "" }.has_blank()
-  expect Term { ..authority, short: "\u{a0}" }.has_blank()
-  expect Term { ..authority, long_plural: " " }.has_blank()
+  expect not has_blank(authority)
+  expect has_blank(Term { ..authority, key: "" })
+  expect has_blank(Term { ..authority, short: "\u{a0}" })
+  expect has_blank(Term { ..authority, long_plural: " " })
 }

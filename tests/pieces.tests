@@ -1,0 +1,63 @@
+import abbreviations { Error, Piece, Reference, Term, Written, render_pieces }
+
+const authority = Term { key: "ca", short: "CA", long: "certificate authority" }
+const mention: Piece = :reference(Reference { key: "ca" })
+
+test "the text and each reference's wording are returned" {
+  plural: Piece = :reference(Reference { key: "ca", is_plural: true })
+  rendered = render_pieces([:text("One "), mention, :text(", two "), plural], [authority])
+  expect rendered.text == "One certificate authority (CA), two CAs"
+  expect rendered.references == [
+    Written { key: "ca", form: :explained, text: "certificate authority (CA)" },
+    Written { key: "ca", form: :short, text: "CAs" },
+  ]
+}
+
+test "a footnote relies on the main text, and a standalone part doesn't" {
+  footnote: List<Piece> = [:begin(:footnote), mention, :end(:footnote)]
+  box: List<Piece> = [:begin(:standalone), mention, :end(:standalone)]
+  rendered = render_pieces([mention] + footnote + box + [mention], [authority])
+  expect rendered.references.map(each => each.form) == [:explained, :short, :long, :short]
+}
+
+test "regions have to nest" {
+  expect render_pieces([mention, :begin(:heading)], [authority]) fails Error {
+    at: :piece(1),
+    problem: :never_ended(:heading),
+  }
+
+  expect render_pieces([:end(:footnote)], []) fails Error {
+    at: :piece(0),
+    problem: :unexpected_end(:footnote),
+  }
+
+  expect render_pieces([:begin(:standalone), :begin(:heading), :end(:standalone)], []) fails Error {
+    at: :piece(2),
+    problem: :unexpected_end(:standalone),
+  }
+}
+
+test "a term may be repeated exactly, but not redefined or left blank" {
+  expect render_pieces([mention], [authority, authority]).text == "certificate authority"
+  expect render_pieces([], [authority, Term { ..authority, long: "California" }]) fails Error {
+    at: :term(1),
+    problem: :conflicting_terms("ca"),
+  }
+
+  expect render_pieces([], [Term { ..authority, short: "" }]) fails Error {
+    at: :term(0),
+    problem: :blank_term,
+  }
+}
+
+test "an unknown term is refused" {
+  expect render_pieces([mention], []) fails Error { at: :piece(0), problem: :unknown_term("ca") }
+}
+
+test "a plural that can't be worked out is refused, even where only the short form is written" {
+  term = Term { key: "ca", short: "CoA", long: "certificate of authenticity" }
+  expect render_pieces(
+    [mention, :reference(Reference { key: "ca", is_plural: true })],
+    [term],
+  ) fails Error { at: :piece(1), problem: :needs_long_plural("ca") }
+}
