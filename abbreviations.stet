@@ -7,6 +7,7 @@ import ./core/clashes
 import ./core/english
 import ./core/errors
 import ./core/outline
+import ./core/parentheses
 import ./core/pieces
 import ./core/plan
 import ./core/terms
@@ -46,15 +47,16 @@ pub fn render_pieces(document: [Piece], known: [Term], options: Options = Option
   mentions = outline.find_mentions(document, known)
   candidates = known.map(term => terms.candidate(term, options.min_uses))
   forms = clashes.final_forms(mentions, candidates)
+  enclosed = parentheses.find_enclosed(document)
 
   var text = "", references = List<Written>()
-  for piece in document {
+  for at, piece in document {
     match piece {
-      :text(words) => text.add(words)
+      :text(words) | :verbatim(words) => text.add(words)
       :reference(reference) => {
         form = forms[references.size]
         term = known[mentions[references.size].term]
-        words = terms.write(term, reference, form, options.apostrophe)
+        words = terms.write(term, reference, form, enclosed[at], options.apostrophe)
         text.add(words)
         references.push(Written { key: reference.key, form, text: words })
       }

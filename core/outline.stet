@@ -22,7 +22,7 @@ pub fn find_mentions(pieces: [Piece], terms: [Term]) -> List<Mention> {
   for at, piece in pieces {
     place = open.last()?.place else unmarked
     match piece {
-      :text(_) => {}
+      :text(_) | :verbatim(_) => {}
       :reference(reference) => {
         term = positions.get(reference.key)
           else fail Error { at: :piece(at), problem: :unknown_term(reference.key) }

@@ -49,13 +49,26 @@ pub fn plural_of_long(term: Term) -> Text? {
 }
 
 // Writes a reference to the term. If it's plural, `plural_of_long` has to have an answer.
-pub fn write(term: Term, reference: Reference, form: Form, apostrophe: Str) -> Text {
+pub fn write(
+  term: Term,
+  reference: Reference,
+  form: Form,
+  is_in_parentheses: Bool,
+  apostrophe: Str,
+) -> Text {
   match form {
     :long => write_long(term, reference, apostrophe)
     :short => write_short(term, reference, apostrophe)
-    :explained =>
-      "{write_long(term, reference, apostrophe)} ({write_short(term, reference, apostrophe)})"
+    :explained => {
+      long = write_long(term, reference, apostrophe)
+      explanation(long, write_short(term, reference, apostrophe), is_in_parentheses)
+    }
   }
+}
+
+// Square brackets stand in for parentheses that would nest, as the Chicago and APA styles ask.
+fn explanation(long: Str, short: Str, is_in_parentheses: Bool) -> Text {
+  if is_in_parentheses or short.has('(') { "{long} [{short}]" } else { "{long} ({short})" }
 }
 
 fn write_long(term: Term, reference: Reference, apostrophe: Str) -> Text {

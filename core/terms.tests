@@ -1,7 +1,7 @@
 const authority = Term { key: "ca", short: "CA", long: "certificate authority" }
 
 fn in_every_form(term: Term, reference: Reference) -> List<Text> {
-  Form.all.map(form => write(term, reference, form, "'"))
+  Form.all.map(form => write(term, reference, form, false, "'"))
 }
 
 test "a plural or a possessive applies to both halves of an explanation" {
@@ -36,7 +36,7 @@ test "a term's own plurals replace the regular ones" {
 
 test "a name that is its own plural takes a bare apostrophe" {
   term = Term { key: "un", short: "UN", long: "United Nations", long_plural: "United Nations" }
-  expect write(term, Reference { key: "un", is_possessive: true }, :explained, "’")
+  expect write(term, Reference { key: "un", is_possessive: true }, :explained, false, "’")
     == "United Nations’ (UN’s)"
 }
 

@@ -61,3 +61,15 @@ test "a plural that can't be worked out is refused, even where only the short fo
     [term],
   ) fails Error { at: :piece(1), problem: :needs_long_plural("ca") }
 }
+
+test "an explanation inside parentheses takes square brackets" {
+  expect render_pieces([:text("f() (a "), mention, :text("), "), mention], [authority]).text
+    == "f() (a certificate authority [CA]), CA"
+  expect render_pieces([:text("(a) "), mention, :text(" or (b) "), mention], [authority]).text
+    == "(a) certificate authority (CA) or (b) CA"
+}
+
+test "so does a short form that has parentheses of its own" {
+  term = Term { key: "ca", short: "poly(A)", long: "polyadenylate", min_uses: 1 }
+  expect render_pieces([mention], [term]).text == "polyadenylate [poly(A)]"
+}
