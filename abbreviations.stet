@@ -1,11 +1,12 @@
 // Writes each reference to a term in its long or short form, according to reading order and
-// frequency.
+// frequency, and lists the abbreviations that it used.
 
 pub module
 
 import ./core/clashes
 import ./core/english
 import ./core/errors
+import ./core/glossary
 import ./core/outline
 import ./core/parentheses
 import ./core/pieces
@@ -19,6 +20,7 @@ pub type Region = pieces.Region
 pub type Reference = terms.Reference
 pub type Capitals = english.Capitals
 pub type Form = plan.Form
+pub type Entry = glossary.Entry
 pub type Error = errors.Error
 pub type Location = errors.Location
 pub type Problem = errors.Problem
@@ -36,9 +38,14 @@ pub data Written { key: Text, form: Form, text: Text }
 
 pub data Rendered {
   text: Text,
+  // The abbreviations that the text uses, in alphabetical order.
+  glossary: List<Entry>,
   // One for each reference, in order, for a program that puts them back in its own document tree.
   references: List<Written>,
 }
+
+// The glossary as plain text, with a line for each abbreviation.
+pub fn Rendered.glossary_text(self) -> Text { glossary.format(@glossary) }
 
 // Renders a document that a program has built. The pieces are in reading order, so a footnote goes
 // where its mark is.
@@ -64,5 +71,5 @@ pub fn render_pieces(document: [Piece], known: [Term], options: Options = Option
     }
   }
 
-  Rendered { text, references }
+  Rendered { text, glossary: glossary.list_entries(mentions, forms, known), references }
 }

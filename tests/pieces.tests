@@ -1,4 +1,4 @@
-import abbreviations { Error, Piece, Reference, Term, Written, render_pieces }
+import abbreviations { Entry, Error, Piece, Reference, Term, Written, render_pieces }
 
 const authority = Term { key: "ca", short: "CA", long: "certificate authority" }
 const mention: Piece = :reference(Reference { key: "ca" })
@@ -72,4 +72,11 @@ test "an explanation inside parentheses takes square brackets" {
 test "so does a short form that has parentheses of its own" {
   term = Term { key: "ca", short: "poly(A)", long: "polyadenylate", min_uses: 1 }
   expect render_pieces([mention], [term]).text == "polyadenylate [poly(A)]"
+}
+
+test "the glossary has only the abbreviations that were written" {
+  terms = [authority, Term { key: "eu", short: "EU", long: "European Union" }]
+  rendered = render_pieces([mention, :reference(Reference { key: "eu" }), mention], terms)
+  expect rendered.glossary == [Entry { key: "ca", short: "CA", long: "certificate authority" }]
+  expect rendered.glossary_text() == "CA  certificate authority\n"
 }

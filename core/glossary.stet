@@ -1,0 +1,72 @@
+// The list of abbreviations.
+
+import unicode
+import ./plan { Form, Mention }
+import ./terms { Term }
+
+pub data Entry { key: Text, short: Text, long: Text }
+
+// Lists the terms that are abbreviated somewhere, in alphabetical order of their short forms.
+pub fn list_entries(mentions: [Mention], forms: [Form], terms: [Term]) -> List<Entry> {
+  require forms.size == mentions.size
+  require every mention in mentions { mention.term < terms.size }
+
+  // Every abbreviation that's used is listed, and nothing else is, and nothing is listed twice.
+  claim every at in 0..mentions.size {
+    if forms[at] != :long {
+      any entry in result { is_entry_for(entry, terms[mentions[at].term]) }
+    }
+  }
+
+  claim every entry in result {
+    any at in 0..mentions.size {
+      forms[at] != :long and is_entry_for(entry, terms[mentions[at].term])
+    }
+  }
+
+  claim every a in 0..result.size {
+    every b in 0..a { result[a] != result[b] }
+  }
+
+  var entries = Set<Entry>()
+  for at, mention in mentions {
+    invariant every done in 0..at {
+      if forms[done] != :long { entries.has(entry_for(terms[mentions[done].term])) }
+    }
+
+    invariant every entry in entries {
+      any done in 0..at {
+        forms[done] != :long and is_entry_for(entry, terms[mentions[done].term])
+      }
+    }
+
+    if forms[at] != :long { entries.add(entry_for(terms[mention.term])) }
+  }
+
+  entries.keys().sorted_by(entry => (alphabetical(entry.short), alphabetical(entry.long)))
+}
+
+spec fn is_entry_for(entry: Entry, term: Term) -> Bool {
+  entry.key == term.key and entry.short == term.short and entry.long == term.long
+}
+
+fn entry_for(term: Term) -> Entry { Entry { key: term.key, short: term.short, long: term.long } }
+
+// A sort key that ignores case and accents.
+fn alphabetical(text: Str) -> Text {
+  var key = ""
+  for letter in unicode.nfd(unicode.fold_full(text)).chars {
+    if unicode.category(letter) != :nonspacing_mark { key.push_char(letter) }
+  }
+
+  key
+}
+
+// Writes a line for each entry, with the long forms lined up.
+pub fn format(entries: [Entry]) -> Text {
+  var rows: List<List<Text>> = entries.map(entry => [entry.short, entry.long])
+
+  // Two keys may stand for the same words, and a reader doesn't see the keys.
+  rows.dedup()
+  unicode.format_table(rows, [:left, :left])
+}
