@@ -7,6 +7,7 @@ import ./core/clashes
 import ./core/english
 import ./core/errors
 import ./core/glossary
+import ./core/markup
 import ./core/outline
 import ./core/parentheses
 import ./core/pieces
@@ -46,6 +47,16 @@ pub data Rendered {
 
 // The glossary as plain text, with a line for each abbreviation.
 pub fn Rendered.glossary_text(self) -> Text { glossary.format(@glossary) }
+
+// Renders text that has tags such as [[api]], [[api plural]] and [[#heading]]. README.md lists
+// them.
+pub fn render(document: Str, known: [Term], options: Options = Options {}) -> Rendered fails Error {
+  parsed = markup.parse(document)
+  render_pieces(parsed.pieces, known, options) catch error {
+    :piece(index) = error.at else fail error
+    fail Error { ..error, at: :line(parsed.lines[index]) }
+  }
+}
 
 // Renders a document that a program has built. The pieces are in reading order, so a footnote goes
 // where its mark is.

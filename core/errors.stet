@@ -2,8 +2,8 @@
 
 import ./pieces { Region }
 
-// A position in the list of terms or of pieces, counted from 0.
-pub type Location = term(Size) | piece(Size)
+// A position in the list of terms or of pieces, counted from 0, or a line of markup, from 1.
+pub type Location = term(Size) | piece(Size) | line(Size)
 
 pub type Problem =
   | blank_term
@@ -12,6 +12,12 @@ pub type Problem =
   | needs_long_plural(Text)
   | never_ended(Region)
   | unexpected_end(Region)
+  | unclosed_tag
+  | empty_tag
+  | unknown_request(Text)
+  | conflicting_capitals
+  | unknown_mark(Text)
+  | unclosed_verbatim
 
 pub data Error { at: Location, problem: Problem }
 
@@ -20,6 +26,7 @@ pub Error is Shown {
     location = match @at {
       :term(index) => "term {index}"
       :piece(index) => "piece {index}"
+      :line(line) => "line {line}"
     }
 
     "{location}: {describe(@problem)}"
@@ -34,5 +41,11 @@ fn describe(problem: Problem) -> Text {
     :needs_long_plural(key) => "the plural of \"{key}\" isn't regular, so give it a long_plural"
     :never_ended(region) => "this {region.name} region never ends"
     :unexpected_end(region) => "this ends a {region.name} region, which isn't the last one open"
+    :unclosed_tag => "this [[ has no ]]; to write it as text, put it in [[#verbatim]]"
+    :empty_tag => "this tag names no term"
+    :unknown_request(word) => "\"{word}\" isn't plural, possessive, capital, title or upper"
+    :conflicting_capitals => "a reference can ask for only one of capital, title and upper"
+    :unknown_mark(name) => "[[{name}]] doesn't begin or end any region"
+    :unclosed_verbatim => "this [[#verbatim]] has no [[/verbatim]]"
   }
 }

@@ -1,0 +1,89 @@
+import abbreviations { Error, Term, render }
+
+const terms: List<Term> = [
+  Term { key: "ca", short: "CA", long: "certificate authority" },
+  Term { key: "qos", short: "QoS", long: "quality of service" },
+]
+
+fn text_of(markup: Str) -> Text { render(markup, terms).text }
+
+test text_of {
+  ""                                  => ""
+  "né [ ] ]] [x]"                     => "né [ ] ]] [x]"
+  "[[ca]], [[ ca ]]"                  => "certificate authority (CA), CA"
+  "[[ca plural]]"                     => "certificate authorities"
+  "[[ca capital possessive\nplural]]" => "Certificate authorities'"
+  "[[qos title]], [[ca upper]]"       => "Quality of Service, CERTIFICATE AUTHORITY"
+  "[[[ca]]](ca.html)"                 => "[certificate authority](ca.html)"
+  "[[#verbatim]]a[[ca]][[/verbatim]]" => "a[[ca]]"
+  "[[#verbatim]][[/verbatim]]"        => ""
+}
+
+test "a verbatim parenthesis doesn't count" {
+  expect text_of("[[#verbatim]]([[/verbatim]] [[ca]] ) [[ca]]")
+    == "( certificate authority (CA) ) CA"
+}
+
+test "a mark on a line of its own leaves no blank line" {
+  expect text_of("[[#standalone]]\na\n[[/standalone]]\r\nb") == "a\nb"
+  expect text_of("a\n[[#verbatim]]\n[[\n[[/verbatim]]\nb") == "a\n[[\nb"
+  expect text_of("[[#heading]]a[[/heading]]\nb") == "a\nb"
+  expect text_of("[[ca]]\nb") == "certificate authority\nb"
+}
+
+test "a mistake is reported with its line" {
+  expect text_of("\n[[ca") fails Error { at: :line(2), problem: :unclosed_tag }
+  expect text_of("[[ca]\n[[qos]]") fails Error { at: :line(1), problem: :unclosed_tag }
+  expect text_of("[[ ]]") fails Error { at: :line(1), problem: :empty_tag }
+  expect text_of("[[ca\n]][[ca plurals]]") fails Error {
+    at: :line(2),
+    problem: :unknown_request("plurals"),
+  }
+
+  expect text_of("[[ca title upper]]") fails Error { at: :line(1), problem: :conflicting_capitals }
+  expect text_of("[[#box]]") fails Error { at: :line(1), problem: :unknown_mark("#box") }
+  expect text_of("[[#verbatim]]\n") fails Error { at: :line(1), problem: :unclosed_verbatim }
+  expect text_of("[[#standalone]]\n\n[[CA]]") fails Error {
+    at: :line(3),
+    problem: :unknown_term("CA"),
+  }
+
+  expect text_of("a\n[[#heading]]\nb") fails Error { at: :line(2), problem: :never_ended(:heading) }
+}
+
+test "a mistake in a term is still reported by its position" {
+  expect render("", [Term { key: "", short: "A", long: "a" }]) fails Error {
+    at: :term(0),
+    problem: :blank_term,
+  }
+}
+
+test "an error reads as a sentence" {
+  expect "{Error { at: :line(3), problem: :unknown_term("CA") }}"
+    == `line 3: no term has the key "CA"`
+}
+
+test "text without a tag is returned as it is" (text: Text) {
+  if not text.contains("[[") { expect text_of(text) == text }
+}
+
+table Fragment   | markup: Str {
+  open           | "["
+  close          | "]"
+  open_tag       | "[["
+  close_tag      | "]]"
+  key            | "ca"
+  hash           | "#"
+  slash          | "/"
+  accent         | "é"
+  newline        | "\n"
+  begin_verbatim | "[[#verbatim]]"
+  end_verbatim   | "[[/verbatim]]"
+}
+
+test "any jumble of tags is rendered, or refused at one of its lines" (fragments: List<Fragment>) {
+  markup = fragments.map(fragment => fragment.markup).join("")
+  _ = render(markup, terms) catch error {
+    expect error.at is :line(line) and 1 <= line <= markup.count("\n") + 1
+  }
+}
