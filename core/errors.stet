@@ -10,6 +10,8 @@ pub type Problem =
   | conflicting_terms(Text)
   | unknown_term(Text)
   | needs_long_plural(Text)
+  | needs_articles(Text)
+  | article_on_plural
   | never_ended(Region)
   | unexpected_end(Region)
   | unclosed_tag
@@ -39,11 +41,14 @@ fn describe(problem: Problem) -> Text {
     :conflicting_terms(key) => "an earlier term has the key \"{key}\", and differs from this one"
     :unknown_term(key) => "no term has the key \"{key}\""
     :needs_long_plural(key) => "the plural of \"{key}\" isn't regular, so give it a long_plural"
+    :needs_articles(key) => "give \"{key}\" a short_article and a long_article"
+    :article_on_plural => "a plural can't take an article"
     :never_ended(region) => "this {region.name} region never ends"
     :unexpected_end(region) => "this ends a {region.name} region, which isn't the last one open"
     :unclosed_tag => "this [[ has no ]]; to write it as text, put it in [[#verbatim]]"
     :empty_tag => "this tag names no term"
-    :unknown_request(word) => "\"{word}\" isn't plural, possessive, capital, title or upper"
+    :unknown_request(word) =>
+      "\"{word}\" isn't plural, possessive, article, capital, title or upper"
     :conflicting_capitals => "a reference can ask for only one of capital, title and upper"
     :unknown_mark(name) => "[[{name}]] doesn't begin or end any region"
     :unclosed_verbatim => "this [[#verbatim]] has no [[/verbatim]]"

@@ -72,6 +72,8 @@ fn parse_reference(tag: Str) -> Reference fails Problem {
       reference.is_plural = true
     } else if word == "possessive" {
       reference.is_possessive = true
+    } else if word == "article" {
+      reference.has_article = true
     } else {
       capitals = capitals_named(word) else fail :unknown_request(word)
       if reference.capitals != :as_written and reference.capitals != capitals {

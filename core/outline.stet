@@ -77,4 +77,12 @@ fn check_wording(reference: Reference, term: Term, at: Size) {
   if reference.is_plural and plural_of_long(term) is none {
     fail Error { at: :piece(at), problem: :needs_long_plural(term.key) }
   }
+
+  if reference.has_article and reference.is_plural {
+    fail Error { at: :piece(at), problem: :article_on_plural }
+  }
+
+  if reference.has_article and (term.short_article is none or term.long_article is none) {
+    fail Error { at: :piece(at), problem: :needs_articles(term.key) }
+  }
 }

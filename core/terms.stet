@@ -15,6 +15,9 @@ pub data Term {
   short_plural: Text? = none,
   // If this is left out, the last word takes a regular English ending.
   long_plural: Text? = none,
+  // These are never guessed, since they go by sound: "an MRI", but "a NATO".
+  short_article: Text? = none,
+  long_article: Text? = none,
   // Replaces the document's `min_uses` for this term. With 1, even a single use is explained.
   min_uses: MinUses? = none,
 }
@@ -23,12 +26,23 @@ pub data Reference {
   key: Text,
   is_plural: Bool = false,
   is_possessive: Bool = false,
-  // This applies to the long form alone, since "mRNA" and "MRNA" aren't the same abbreviation.
+  // Puts "a" or "an" in front, whichever suits the form that's written.
+  has_article: Bool = false,
+  // This applies to the long form and an article alone, since "mRNA" and "MRNA" aren't the same
+  // abbreviation.
   capitals: Capitals = :as_written,
 }
 
 pub fn has_blank(term: Term) -> Bool {
-  fields: [Text?; 5] = [term.key, term.short, term.long, term.short_plural, term.long_plural]
+  fields: [Text?; 7] = [
+    term.key,
+    term.short,
+    term.long,
+    term.short_plural,
+    term.long_plural,
+    term.short_article,
+    term.long_article,
+  ]
   fields.any(field => field is some(text) and unicode.trim(text).is_empty())
 }
 
@@ -48,7 +62,7 @@ pub fn plural_of_long(term: Term) -> Text? {
   term.long_plural else english.regular_plural(term.long)
 }
 
-// Writes a reference to the term. If it's plural, `plural_of_long` has to have an answer.
+// Writes a reference to the term, which has to have the plural or the articles that it asks for.
 pub fn write(
   term: Term,
   reference: Reference,
@@ -58,6 +72,10 @@ pub fn write(
 ) -> Text {
   match form {
     :long => write_long(term, reference, apostrophe)
+    :short if reference.has_article => {
+      article = term.short_article else panic("the reference was checked")
+      "{english.with_capitals(article, reference.capitals)} {write_short(term, reference, apostrophe)}"
+    }
     :short => write_short(term, reference, apostrophe)
     :explained => {
       long = write_long(term, reference, apostrophe)
@@ -81,6 +99,11 @@ fn write_long(term: Term, reference: Reference, apostrophe: Str) -> Text {
     // A name that is its own plural, such as "United Nations", takes a plural's possessive.
     phrase =
       english.possessive(phrase, reference.is_plural or term.long_plural == term.long, apostrophe)
+  }
+
+  if reference.has_article {
+    article = term.long_article else panic("the reference was checked")
+    phrase = "{article} {phrase}"
   }
 
   english.with_capitals(phrase, reference.capitals)

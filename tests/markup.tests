@@ -2,6 +2,7 @@ import abbreviations { Error, Term, render }
 
 const terms: List<Term> = [
   Term { key: "ca", short: "CA", long: "certificate authority" },
+  Term { key: "ngo", short: "NGO", long: "nonprofit", short_article: "an", long_article: "a" },
   Term { key: "qos", short: "QoS", long: "quality of service" },
 ]
 
@@ -17,6 +18,14 @@ test text_of {
   "[[[ca]]](ca.html)"                 => "[certificate authority](ca.html)"
   "[[#verbatim]]a[[ca]][[/verbatim]]" => "a[[ca]]"
   "[[#verbatim]][[/verbatim]]"        => ""
+}
+
+test "an article suits the form that follows it" {
+  expect text_of("[[ngo article]], [[ngo article]]") == "a nonprofit (NGO), an NGO"
+  expect text_of("[[ngo article capital]]. [[ngo article capital possessive]]")
+    == "A nonprofit (NGO). An NGO's"
+  expect text_of("[[ca article]]") fails Error { at: :line(1), problem: :needs_articles("ca") }
+  expect text_of("[[ngo article plural]]") fails Error { at: :line(1), problem: :article_on_plural }
 }
 
 test "a verbatim parenthesis doesn't count" {
