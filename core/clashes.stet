@@ -29,6 +29,14 @@ spec fn are_rivals(a: Contender, b: Contender, candidates: [Candidate]) -> Bool 
     and look_alike(candidates[a.term], candidates[b.term])
 }
 
+spec fn clash(a: Mention, b: Mention, candidates: [Candidate]) -> Bool {
+  are_rivals(
+    Contender { outer_part: a.place.outer_part, term: a.term },
+    Contender { outer_part: b.place.outer_part, term: b.term },
+    candidates,
+  )
+}
+
 // Returns the form in which each mention is written. The mentions are in reading order.
 pub fn final_forms(mentions: [Mention], candidates: [Candidate]) -> List<Form> {
   require every mention in mentions { mention.term < candidates.size }
@@ -42,9 +50,7 @@ pub fn final_forms(mentions: [Mention], candidates: [Candidate]) -> List<Form> {
   // Two terms that look alike are never both abbreviated in one part.
   claim every a in 0..mentions.size {
     every b in 0..mentions.size {
-      if are_rivals(contender_of(mentions[a]), contender_of(mentions[b]), candidates) {
-        result[a] == :long or result[b] == :long
-      }
+      if clash(mentions[a], mentions[b], candidates) { result[a] == :long or result[b] == :long }
     }
   }
 
@@ -52,8 +58,7 @@ pub fn final_forms(mentions: [Mention], candidates: [Candidate]) -> List<Form> {
   claim every at in 0..mentions.size {
     if result[at] != plan.choose_forms(mentions, candidates)[at] {
       result[at] == :long and any other in 0..mentions.size {
-        result[other] != :long
-          and are_rivals(contender_of(mentions[at]), contender_of(mentions[other]), candidates)
+        result[other] != :long and clash(mentions[at], mentions[other], candidates)
       }
     }
   }
