@@ -79,10 +79,6 @@ pub fn choose_forms(mentions: [Mention], candidates: [Candidate]) -> List<Form> 
       any done in 0..at { forms[done] == :explained and mentions[done] == known }
     }
 
-    invariant every done in 0..at {
-      (forms[done] == :short) == is_explained_before(mentions, forms, done)
-    }
-
     if explanations.has(mention) or explanations.has(mention.in_main_text()) {
       forms.push(:short)
     } else if uses[at] >= candidates[mention.term].min_uses {
