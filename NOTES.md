@@ -13,3 +13,19 @@
 5. An explanation never puts parentheses inside parentheses.
 6. The glossary lists every abbreviation in the text, once, and nothing else.
 7. My own words come out as I wrote them, and a mistake in a reference is reported, never guessed at.
+
+## Other rules
+- When two terms tie for a short form, the one that would be explained first keeps it.
+- Short forms are the same if their singulars or plurals match in any pairing, after Unicode normalization. Case matters, so "Pa" and "PA" differ.
+- A short form that has two meanings in separate parts gets two glossary entries. Two keys with the same wording get two entries, but one line of `glossary_text()`.
+- The glossary is sorted by short form and then long form, ignoring case and accents.
+- A plural or a possessive applies to both halves of an explanation: "certificate authority's (CA's)".
+- A short form's plural adds "s", and a long form's gives its last word a regular English ending. If the long form has a preposition, as in "point of sale", a plural reference is refused until the term has a `long_plural`.
+- A possessive adds "'s", or just "'" to a plural that ends in "s". A long form that equals its `long_plural`, such as "United Nations", counts as a plural.
+- `capital` and `title` leave alone a word that already has a capital, such as "pH". `title` leaves minor words such as "of" in lower case, unless they're first or last. A lone Greek letter never changes case.
+- An article counts as the reference's first word for capitals. It's refused on a plural, and for a term that doesn't give both articles.
+- Only a matched pair of parentheses in one region counts, and it covers any regions inside it. A short form that has parentheses is explained in square brackets. Parentheses that the author nests, or that are part of a term's own wording, stay as they are.
+- A term may be listed twice if both copies are identical. A blank key or wording is refused.
+- Keys are case-sensitive. In a tag, a key can't have spaces or double brackets, or start with `#`, `/` or `[`.
+- A mark such as `[[#standalone]]` that has a line to itself takes that line with it.
+- In a run of opening brackets, the last two start the tag, so `[[[api]]](url)` makes a Markdown link.
