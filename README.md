@@ -72,4 +72,4 @@ Given the term, part, and heading or footnote of each reference, the forms that 
 - A term is explained wherever the first two rules of "How forms are chosen" say, and is short from then on, unless a term with the same short form is abbreviated in that part.
 - The glossary has an entry for each abbreviated term, once, and no others.
 
-The rest is only tested: reading the tags, finding each reference's term and regions, the wording and brackets in the finished text, which term wins a short form, and the glossary's order and layout. Random documents are compared with a slow model, and their finished text is read back to check the rules. test/large.stet renders a million references, which takes about a second and 500 MB. The package isn't proved free of panics, and its remaining indexes are checked at run time.
+The rest is only tested: reading the tags, finding each reference's term and regions, working out plurals and normalizing short forms before they're compared, the wording and brackets in the finished text, which term wins a short form, and the glossary's order and layout. Random documents are compared with a slow model, and their finished text is read back to check the rules. test/large.stet renders a million references, which takes about a second and 500 MB. The package isn't proved free of panics, and its remaining indexes are checked at run time.

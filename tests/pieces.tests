@@ -1,4 +1,4 @@
-import abbreviations { Entry, Error, Piece, Reference, Term, Written, render_pieces }
+import abbreviations { Entry, Error, Options, Piece, Reference, Term, Written, render_pieces }
 
 const authority = Term { key: "ca", short: "CA", long: "certificate authority" }
 const mention: Piece = :reference(Reference { key: "ca" })
@@ -79,4 +79,22 @@ test "the glossary has only the abbreviations that were written" {
   rendered = render_pieces([mention, :reference(Reference { key: "eu" }), mention], terms)
   expect rendered.glossary == [Entry { key: "ca", short: "CA", long: "certificate authority" }]
   expect rendered.glossary_text() == "CA  certificate authority\n"
+}
+
+test "short forms clash by how they look, and not by how they're encoded" {
+  expect are_both_abbreviated("CA", "Ca")
+  expect not are_both_abbreviated("CA", "CAs")
+  expect not are_both_abbreviated("\u{c9}C", "E\u{301}C")
+}
+
+fn are_both_abbreviated(first: Str, second: Str) -> Bool {
+  terms = [Term { ..authority, short: first }, Term { key: "other", short: second, long: "other" }]
+  pieces: List<Piece> = [mention, :reference(Reference { key: "other" })]
+  render_pieces(pieces, terms, Options { min_uses: 1 }).glossary.size == 2
+}
+
+test "the options set the apostrophe" {
+  possessive: Piece = :reference(Reference { key: "ca", is_possessive: true })
+  expect render_pieces([possessive], [authority], Options { min_uses: 1, apostrophe: "’" }).text
+    == "certificate authority’s (CA’s)"
 }
