@@ -16,6 +16,8 @@ data Reader { rest: Str, line: Size = 1, is_at_line_start: Bool = true }
 pub fn parse(markup: Str) -> Parsed {
   var reader = Reader { rest: markup }, pieces = List<Piece>(), lines = List<Size>()
   while not reader.rest.is_empty() {
+    decreases reader.rest.size
+
     lines.push(reader.line)
     pieces.push(reader.read_piece())
   }
@@ -24,6 +26,8 @@ pub fn parse(markup: Str) -> Parsed {
 }
 
 fn Reader.read_piece(edit self) -> Piece {
+  claim if succeeds { @rest.size < old @rest.size }
+
   text_size = find_tag(@rest) else @rest.size
   if text_size > 0 { return :text(@read(text_size)) }
 
