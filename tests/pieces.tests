@@ -50,6 +50,43 @@ test "a term may be repeated exactly, but not redefined or left blank" {
   }
 }
 
+test "a blank is refused in every field of a term" {
+  blank = each("", " \t\n", "\u{a0}")
+  term = each(
+    Term { ..authority, key: blank },
+    Term { ..authority, short: blank },
+    Term { ..authority, long: blank },
+    Term { ..authority, short_plural: blank },
+    Term { ..authority, long_plural: blank },
+    Term { ..authority, short_article: blank },
+    Term { ..authority, long_article: blank },
+  )
+  expect render_pieces([], [term]) fails Error { at: :term(0), problem: :blank_term }
+}
+
+test "a repeated key is refused, whichever field differs" {
+  repeat = each(
+    Term { ..authority, short: "C.A." },
+    Term { ..authority, long: "California" },
+    Term { ..authority, short_plural: "CA" },
+    Term { ..authority, long_plural: "authorities" },
+    Term { ..authority, short_article: "a" },
+    Term { ..authority, long_article: "a" },
+    Term { ..authority, min_uses: 1 },
+  )
+  terms = [authority, Term { ..authority, key: "other" }, repeat]
+  expect render_pieces([], terms) fails Error { at: :term(2), problem: :conflicting_terms("ca") }
+}
+
+test "an article is refused for a term that gives only one of its two" {
+  term = each(Term { ..authority, short_article: "a" }, Term { ..authority, long_article: "a" })
+  pieces: List<Piece> = [mention, :reference(Reference { key: "ca", has_article: true })]
+  expect render_pieces(pieces, [term], Options { min_uses: each(1, 9) }) fails Error {
+    at: :piece(1),
+    problem: :needs_articles("ca"),
+  }
+}
+
 test "an unknown term is refused" {
   expect render_pieces([mention], []) fails Error { at: :piece(0), problem: :unknown_term("ca") }
 }
@@ -74,6 +111,23 @@ test "so does a short form that has parentheses of its own" {
   expect render_pieces([mention], [term]).text == "polyadenylate [poly(A)]"
 }
 
+test "so does a plural or a possessive inside parentheses" {
+  expect in_parentheses(Reference { key: "ca", is_plural: true })
+    == "(certificate authorities [CAs])"
+  expect in_parentheses(Reference { key: "ca", is_possessive: true })
+    == "(certificate authority's [CA's])"
+}
+
+fn in_parentheses(reference: Reference) -> Text {
+  pieces: List<Piece> = [:text("("), :reference(reference), :text(")")]
+  render_pieces(pieces, [authority], Options { min_uses: 1 }).text
+}
+
+test "an author's spacing and encoding are kept" {
+  words = " a  b\t\r\n\n\nE\u{301} "
+  expect render_pieces([each(Piece.text(words), Piece.verbatim(words))], []).text == words
+}
+
 test "the glossary has only the abbreviations that were written" {
   terms = [authority, Term { key: "eu", short: "EU", long: "European Union" }]
   rendered = render_pieces([mention, :reference(Reference { key: "eu" }), mention], terms)
@@ -87,8 +141,21 @@ test "short forms clash by how they look, and not by how they're encoded" {
   expect not are_both_abbreviated("\u{c9}C", "E\u{301}C")
 }
 
-fn are_both_abbreviated(first: Str, second: Str) -> Bool {
-  terms = [Term { ..authority, short: first }, Term { key: "other", short: second, long: "other" }]
+test "a term's own short plural clashes in place of the regular one" {
+  expect not are_both_abbreviated("p.", "pp.", first_plural: "pp.")
+  expect are_both_abbreviated("CA", "CAs", first_plural: "CA")
+}
+
+test "the singular and the plural are each normalized" {
+  expect not are_both_abbreviated("E\u{301}C", "\u{c9}C", first_plural: "X")
+  expect not are_both_abbreviated("X", "\u{c9}C", first_plural: "E\u{301}C")
+}
+
+fn are_both_abbreviated(first: Str, second: Str, first_plural: Text? = none) -> Bool {
+  terms = [
+    Term { ..authority, short: first, short_plural: first_plural },
+    Term { key: "other", short: second, long: "other" },
+  ]
   pieces: List<Piece> = [mention, :reference(Reference { key: "other" })]
   render_pieces(pieces, terms, Options { min_uses: 1 }).glossary.size == 2
 }
