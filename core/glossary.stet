@@ -64,9 +64,9 @@ fn alphabetical(text: Str) -> Text {
 
 // Writes a line for each entry, with the long forms lined up.
 pub fn format(entries: [Entry]) -> Text {
-  var rows: List<List<Text>> = entries.map(entry => [entry.short, entry.long])
-
-  // Two keys may stand for the same words, and a reader doesn't see the keys.
-  rows.dedup()
+  // Two keys may stand for the same words, and a reader doesn't see the keys. Such entries needn't
+  // be next to each other, since the order ignores case.
+  wordings = Set.of(entries.map(entry => (entry.short, entry.long)))
+  rows: List<List<Text>> = wordings.map(((short, long)) => [short, long])
   unicode.format_table(rows, [:left, :left])
 }

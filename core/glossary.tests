@@ -30,3 +30,10 @@ test "two keys for the same words make one line" {
   expect format([entry, Entry { ..entry, key: "b" }]) == "EU  European Union\n"
   expect format([]) == ""
 }
+
+test "they make one line even if an entry that differs only in case sorts between them" {
+  term = Term { key: "a", short: "IoT", long: "internet of things" }
+  terms = [term, Term { ..term, key: "b", short: "IOT" }, Term { ..term, key: "c" }]
+  entries = entries_for(terms, [(0, :explained), (1, :explained), (2, :explained)])
+  expect format(entries) == "IoT  internet of things\nIOT  internet of things\n"
+}
