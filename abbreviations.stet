@@ -8,6 +8,7 @@ import ./core/english
 import ./core/errors
 import ./core/glossary
 import ./core/markup
+import ./core/mistakes
 import ./core/outline
 import ./core/parentheses
 import ./core/pieces
@@ -62,6 +63,13 @@ pub fn render(document: Str, known: [Term], options: Options = Options {}) -> Re
 // where its mark is.
 pub fn render_pieces(document: [Piece], known: [Term], options: Options = Options {}) -> Rendered
     fails Error {
+  // A document is refused if it has a mistake and only then, and the error says where one is.
+  claim succeeds == mistakes.has_no_mistake(document, known)
+  claim if fails error {
+    mistakes.is_mistake_in_term(error, known)
+      or mistakes.is_mistake_in_piece(error, document, known)
+  }
+
   mentions = outline.find_mentions(document, known)
   candidates = known.map(term => terms.candidate(term, options.min_uses))
   forms = clashes.final_forms(mentions, candidates)

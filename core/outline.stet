@@ -1,9 +1,10 @@
 // Checks a document against its terms, and finds which term and place each reference has.
 
 import ./errors { Error }
-import ./pieces { Piece, Region }
+import ./mistakes
+import ./pieces { Piece, Region, regions_around }
 import ./plan { Mention, Place }
-import ./terms { Reference, Term, has_blank, plural_of_long }
+import ./terms { Reference, Term, has_blank, is_incomplete, plural_of_long }
 
 // A region that has begun and hasn't ended. `began_at` is the position of its first piece.
 data OpenRegion { region: Region, began_at: Size, place: Place }
@@ -13,6 +14,11 @@ const unmarked = Place { outer_part: 0, part: 0, aside: none }
 
 // Returns a mention for each reference, in order.
 pub fn find_mentions(pieces: [Piece], terms: [Term]) -> List<Mention> {
+  claim succeeds == mistakes.has_no_mistake(pieces, terms)
+  claim if fails error {
+    mistakes.is_mistake_in_term(error, terms) or mistakes.is_mistake_in_piece(error, pieces, terms)
+  }
+
   claim if succeeds {
     every mention in result { mention.term < terms.size }
   }
@@ -20,6 +26,13 @@ pub fn find_mentions(pieces: [Piece], terms: [Term]) -> List<Mention> {
   positions = index_by_key(terms)
   var mentions = List<Mention>(), open = List<OpenRegion>()
   for at, piece in pieces {
+    invariant every done in 0..at { mistakes.is_valid_piece(pieces, done, terms) }
+    invariant open.size == regions_around(pieces, at).size
+    invariant every depth, each in open {
+      each.began_at == regions_around(pieces, at)[depth]
+        and pieces[each.began_at] == :begin(each.region)
+    }
+
     place = open.last()?.place else unmarked
     match piece {
       :text(_) | :verbatim(_) => {}
@@ -59,8 +72,25 @@ fn enter(outside: Place, region: Region, number: Size) -> Place {
 
 // An exact repeat of a term is accepted, since each reusable section may bring the terms it needs.
 fn index_by_key(terms: [Term]) -> Map<Text, Size> {
+  claim succeeds == mistakes.are_valid_terms(terms)
+  claim if fails error { mistakes.is_mistake_in_term(error, terms) }
+  claim if succeeds {
+    every term in terms { result.has(term.key) }
+  }
+
+  claim if succeeds {
+    every key, at in result { at < terms.size and terms[at].key == key }
+  }
+
   var positions = Map<Text, Size>()
   for at, term in terms {
+    invariant every key, first in positions { first < at and terms[first].key == key }
+    invariant every done in 0..at {
+      not is_incomplete(terms[done])
+        and positions.get(terms[done].key) is some(first)
+        and terms[first] == terms[done]
+    }
+
     if has_blank(term) { fail Error { at: :term(at), problem: :blank_term } }
     first = positions.get_or_insert(term.key, at)
     if terms[first] != term {

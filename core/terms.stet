@@ -33,7 +33,31 @@ pub data Reference {
   capitals: Capitals = :as_written,
 }
 
+spec fn is_blank(text: Str) -> Bool { unicode.trim(text).size == 0 }
+
+pub spec fn is_incomplete(term: Term) -> Bool {
+  is_blank(term.key)
+    or is_blank(term.short)
+    or is_blank(term.long)
+    or (term.short_plural is some(text) and is_blank(text))
+    or (term.long_plural is some(text) and is_blank(text))
+    or (term.short_article is some(text) and is_blank(text))
+    or (term.long_article is some(text) and is_blank(text))
+}
+
+pub spec fn has_both_articles(term: Term) -> Bool {
+  term.short_article is not none and term.long_article is not none
+}
+
+// Whether the term has all that the reference asks for, whichever form is written.
+pub spec fn can_write(term: Term, reference: Reference) -> Bool {
+  (not reference.is_plural or plural_of_long(term) is not none)
+    and (not reference.has_article or (has_both_articles(term) and not reference.is_plural))
+}
+
 pub fn has_blank(term: Term) -> Bool {
+  claim result == is_incomplete(term)
+
   fields: [Text?; 7] = [
     term.key,
     term.short,
