@@ -4,13 +4,40 @@ import ./errors { Error }
 import ./mistakes
 import ./pieces { Piece, Region, regions_around }
 import ./plan { Mention, Place }
-import ./terms { Reference, Term, has_blank, is_incomplete, plural_of_long }
+import ./reading { Use, counts_for, is_use_in, list_uses, parts_among }
+import ./terms { Reference, Term, can_write, has_blank, is_incomplete, plural_of_long }
 
 // A region that has begun and hasn't ended. `began_at` is the position of its first piece.
 data OpenRegion { region: Region, began_at: Size, place: Place }
 
 // The text outside every region. A region's own number is at least 1.
 const unmarked = Place { outer_part: 0, part: 0, aside: none }
+
+// Whether these are the numbers of the place inside those regions. A region's number is one more
+// than the position at which it begins.
+spec fn is_place_inside(place: Place, regions: [Int], parts: [Int]) -> Bool {
+  place.outer_part == (parts.first() else -1) + 1
+    and place.part == (parts.last() else -1) + 1
+    and (place.aside is none) == (regions.last() == parts.last())
+    and if place.aside is some(aside) { regions.last() == aside - 1 }
+}
+
+spec fn is_first_with_key(terms: [Term], at: Int, key: Str) -> Bool {
+  0 <= at < terms.size
+    and terms[at].key == key
+    and every earlier in 0..at { terms[earlier].key != key }
+}
+
+pub spec fn is_mention_of(mention: Mention, use: Use, terms: [Term]) -> Bool {
+  is_first_with_key(terms, mention.term, use.reference.key)
+    and can_write(terms[mention.term], use.reference)
+    and is_place_inside(mention.place, use.regions, use.parts)
+}
+
+pub spec fn are_mentions_of(mentions: [Mention], uses: [Use], terms: [Term]) -> Bool {
+  mentions.size == uses.size
+    and every n in 0..uses.size { is_mention_of(mentions[n], uses[n], terms) }
+}
 
 // Returns a mention for each reference, in order.
 pub fn find_mentions(pieces: [Piece], terms: [Term]) -> List<Mention> {
@@ -23,6 +50,10 @@ pub fn find_mentions(pieces: [Piece], terms: [Term]) -> List<Mention> {
     every mention in result { mention.term < terms.size }
   }
 
+  claim if succeeds {
+    are_mentions_of(result, list_uses(pieces, pieces.size), terms)
+  }
+
   positions = index_by_key(terms)
   var mentions = List<Mention>(), open = List<OpenRegion>()
   for at, piece in pieces {
@@ -33,7 +64,19 @@ pub fn find_mentions(pieces: [Piece], terms: [Term]) -> List<Mention> {
         and pieces[each.began_at] == :begin(each.region)
     }
 
+    invariant every depth, each in open {
+      regions = regions_around(pieces, at)[..depth + 1]
+      is_place_inside(each.place, regions, parts_among(pieces, regions))
+    }
+
+    invariant are_mentions_of(mentions, list_uses(pieces, at), terms)
+
     place = open.last()?.place else unmarked
+    prove is_place_inside(
+      place,
+      regions_around(pieces, at),
+      parts_among(pieces, regions_around(pieces, at)),
+    )
     match piece {
       :text(_) | :verbatim(_) => {}
       :reference(reference) => {
@@ -79,12 +122,12 @@ fn index_by_key(terms: [Term]) -> Map<Text, Size> {
   }
 
   claim if succeeds {
-    every key, at in result { at < terms.size and terms[at].key == key }
+    every key, at in result { is_first_with_key(terms, at, key) }
   }
 
   var positions = Map<Text, Size>()
   for at, term in terms {
-    invariant every key, first in positions { first < at and terms[first].key == key }
+    invariant every key, first in positions { first < at and is_first_with_key(terms, first, key) }
     invariant every done in 0..at {
       not is_incomplete(terms[done])
         and positions.get(terms[done].key) is some(first)
@@ -115,4 +158,29 @@ fn check_wording(reference: Reference, term: Term, at: Size) {
   if reference.has_article and (term.short_article is none or term.long_article is none) {
     fail Error { at: :piece(at), problem: :needs_articles(term.key) }
   }
+}
+
+// Comparing the numbers in two mentions is as good as comparing all the regions around them.
+pub proof fn numbers_tell_regions_apart(
+  pieces: [Piece],
+  terms: [Term],
+  a: Mention,
+  b: Mention,
+  a_use: Use,
+  b_use: Use,
+) {
+  require is_use_in(a_use, pieces), is_use_in(b_use, pieces)
+  require is_mention_of(a, a_use, terms), is_mention_of(b, b_use, terms)
+  claim (a.term == b.term) == (a_use.reference.key == b_use.reference.key)
+  claim (a.place.outer_part == b.place.outer_part) == (a_use.parts.first() == b_use.parts.first())
+  claim plan.serves(a, b) == counts_for(a_use, b_use)
+
+  reading.regions_keep_their_surroundings(pieces, a_use.at)
+  reading.regions_keep_their_surroundings(pieces, b_use.at)
+  reading.innermost_part_decides(pieces, a_use.at)
+  reading.innermost_part_decides(pieces, b_use.at)
+  prove every begin in a_use.parts { begin >= 0 }
+  prove every begin in b_use.parts { begin >= 0 }
+  prove (a.place.part == b.place.part) == (a_use.parts == b_use.parts)
+  prove (a_use.regions.last() == b_use.regions.last()) == (a_use.regions == b_use.regions)
 }

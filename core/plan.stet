@@ -29,7 +29,7 @@ fn Mention.in_main_text(self) -> Mention {
 }
 
 // Whether someone who reads `later` has also read an explanation at `earlier`.
-spec fn serves(earlier: Mention, later: Mention) -> Bool {
+pub spec fn serves(earlier: Mention, later: Mention) -> Bool {
   earlier.term == later.term
     and earlier.place.outer_part == later.place.outer_part
     and earlier.place.part == later.place.part
