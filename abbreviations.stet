@@ -3,6 +3,8 @@
 
 pub module
 
+part core/rules
+
 import ./core/clashes
 import ./core/english
 import ./core/errors
@@ -13,6 +15,7 @@ import ./core/outline
 import ./core/parentheses
 import ./core/pieces
 import ./core/plan
+import ./core/reading { Use, counts_for }
 import ./core/terms
 
 pub type Term = terms.Term
@@ -70,13 +73,30 @@ pub fn render_pieces(document: [Piece], known: [Term], options: Options = Option
       or mistakes.is_mistake_in_piece(error, document, known)
   }
 
+  spec uses = reading.list_uses(document, document.size)
+
+  claim if succeeds { answers_each_reference(uses, result.references) }
+  claim if succeeds { explains_before_abbreviating(uses, result.references) }
+  claim if succeeds {
+    gives_short_forms_one_meaning(uses, result.references, known)
+  }
+
   mentions = outline.find_mentions(document, known)
   candidates = known.map(term => terms.candidate(term, options.min_uses))
+  proof mentions_stand_for_uses(document, known, uses, mentions, candidates, options.min_uses)
   forms = clashes.final_forms(mentions, candidates)
   enclosed = parentheses.find_enclosed(document)
 
   var text = "", references = List<Written>()
   for at, piece in document {
+    invariant references.size == reading.list_uses(document, at).size
+    invariant references.size <= uses.size
+    invariant every n, written in references {
+      written.key == uses[n].reference.key and written.form == forms[n]
+    }
+
+    proof reading.earlier_uses_come_first(document, at + 1, document.size)
+
     match piece {
       :text(words) | :verbatim(words) => text.add(words)
       :reference(reference) => {

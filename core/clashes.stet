@@ -29,7 +29,7 @@ spec fn are_rivals(a: Contender, b: Contender, candidates: [Candidate]) -> Bool 
     and look_alike(candidates[a.term], candidates[b.term])
 }
 
-spec fn clash(a: Mention, b: Mention, candidates: [Candidate]) -> Bool {
+pub spec fn clash(a: Mention, b: Mention, candidates: [Candidate]) -> Bool {
   are_rivals(
     Contender { outer_part: a.place.outer_part, term: a.term },
     Contender { outer_part: b.place.outer_part, term: b.term },

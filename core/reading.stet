@@ -70,3 +70,22 @@ proof fn ends_at_last_part(pieces: [Piece], regions: [Int]) {
 
   if regions.size > 0 { ends_at_last_part(pieces, regions[..regions.size - 1]) }
 }
+
+pub proof fn earlier_uses_come_first(pieces: [Piece], count: Int, total: Int) {
+  require count <= total <= pieces.size
+  claim list_uses(pieces, count).is_prefix_of(list_uses(pieces, total))
+  decreases total - count
+
+  if count < total { earlier_uses_come_first(pieces, count, total - 1) }
+}
+
+// Whichever parts, headings and footnotes a reader skips, they can't skip an explanation and still
+// meet a reference that it counts for.
+pub proof fn explanations_cannot_be_skipped(pieces: [Piece], earlier: Use, later: Use) {
+  require is_use_in(earlier, pieces), is_use_in(later, pieces), counts_for(earlier, later)
+  claim every region in earlier.regions { later.regions.has(region) }
+
+  regions_keep_their_surroundings(pieces, earlier.at)
+  regions_keep_their_surroundings(pieces, later.at)
+  prove every begin in later.parts { later.regions.has(begin) }
+}

@@ -70,8 +70,34 @@ pub fn has_blank(term: Term) -> Bool {
   fields.any(field => field is some(text) and unicode.trim(text).is_empty())
 }
 
+// What a reader sees for the short form.
+spec fn singular_as_seen(term: Term) -> [u8] { unicode.nfc_spec(term.short) }
+
+spec fn plural_as_seen(term: Term) -> [u8] {
+  if term.short_plural is some(plural) {
+    unicode.nfc_spec(plural)
+  } else {
+    unicode.nfc_spec(term.short + "s")
+  }
+}
+
+pub spec fn share_a_short_form(a: Term, b: Term) -> Bool {
+  singular_as_seen(a) == singular_as_seen(b)
+    or singular_as_seen(a) == plural_as_seen(b)
+    or plural_as_seen(a) == singular_as_seen(b)
+    or plural_as_seen(a) == plural_as_seen(b)
+}
+
+pub spec fn is_candidate_for(candidate: Candidate, term: Term, default_min_uses: Int) -> Bool {
+  candidate.short == singular_as_seen(term)
+    and candidate.short_plural == plural_as_seen(term)
+    and candidate.min_uses == if term.min_uses is some(own) { own } else { default_min_uses }
+}
+
 // The spellings are normalized, since two encodings of "É" look the same to a reader.
 pub fn candidate(term: Term, default_min_uses: MinUses) -> Candidate {
+  claim is_candidate_for(result, term, default_min_uses)
+
   Candidate {
     short: unicode.nfc(term.short),
     short_plural: unicode.nfc(plural_of_short(term)),
