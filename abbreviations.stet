@@ -81,9 +81,23 @@ pub fn render_pieces(document: [Piece], known: [Term], options: Options = Option
     gives_short_forms_one_meaning(uses, result.references, known)
   }
 
+  claim if succeeds {
+    abbreviates_frequent_terms(uses, result.references, known, options.min_uses)
+  }
+
+  claim if succeeds {
+    lists_what_is_abbreviated(result.glossary, result.references, known)
+  }
+
   mentions = outline.find_mentions(document, known)
   candidates = known.map(term => terms.candidate(term, options.min_uses))
   proof mentions_stand_for_uses(document, known, uses, mentions, candidates, options.min_uses)
+  prove every n in 0..uses.size {
+    plan.uses_served(mentions[n], mentions[n..]) == count_served(uses, n)
+  } by {
+    counts_agree(mentions[n], mentions[n..], uses[n], uses[n..])
+  }
+
   forms = clashes.final_forms(mentions, candidates)
   enclosed = parentheses.find_enclosed(document)
 

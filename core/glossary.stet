@@ -46,7 +46,7 @@ pub fn list_entries(mentions: [Mention], forms: [Form], terms: [Term]) -> List<E
   entries.keys().sorted_by(entry => (alphabetical(entry.short), alphabetical(entry.long)))
 }
 
-spec fn is_entry_for(entry: Entry, term: Term) -> Bool {
+pub spec fn is_entry_for(entry: Entry, term: Term) -> Bool {
   entry.key == term.key and entry.short == term.short and entry.long == term.long
 }
 

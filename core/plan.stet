@@ -43,7 +43,7 @@ pub spec fn is_explained_before(mentions: [Mention], forms: [Form], at: Int) -> 
 }
 
 // How many of `mentions` an explanation at `first` would serve.
-spec fn uses_served(first: Mention, mentions: [Mention]) -> Int {
+pub spec fn uses_served(first: Mention, mentions: [Mention]) -> Int {
   mentions.count(later => serves(first, later))
 }
 

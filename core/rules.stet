@@ -40,6 +40,61 @@ spec fn gives_short_forms_one_meaning(uses: [Use], written: [Written], known: [T
   }
 }
 
+// How many references an explanation at the nth would serve, counting its own.
+spec fn count_served(uses: [Use], n: Int) -> Int {
+  if 0 <= n < uses.size { uses[n..].count(later => counts_for(uses[n], later)) } else { 0 }
+}
+
+spec fn is_worth_explaining(uses: [Use], n: Int, known: [Term], min_uses: Int) -> Bool {
+  0 <= n < uses.size and any term in known {
+    term.key == uses[n].reference.key
+      and count_served(uses, n) >= if term.min_uses is some(own) { own } else { min_uses }
+  }
+}
+
+// Rule 4.
+spec fn abbreviates_frequent_terms(
+  uses: [Use],
+  written: [Written],
+  known: [Term],
+  min_uses: Int,
+) -> Bool {
+  written.size == uses.size and every n in 0..uses.size {
+    match written[n].form {
+      :explained => is_worth_explaining(uses, n, known, min_uses)
+      :long => if is_worth_explaining(uses, n, known, min_uses) {
+        any other in 0..uses.size {
+          written[other].form != :long and are_rivals(uses[n], uses[other], known)
+        }
+      }
+      :short => true
+    }
+  }
+}
+
+// Rule 6.
+spec fn lists_what_is_abbreviated(entries: [Entry], written: [Written], known: [Term]) -> Bool {
+  has_all = every each in written {
+    if each.form != :long {
+      any entry in entries { entry.key == each.key }
+    }
+  }
+
+  has_no_others = every entry in entries {
+    any each in written { each.form != :long and each.key == entry.key }
+  }
+
+  has_right_words = every entry in entries {
+    any term in known { glossary.is_entry_for(entry, term) }
+  }
+
+  has_no_repeats = every a in 0..entries.size {
+    every b in 0..a { entries[a].key != entries[b].key }
+  }
+
+  has_all and has_no_others and has_right_words and has_no_repeats
+}
+
 // What the plan sees in two mentions is true of their references.
 proof fn mentions_stand_for_uses(
   document: [Piece],
@@ -62,5 +117,19 @@ proof fn mentions_stand_for_uses(
     }
   } by {
     outline.numbers_tell_regions_apart(document, known, mentions[a], mentions[b], uses[a], uses[b])
+  }
+}
+
+proof fn counts_agree(first: plan.Mention, mentions: [plan.Mention], first_use: Use, uses: [Use]) {
+  require mentions.size == uses.size
+  require every n in 0..uses.size {
+    plan.serves(first, mentions[n]) == counts_for(first_use, uses[n])
+  }
+
+  claim plan.uses_served(first, mentions) == uses.count(later => counts_for(first_use, later))
+
+  last = uses.size - 1
+  if last >= 0 {
+    counts_agree(first, mentions[..last], first_use, uses[..last])
   }
 }
