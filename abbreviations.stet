@@ -55,6 +55,13 @@ pub fn Rendered.glossary_text(self) -> Text { glossary.format(@glossary) }
 // Renders text that has tags such as [[api]], [[api plural]] and [[#heading]]. README.md lists
 // them.
 pub fn render(document: Str, known: [Term], options: Options = Options {}) -> Rendered fails Error {
+  // Once the tags are read, it gives the same answer as `render_pieces`, and so keeps its rules.
+  claim if succeeds { markup.parse(document) succeeds }
+  claim if markup.parse(document) returns read {
+    succeeds == mistakes.has_no_mistake(read.pieces, known)
+      and if succeeds { result == render_pieces(read.pieces, known, options) }
+  }
+
   parsed = markup.parse(document)
   render_pieces(parsed.pieces, known, options) catch error {
     :piece(index) = error.at else fail error
@@ -89,6 +96,8 @@ pub fn render_pieces(document: [Piece], known: [Term], options: Options = Option
     lists_what_is_abbreviated(result.glossary, result.references, known)
   }
 
+  claim if succeeds { result.text == assembled(document, result.references) }
+
   mentions = outline.find_mentions(document, known)
   candidates = known.map(term => terms.candidate(term, options.min_uses))
   proof mentions_stand_for_uses(document, known, uses, mentions, candidates, options.min_uses)
@@ -105,6 +114,7 @@ pub fn render_pieces(document: [Piece], known: [Term], options: Options = Option
   for at, piece in document {
     invariant references.size == reading.list_uses(document, at).size
     invariant references.size <= uses.size
+    invariant text == assembled(document[..at], references)
     invariant every n, written in references {
       written.key == uses[n].reference.key and written.form == forms[n]
     }

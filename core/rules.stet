@@ -95,6 +95,18 @@ spec fn lists_what_is_abbreviated(entries: [Entry], written: [Written], known: [
   has_all and has_no_others and has_right_words and has_no_repeats
 }
 
+// Rule 7: the author's words and the references' wordings, in order, and nothing else.
+spec fn assembled(document: [Piece], written: [Written]) -> [u8] {
+  piece = document.last() else return []
+  earlier = document[..document.size - 1]
+  match piece {
+    :text(words) | :verbatim(words) => assembled(earlier, written) + words.bytes
+    :reference(_) if written.last() is some(last) =>
+      assembled(earlier, written[..written.size - 1]) + last.text.bytes
+    else => assembled(earlier, written)
+  }
+}
+
 // What the plan sees in two mentions is true of their references.
 proof fn mentions_stand_for_uses(
   document: [Piece],
