@@ -93,6 +93,10 @@ pub fn render_pieces(document: [Piece], known: [Term], options: Options = Option
   }
 
   claim if succeeds {
+    words_each_reference(document, uses, result.references, known, options.apostrophe)
+  }
+
+  claim if succeeds {
     lists_what_is_abbreviated(result.glossary, result.references, known)
   }
 
@@ -114,6 +118,7 @@ pub fn render_pieces(document: [Piece], known: [Term], options: Options = Option
   for at, piece in document {
     invariant references.size == reading.list_uses(document, at).size
     invariant references.size <= uses.size
+    invariant words_each_reference(document, uses, references, known, options.apostrophe)
     invariant text == assembled(document[..at], references)
     invariant every n, written in references {
       written.key == uses[n].reference.key and written.form == forms[n]

@@ -28,8 +28,13 @@ pub fn possessive(noun: Str, is_plural: Bool, apostrophe: Str) -> Text {
 }
 
 pub fn with_capitals(phrase: Str, capitals: Capitals) -> Text {
+  claim if capitals == :as_written { result == phrase }
+
   var written = "", start = 0
   loop {
+    invariant start <= phrase.size
+      and if capitals == :as_written { written == phrase.bytes[..start] }
+
     end = start + (phrase[start..].find_in(word_breaks) else (phrase.size - start))
     word = phrase[start..end]
     written.add(word_with_capitals(word, capitals, start == 0, end == phrase.size))

@@ -72,6 +72,29 @@ spec fn abbreviates_frequent_terms(
   }
 }
 
+// Rule 5, and that the words are those of the form that's reported.
+spec fn words_each_reference(
+  document: [Piece],
+  uses: [Use],
+  written: [Written],
+  known: [Term],
+  apostrophe: Str,
+) -> Bool {
+  written.size <= uses.size and every n, each in written {
+    any term in known {
+      term.key == each.key
+        and terms.is_wording(
+          each.text,
+          term,
+          uses[n].reference,
+          each.form,
+          parentheses.is_enclosed(document, uses[n].at),
+          apostrophe,
+        )
+    }
+  }
+}
+
 // Rule 6.
 spec fn lists_what_is_abbreviated(entries: [Entry], written: [Written], known: [Term]) -> Bool {
   has_all = every each in written {

@@ -112,6 +112,66 @@ pub fn plural_of_long(term: Term) -> Text? {
   term.long_plural else english.regular_plural(term.long)
 }
 
+spec fn inflected(noun: [u8], is_plural: Bool, is_possessive: Bool, apostrophe: [u8]) -> [u8] {
+  if not is_possessive { return noun }
+  if is_plural and noun.last() == 's' { noun + apostrophe } else { noun + apostrophe + ['s'] }
+}
+
+spec fn short_wording(term: Term, reference: Reference, apostrophe: Str) -> [u8] {
+  plural = if term.short_plural is some(own) { own.bytes } else { term.short.bytes + ['s'] }
+  noun = if reference.is_plural { plural } else { term.short.bytes }
+  inflected(noun, reference.is_plural, reference.is_possessive, apostrophe)
+}
+
+// The long form, before its capitals are changed.
+spec fn long_wording(term: Term, reference: Reference, apostrophe: Str) -> [u8] {
+  noun = if reference.is_plural and plural_of_long(term) is some(plural) {
+    plural.bytes
+  } else {
+    term.long.bytes
+  }
+
+  is_plural = reference.is_plural or term.long_plural == term.long
+  phrase = inflected(noun, is_plural, reference.is_possessive, apostrophe)
+  if reference.has_article and term.long_article is some(article) {
+    article.bytes + [' '] + phrase
+  } else {
+    phrase
+  }
+}
+
+// Whether `text` is what the reference should become. If it asks for capitals, this covers only the
+// short form and its brackets.
+pub spec fn is_wording(
+  text: [u8],
+  term: Term,
+  reference: Reference,
+  form: Form,
+  is_in_parentheses: Bool,
+  apostrophe: Str,
+) -> Bool {
+  short = short_wording(term, reference, apostrophe)
+  long = long_wording(term, reference, apostrophe)
+  has_capitals = reference.capitals != :as_written
+  match form {
+    :long => has_capitals or text == long
+    :short if reference.has_article and term.short_article is some(article) =>
+      is_joined(text, article, [' '] + short, has_capitals)
+    :short => text == short
+    :explained if is_in_parentheses or short.has('(') =>
+      is_joined(text, long, " [".bytes + short + [']'], has_capitals)
+    :explained => is_joined(text, long, " (".bytes + short + [')'], has_capitals)
+  }
+}
+
+spec fn is_joined(text: [u8], start: [u8], ending: [u8], may_start_differ: Bool) -> Bool {
+  if may_start_differ {
+    text.size >= ending.size and text[text.size - ending.size..] == ending
+  } else {
+    text == start + ending
+  }
+}
+
 // Writes a reference to the term, which has to have the plural or the articles that it asks for.
 pub fn write(
   term: Term,
@@ -120,6 +180,9 @@ pub fn write(
   is_in_parentheses: Bool,
   apostrophe: Str,
 ) -> Text {
+  proved require can_write(term, reference)
+  claim is_wording(result, term, reference, form, is_in_parentheses, apostrophe)
+
   match form {
     :long => write_long(term, reference, apostrophe)
     :short if reference.has_article => {
@@ -140,6 +203,9 @@ fn explanation(long: Str, short: Str, is_in_parentheses: Bool) -> Text {
 }
 
 fn write_long(term: Term, reference: Reference, apostrophe: Str) -> Text {
+  proved require can_write(term, reference)
+  claim if reference.capitals == :as_written { result == long_wording(term, reference, apostrophe) }
+
   var phrase = term.long
   if reference.is_plural {
     phrase = plural_of_long(term) else panic("the reference was checked")
@@ -160,6 +226,8 @@ fn write_long(term: Term, reference: Reference, apostrophe: Str) -> Text {
 }
 
 fn write_short(term: Term, reference: Reference, apostrophe: Str) -> Text {
+  claim result == short_wording(term, reference, apostrophe)
+
   word = if reference.is_plural { plural_of_short(term) } else { term.short }
   if reference.is_possessive {
     english.possessive(word, reference.is_plural, apostrophe)
