@@ -3,6 +3,10 @@
 
 pub module
 
+// No document, terms or options can crash or hang the program that imports this.
+must not panic
+must terminate
+
 part core/rules
 
 import ./core/clashes

@@ -90,6 +90,7 @@ fn rank_contenders(mentions: [Mention], draft: [Form]) -> List<Contender> {
       if draft[done] != :long { uses.has(contender_of(mentions[done])) }
     }
 
+    invariant every _, count in uses { count > 0 }
     invariant every contender, _ in uses {
       any done in 0..at {
         draft[done] != :long and contender_of(mentions[done]) == contender
@@ -104,7 +105,7 @@ fn rank_contenders(mentions: [Mention], draft: [Form]) -> List<Contender> {
 
 // Goes down the ranking, and gives each contender its spellings if both are still free.
 fn award_short_forms(ranking: [Contender], candidates: [Candidate]) -> Set<Contender> {
-  require every contender in ranking { contender.term < candidates.size }
+  proved require every contender in ranking { contender.term < candidates.size }
   claim every winner in result { ranking.has(winner) }
   claim every a in result {
     every b in result { not are_rivals(a, b, candidates) }

@@ -13,9 +13,22 @@ const verbatim_end = "[[/verbatim]]"
 // What's left of the markup. `line` is the line that it starts on.
 data Reader { rest: Str, line: Size = 1, is_at_line_start: Bool = true }
 
+// Each line that's left takes a byte. Reading never raises this, so `line` can't overflow.
+spec fn Reader.last_line_at_most(self) -> Int { @line + @rest.size }
+
+// Whether there are `size` bytes left, and they end with a whole character.
+spec fn Reader.can_read(self, size: Int) -> Bool {
+  0 <= size <= @rest.size
+    and not is_continuation_byte(@rest, size)
+    and @last_line_at_most() <= 1 << 56
+}
+
 pub fn parse(markup: Str) -> Parsed {
+  claim if succeeds { result.lines.size == result.pieces.size }
+
   var reader = Reader { rest: markup }, pieces = List<Piece>(), lines = List<Size>()
   while not reader.rest.is_empty() {
+    invariant reader.last_line_at_most() <= markup.size + 1
     decreases reader.rest.size
 
     lines.push(reader.line)
@@ -26,6 +39,8 @@ pub fn parse(markup: Str) -> Parsed {
 }
 
 fn Reader.read_piece(edit self) -> Piece {
+  proved require @can_read(0) and not @rest.is_empty()
+  claim @last_line_at_most() <= (old self).last_line_at_most()
   claim if succeeds { @rest.size < old @rest.size }
 
   text_size = find_tag(@rest) else @rest.size
@@ -63,6 +78,9 @@ fn find_tag(text: Str) -> Size? {
 
 // Returns the tag with its brackets, or none if another tag or the end of the text comes first.
 fn tag_at_start(text: Str) -> Str? {
+  proved require text.starts_with("[[")
+  claim if result is some(tag) { 4 <= tag.size <= text.size and text[tag.size - 1] == ']' }
+
   close = try text.find_bytes("]]")
   if text[2..close].contains("[[") { none } else { text[..close + 2] }
 }
@@ -99,6 +117,9 @@ table capitals_named(word: Str) -> Capitals? {
 }
 
 fn Reader.read(edit self, size: Size) -> Text {
+  proved require @can_read(size)
+  claim @last_line_at_most() <= (old self).last_line_at_most()
+
   text = copy @rest[..size]
   @rest = @rest[size..]
   @line += text.count("\n")
@@ -108,6 +129,9 @@ fn Reader.read(edit self, size: Size) -> Text {
 
 // A mark that has a line to itself takes the line with it, and leaves no blank one in the text.
 fn Reader.skip_mark(edit self, size: Size) {
+  proved require @can_read(size)
+  claim @last_line_at_most() <= (old self).last_line_at_most()
+
   began_line = @is_at_line_start
   _ = @read(size)
   if began_line and @rest.starts_with("\n") {
