@@ -76,6 +76,12 @@ test "text without a tag is returned as it is" (text: Text) {
   if not text.contains("[[") { expect text_of(text) == text }
 }
 
+test "verbatim text is returned as it is" (text: Text) {
+  if not text.contains("[[/verbatim]]") {
+    expect text_of("<[[#verbatim]]{text}[[/verbatim]]>") == "<{text}>"
+  }
+}
+
 table Fragment   | markup: Str {
   open           | "["
   close          | "]"

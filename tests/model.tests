@@ -324,3 +324,32 @@ test "pieces and tags both give the model's text, glossary and references" (seed
     expect abbreviations.render(pieces.map(as_markup).join(""), terms, options) == expected
   }
 }
+
+const mistakes: List<(Text, abbreviations.Problem)> = [
+  ("[[nobody]]", :unknown_term("nobody")),
+  ("[[cas article]]", :needs_articles("cas")),
+  ("[[ca plural\narticle]]", :article_on_plural),
+  ("[[ca\n[[ca]]", :unclosed_tag),
+  ("[[\n]]", :empty_tag),
+  ("[[ca Plural]]", :unknown_request("Plural")),
+  ("[[ca upper capital]]", :conflicting_capitals),
+  ("[[/verbatim]]", :unknown_mark("/verbatim")),
+  ("[[#heading]][[/footnote]]", :unexpected_end(:footnote)),
+]
+
+test "a mistake anywhere in a document is reported at its line" (seed: u32) {
+  var rng = random.new(seed)
+  tags = random_document(edit rng).map(as_markup)
+  terms = samples.map(sample => sample.term)
+  for (mistake, problem) in mistakes {
+    at = rng.below(tags.size + 1)
+    start = tags[..at].join("")
+    expected = abbreviations.Error { at: :line(start.count("\n") + 1), problem }
+    expect refusal(start + mistake + tags[at..].join(""), terms) == expected
+  }
+}
+
+fn refusal(markup: Str, terms: [Term]) -> abbreviations.Error? {
+  _ = abbreviations.render(markup, terms) catch error { return error }
+  none
+}
