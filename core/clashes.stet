@@ -47,6 +47,11 @@ pub fn final_forms(mentions: [Mention], candidates: [Candidate]) -> List<Form> {
     if result[at] == :short { plan.is_explained_before(mentions, result, at) }
   }
 
+  // Nor does it spell out a term that has been explained.
+  claim every at in 0..mentions.size {
+    if plan.is_explained_before(mentions, result, at) { result[at] == :short }
+  }
+
   // Two terms that look alike are never both abbreviated in one part.
   claim every a in 0..mentions.size {
     every b in 0..mentions.size {

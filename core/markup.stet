@@ -28,6 +28,7 @@ pub fn parse(markup: Str) -> Parsed {
 
   var reader = Reader { rest: markup }, pieces = List<Piece>(), lines = List<Size>()
   while not reader.rest.is_empty() {
+    // The count of lines stays within the size of the markup.
     invariant reader.last_line_at_most() <= markup.size + 1
     decreases reader.rest.size
 

@@ -175,12 +175,9 @@ pub proof fn numbers_tell_regions_apart(
   claim (a.place.outer_part == b.place.outer_part) == (a_use.parts.first() == b_use.parts.first())
   claim plan.serves(a, b) == counts_for(a_use, b_use)
 
+  // For each of the two, the innermost region or part decides all those around it.
   reading.regions_keep_their_surroundings(pieces, a_use.at)
   reading.regions_keep_their_surroundings(pieces, b_use.at)
   reading.innermost_part_decides(pieces, a_use.at)
   reading.innermost_part_decides(pieces, b_use.at)
-  prove every begin in a_use.parts { begin >= 0 }
-  prove every begin in b_use.parts { begin >= 0 }
-  prove (a.place.part == b.place.part) == (a_use.parts == b_use.parts)
-  prove (a_use.regions.last() == b_use.regions.last()) == (a_use.regions == b_use.regions)
 }

@@ -95,16 +95,10 @@ fn find_reaches(pieces: [Piece]) -> List<Size> {
   // The pieces that hold each unclosed "(" of this region, and the same for the regions around it.
   var unclosed = List<Int>(), outer_regions = List<List<Int>>()
   for at, piece in pieces {
-    invariant reaches.size == pieces.size
     invariant unclosed == unclosed_before(pieces, at)
     invariant outer_regions.size == regions_around(pieces, at).size
     invariant every depth, begin in regions_around(pieces, at) {
       outer_regions[depth] == unclosed_before(pieces, begin)
-    }
-
-    invariant every from, reach in reaches { reach == 0 or hold_a_pair(pieces, from, reach) }
-    invariant every from, reach in reaches {
-      every to in reach + 1..at { not hold_a_pair(pieces, from, to) }
     }
 
     match piece {
@@ -129,11 +123,6 @@ fn pair_up(edit unclosed: List<Int>, edit reaches: List<Size>, words: [u8], at: 
 
   for offset, byte in words {
     invariant unclosed == unclosed_after(old unclosed, words[..offset], at)
-    invariant reaches.size == old reaches.size
-    invariant every from, reach in reaches {
-      reach
-        == if closes(old unclosed, words[..offset], from, at) { at } else { (old reaches)[from] }
-    }
 
     if byte == '(' { unclosed.push(at) }
     if byte == ')' and unclosed.pop() is some(opened_at) { reaches[opened_at] = at }

@@ -86,6 +86,4 @@ pub proof fn explanations_cannot_be_skipped(pieces: [Piece], earlier: Use, later
   claim every region in earlier.regions { later.regions.has(region) }
 
   regions_keep_their_surroundings(pieces, earlier.at)
-  regions_keep_their_surroundings(pieces, later.at)
-  prove every begin in later.parts { later.regions.has(begin) }
 }
