@@ -4,6 +4,7 @@
 - **Does a standalone part inside another belong to it?** We take the safer answer for each rule. The two share no explanations, in either direction, but they do share short forms: "PC" has one meaning in a chapter and all of its boxes. The text outside every marked part is a part of its own, which contains none of them. To give a short form one meaning in a whole document, mark the whole document as standalone.
 - **Does an explanation in one heading or footnote count for another?** We say no, since a reader may skip any of them.
 - **What about an abbreviation that's typed as plain text,** or inside another term's long form, as in "messenger RNA"? The rules cover references only. The package never searches or rewrites an author's own words.
+- **Should short forms clash if they're only nearly the same?** We say no. "µm" with a micro sign differs from "μm" with a Greek letter, "PC " differs from "PC", and a short form "CA's" doesn't clash with the possessive of "CA".
 
 ## Rules that must always hold
 1. I never meet an abbreviation before it has been explained in the part that I'm reading.

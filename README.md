@@ -65,11 +65,22 @@ Everything but the tags is copied as it is, so the text can be Markdown, HTML, L
 | `Error` | What both calls fail with. It has the `problem` and the line, piece or term that it's `at`, and prints as `line 3: no term has the key "CA"`. |
 
 ## What's proved
-Given the term, part, and heading or footnote of each reference, the forms that are chosen are proved to obey these rules:
-- A short form stands alone only after its explanation in the same part.
-- That explanation is in the main text, or in the very same heading or footnote.
-- Two terms with the same short form, singular or plural, are never both abbreviated in one part.
-- A term is explained wherever the first two rules of "How forms are chosen" say, and is short from then on, unless a term with the same short form is abbreviated in that part.
-- The glossary has an entry for each abbreviated term, once, and no others.
+These hold for every document, list of terms and options that `render_pieces` is given. `render` is proved to give the same result for the pieces that it reads from its tags. core/rules.stet and core/mistakes.stet have the exact statements.
+- A reference is short exactly when an earlier one in the same part explained its term, either in the main text or in the very same heading or footnote. So a reader who skips any region never loses an explanation that they need.
+- Two terms with the same short form are never both abbreviated in one part. That covers singulars, plurals and a term's own `short_plural`, each after Unicode normalization (NFC).
+- A term is explained just where the first two rules of "How forms are chosen" say, unless a term with the same short form is abbreviated in that part.
+- An explanation takes square brackets exactly when it's inside a pair of the author's parentheses, or its short form has a "(".
+- Each reference is worded in the form that's reported for it, with the possessive, article and short plural that it asks for. If it asks for capitals, only its short form and brackets are proved.
+- The glossary has an entry for each abbreviated term, once, with that term's words, and no others.
+- The text is the author's pieces, byte for byte, and the references' wordings, in order, with nothing added.
+- A document is refused exactly when a term has a blank field, a key is given to terms that differ, a reference names no term, asks for an article on a plural or needs a plural or articles that its term lacks, or the regions don't nest. The error from `render_pieces` names a term or piece that really has that problem.
 
-The rest is only tested: reading the tags, finding each reference's term and regions, working out plurals and normalizing short forms before they're compared, the wording and brackets in the finished text, which term wins a short form, and the glossary's order and layout. Random documents are compared with a slow model, and their finished text is read back to check the rules. test/large.stet renders a million references, which takes about a second and 500 MB. The package isn't proved free of panics, and its remaining indexes are checked at run time.
+No call panics or loops forever, including `render` on any text, though one can still run out of memory. To rely on that, write `claim never panics` in your function that calls the package. A `must not panic` line in your own file is still refused, because that check doesn't use all of a package's claims. A `min_uses` below 1 breaks its type, and so panics in your own code, before the call. Check a number from outside with `MinUses.of(n)`.
+
+## What's only tested
+- Reading tags into pieces, with the mistakes in tags, and the line that an error is at.
+- A long form's plural, whether it has one, and capitals.
+- Which of two terms wins a short form.
+- The glossary's order, and `glossary_text()`.
+
+Random documents with every kind of piece, request and parenthesis are compared with a slow model, both as pieces and as tags, and then have mistakes planted in them. Simpler ones have their finished text read back to check the rules. test/large.stet renders a million references, which takes about a second and 500 MB. Most error messages' wording has no test.

@@ -84,6 +84,7 @@ pub fn render_pieces(document: [Piece], known: [Term], options: Options = Option
       or mistakes.is_mistake_in_piece(error, document, known)
   }
 
+  // core/rules.stet defines the rules that follow.
   spec uses = reading.list_uses(document, document.size)
 
   claim if succeeds { answers_each_reference(uses, result.references) }
