@@ -33,6 +33,11 @@ test "a verbatim parenthesis doesn't count" {
     == "( certificate authority (CA) ) CA"
 }
 
+test "verbatim text ends at a mark that has spaces in it, like any other region" {
+  expect text_of("[[ #verbatim ]]a[[ /verbatim ]] [[ca]] [[#verbatim]]b[[/verbatim]]")
+    == "a certificate authority b"
+}
+
 test "a mark on a line of its own leaves no blank line" {
   expect text_of("[[#standalone]]\na\n[[/standalone]]\r\nb") == "a\nb"
   expect text_of("a\n[[#verbatim]]\n[[\n[[/verbatim]]\nb") == "a\n[[\nb"
