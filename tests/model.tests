@@ -100,6 +100,11 @@ const phrases: List<Text> = [
   "",
 ]
 
+// None of these ends a verbatim region.
+const tags_as_text: List<Text> = [
+  "", "[[ca]]", "[[", "[[/verbatim", "[/verbatim]]", "[[/ verbatim]]", "[[/verbatim x]]",
+]
+
 fn pick<T: Copy>(edit rng: random.Rng, choices: [T]) -> T { choices[rng.below(choices.size)] }
 
 fn random_reference(edit rng: random.Rng, term: Term) -> Reference {
@@ -124,7 +129,7 @@ fn random_pieces(edit rng: random.Rng, terms: [Term], depth: Int) -> List<Piece>
         pieces.push(:end(region))
       }
       2..=4 => pieces.push(:text(pick(edit rng, phrases)))
-      5 => pieces.push(:verbatim(pick(edit rng, phrases) + pick(edit rng, ["", "[[ca]]"])))
+      5 => pieces.push(:verbatim(pick(edit rng, phrases) + pick(edit rng, tags_as_text)))
       else => {
         term = pick(edit rng, terms)
         pieces.push(:reference(random_reference(edit rng, term)))
@@ -293,18 +298,24 @@ fn model(pieces: [Piece], options: Options) -> Rendered {
   Rendered { text, glossary, references }
 }
 
-fn as_markup(piece: Piece) -> Text {
+// Any tag may have space inside its brackets.
+fn as_tag(edit rng: random.Rng, content: Str) -> Text {
+  spaces: List<Text> = ["", "", " ", "\t ", "\r\n"]
+  "[[{pick(edit rng, spaces)}{content}{pick(edit rng, spaces)}]]"
+}
+
+fn as_markup(edit rng: random.Rng, piece: Piece) -> Text {
   match piece {
     :text(words) => words
-    :verbatim(words) => "[[#verbatim]]{words}[[/verbatim]]"
-    :begin(region) => "[[#{region.name}]]"
-    :end(region) => "[[/{region.name}]]"
+    :verbatim(words) => as_tag(edit rng, "#verbatim") + words + as_tag(edit rng, "/verbatim")
+    :begin(region) => as_tag(edit rng, "#{region.name}")
+    :end(region) => as_tag(edit rng, "/{region.name}")
     :reference(reference) => {
       var tag = reference.key + ["", " capital", " title", " upper"][Int(reference.capitals)]
       if reference.is_plural { tag += " plural" }
       if reference.is_possessive { tag += " possessive" }
       if reference.has_article { tag += " article" }
-      "[[{tag}]]"
+      as_tag(edit rng, tag)
     }
   }
 }
@@ -321,7 +332,8 @@ test "pieces and tags both give the model's text, glossary and references" (seed
 
     expected = model(pieces, options)
     expect abbreviations.render_pieces(pieces, terms, options) == expected
-    expect abbreviations.render(pieces.map(as_markup).join(""), terms, options) == expected
+    markup = pieces.map(piece => as_markup(edit rng, piece)).join("")
+    expect abbreviations.render(markup, terms, options) == expected
   }
 }
 
@@ -339,7 +351,7 @@ const mistakes: List<(Text, abbreviations.Problem)> = [
 
 test "a mistake anywhere in a document is reported at its line" (seed: u32) {
   var rng = random.new(seed)
-  tags = random_document(edit rng).map(as_markup)
+  tags = random_document(edit rng).map(piece => as_markup(edit rng, piece))
   terms = samples.map(sample => sample.term)
   for (mistake, problem) in mistakes {
     at = rng.below(tags.size + 1)
