@@ -8,7 +8,7 @@ import ./terms { Reference }
 // `lines` has the line on which each piece starts.
 pub data Parsed { pieces: List<Piece>, lines: List<Size> }
 
-const verbatim_end = "[[/verbatim]]"
+const verbatim_end = "/verbatim"
 
 // What's left of the markup. `line` is the line that it starts on.
 data Reader { rest: Str, line: Size = 1, is_at_line_start: Bool = true }
@@ -59,10 +59,10 @@ fn Reader.read_piece(edit self) -> Piece {
 
   @skip_mark(tag.size)
   if name == "#verbatim" {
-    size = @rest.find_bytes(verbatim_end)
+    (start, end) = find_verbatim_end(@rest)
       else fail Error { at: :line(line), problem: :unclosed_verbatim }
-    words = @read(size)
-    @skip_mark(verbatim_end.size)
+    words = @read(start)
+    @skip_mark(end - start)
     return :verbatim(words)
   }
 
@@ -84,6 +84,26 @@ fn tag_at_start(text: Str) -> Str? {
 
   close = try text.find_bytes("]]")
   if text[2..close].contains("[[") { none } else { text[..close + 2] }
+}
+
+// Returns where the first [[/verbatim]] starts and ends. Like any tag, it may have spaces in it.
+fn find_verbatim_end(text: Str) -> (Size, Size)? {
+  claim if result is some((start, end)) {
+    start < end <= text.size and text[start] == '[' and text[end - 1] == ']'
+  }
+
+  var searched = 0
+  loop {
+    decreases text.size - searched
+
+    name_start = searched + try text.bytes[searched..].find_bytes(verbatim_end)
+    searched = name_start + verbatim_end.size
+    before = text.bytes[..name_start].trim_end()
+    after = text.bytes[searched..].trim_start()
+    if before.ends_with("[[") and after.starts_with("]]") {
+      return (before.size - 2, text.size - after.size + 2)
+    }
+  }
 }
 
 fn parse_reference(tag: Str) -> Reference fails Problem {

@@ -82,7 +82,8 @@ test "text without a tag is returned as it is" (text: Text) {
 }
 
 test "verbatim text is returned as it is" (text: Text) {
-  if not text.contains("[[/verbatim]]") {
+  squeezed = text.words().list().join(" ").replace("[[ ", "[[").replace(" ]]", "]]")
+  if not squeezed.contains("[[/verbatim]]") {
     expect text_of("<[[#verbatim]]{text}[[/verbatim]]>") == "<{text}>"
   }
 }
