@@ -9,6 +9,9 @@ test regular_plural {
   "point-of-sale terminal"       => "point-of-sale terminals"
   "y"                            => "ys"
   "point of sale"                => none
+  "Proof Of Concept"             => none
+  "proof-of-concept"             => none
+  "person under investigation"   => none
 }
 
 test possessive {
