@@ -21,7 +21,7 @@
 - A short form that has two meanings in separate parts gets two glossary entries. Two keys with the same wording get two entries, but one line of `glossary_text()`.
 - The glossary is sorted by short form and then long form, ignoring case and accents.
 - A plural or a possessive applies to both halves of an explanation: "certificate authority's (CA's)".
-- A short form's plural adds "s", and a long form's gives its last word a regular English ending. If the long form has a preposition, as in "point of sale", a plural reference is refused until the term has a `long_plural`.
+- A short form's plural adds "s", and a long form's gives its last word a regular English ending. If a common preposition follows the long form's first word, in any case, a plural reference is refused until the term has a `long_plural`. That goes for "point of sale" and "proof-of-concept", but not "point-of-sale terminal", "plug-in" or "in vitro test".
 - A possessive adds "'s", or just "'" to a plural that ends in "s". A long form that equals its `long_plural`, such as "United Nations", counts as a plural.
 - `capital` and `title` leave alone a word that already has a capital, such as "pH". `title` leaves minor words such as "of" in lower case, unless they're first or last. A lone Greek letter never changes case.
 - An article counts as the reference's first word for capitals. It's refused on a plural, and for a term that doesn't give both articles.

@@ -5,19 +5,46 @@ import unicode
 // Which letters of a long form are made capitals: none, the first, those that a title has, or all.
 pub type Capitals = as_written | sentence | title | upper
 
-const prepositions: List<Text> = ["at", "by", "for", "from", "in", "of", "on", "per", "to", "with"]
-const other_minor_words: List<Text> = ["a", "an", "and", "as", "but", "nor", "or", "the"]
+const prepositions: List<Text> = [
+  "about", "above", "across", "after", "against", "along", "among", "around", "as", "at", "before",
+  "behind", "below", "beneath", "between", "beyond", "by", "during", "for", "from", "in", "inside",
+  "into", "near", "of", "on", "onto", "outside", "over", "per", "through", "to", "toward",
+  "towards", "under", "until", "upon", "versus", "via", "with", "within", "without",
+]
+
+// The words that a title leaves in lower case.
+const minor_words: List<Text> = [
+  "a", "an", "and", "as", "at", "but", "by", "for", "from", "in", "nor", "of", "on", "or", "per",
+  "the", "to", "with",
+]
+
 const word_breaks = ascii_set(" -")
 
-// Returns the phrase with a regular plural ending. Returns none if it has a preposition, since its
-// noun could then be anywhere: compare "points of sale" with "point of sale terminals".
+// Returns the phrase with a regular plural ending, or none if that might miss its noun.
 pub fn regular_plural(phrase: Str) -> Text? {
-  if phrase.words().any(word => prepositions.has(word)) { return none }
+  if may_end_in_an_object(phrase) { return none }
   if phrase.strip_suffix("sis") is some(stem) { return "{stem}ses" }
   if ["s", "x", "z", "ch", "sh"].any(ending => phrase.ends_with(ending)) { return "{phrase}es" }
   if phrase.strip_suffix("y") is some(stem) and ends_in_consonant(stem) { return "{stem}ies" }
   "{phrase}s"
 }
+
+// With a preposition after the first word, the noun could be anywhere: compare "points of sale"
+// with "point of sale terminals". Hyphens settle that, except in the middle of the last word, as in
+// "proofs-of-concept".
+fn may_end_in_an_object(phrase: Str) -> Bool {
+  words = unicode.words(phrase)
+  last = words.last() else return false
+  parts = unicode.split_where(last, is_dash)
+  words[1..].any(is_preposition)
+    or (parts.size > 2 and parts[1..parts.size - 1].any(is_preposition))
+}
+
+fn is_preposition(word: Str) -> Bool {
+  prepositions.has(unicode.trim_where(word, unicode.is_punctuation_or_symbol).lower_ascii())
+}
+
+fn is_dash(c: Char) -> Bool { unicode.category(c) == :dash_punctuation }
 
 fn ends_in_consonant(text: Str) -> Bool {
   text.bytes.last() is some(last) and last.is_letter() and not "aeiou".has(last.lower_ascii())
@@ -50,13 +77,11 @@ fn word_with_capitals(word: Str, capitals: Capitals, is_first: Bool, is_last: Bo
 
   match capitals {
     :sentence if is_first => with_initial(word)
-    :title if is_first or is_last or not is_minor(word) => with_initial(word)
+    :title if is_first or is_last or not minor_words.has(word) => with_initial(word)
     :upper => unicode.upper(word)
     :as_written | :sentence | :title => word
   }
 }
-
-fn is_minor(word: Str) -> Bool { prepositions.has(word) or other_minor_words.has(word) }
 
 // As a capital, the α of "α-fetoprotein" would read as a Latin A.
 fn is_greek_symbol(word: Str) -> Bool {
