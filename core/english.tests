@@ -36,6 +36,12 @@ test with_capitals {
   "", :title                        => ""
 }
 
+test "a no-break space and a dash end a word" {
+  expect with_capitals("vitamin\u{a0}D receptor", :sentence) == "Vitamin\u{a0}D receptor"
+  expect with_capitals("gas chromatography–mass spectrometry", :title)
+    == "Gas Chromatography–Mass Spectrometry"
+}
+
 test "capitals change nothing but the case of letters" (phrase: Text, capitals: Capitals) {
   expect with_capitals(phrase, :as_written) == phrase
   expect unicode.upper(with_capitals(phrase, capitals)) == unicode.upper(phrase)
