@@ -42,6 +42,25 @@ test "a no-break space and a dash end a word" {
     == "Gas Chromatography–Mass Spectrometry"
 }
 
+test "words get the same capitals whatever space or dash is between them" {
+  gap = each(
+    " ",
+    "\t",
+    "\n",
+    "\u{a0}",
+    "\u{2009}",
+    "\u{202f}",
+    "-",
+    "\u{2010}",
+    "\u{2011}",
+    "–",
+    "—",
+  )
+  phrase = ["rate", "of", "pH", "change"].join(gap)
+  expect with_capitals(phrase, :sentence) == ["Rate", "of", "pH", "change"].join(gap)
+  expect with_capitals(phrase, :title) == ["Rate", "of", "pH", "Change"].join(gap)
+}
+
 test "capitals change nothing but the case of letters" (phrase: Text, capitals: Capitals) {
   expect with_capitals(phrase, :as_written) == phrase
   expect unicode.upper(with_capitals(phrase, capitals)) == unicode.upper(phrase)
