@@ -18,8 +18,6 @@ const minor_words: List<Text> = [
   "the", "to", "with",
 ]
 
-const word_breaks = ascii_set(" -")
-
 // Returns the phrase with a regular plural ending, or none if that might miss its noun.
 pub fn regular_plural(phrase: Str) -> Text? {
   if may_end_in_an_object(phrase) { return none }
@@ -57,19 +55,20 @@ pub fn possessive(noun: Str, is_plural: Bool, apostrophe: Str) -> Text {
 pub fn with_capitals(phrase: Str, capitals: Capitals) -> Text {
   claim if capitals == :as_written { result == phrase }
 
-  var written = "", start = 0
-  loop {
-    invariant start <= phrase.size
-      and if capitals == :as_written { written == phrase.bytes[..start] }
+  if capitals == :as_written { return phrase }
 
-    end = start + (phrase[start..].find_in(word_breaks) else (phrase.size - start))
-    word = phrase[start..end]
-    written.add(word_with_capitals(word, capitals, start == 0, end == phrase.size))
-    if end == phrase.size { return written }
-
-    written.add(phrase[end..end + 1])
-    start = end + 1
+  var written = "", word = ""
+  for c in phrase.chars {
+    if c.is_space() or is_dash(c) {
+      written.add(word_with_capitals(word, capitals, written.is_empty(), false))
+      written.push_char(c)
+      word.clear()
+    } else {
+      word.push_char(c)
+    }
   }
+
+  written + word_with_capitals(word, capitals, written.is_empty(), true)
 }
 
 fn word_with_capitals(word: Str, capitals: Capitals, is_first: Bool, is_last: Bool) -> Text {
