@@ -22,18 +22,21 @@ test possessive {
 }
 
 test with_capitals {
-  "quality of service", :as_written => "quality of service"
-  "quality of service", :sentence   => "Quality of service"
-  "quality of service", :title      => "Quality of Service"
-  "quality of service", :upper      => "QUALITY OF SERVICE"
-  "in-flight sign-on", :title       => "In-Flight Sign-On"
-  "école normale", :sentence        => "École normale"
-  "*in vitro* test", :sentence      => "*In vitro* test"
-  "pH meter", :title                => "pH Meter"
-  "3d printer", :sentence           => "3d printer"
-  "α-fetoprotein", :title           => "α-Fetoprotein"
-  "α-fetoprotein", :upper           => "α-FETOPROTEIN"
-  "", :title                        => ""
+  "quality of service", :as_written   => "quality of service"
+  "quality of service", :sentence     => "Quality of service"
+  "quality of service", :title        => "Quality of Service"
+  "quality of service", :upper        => "QUALITY OF SERVICE"
+  "in-flight sign-on", :title         => "In-Flight Sign-On"
+  "école normale", :sentence          => "École normale"
+  "*in vitro* test", :sentence        => "*In vitro* test"
+  "pH meter", :title                  => "pH Meter"
+  "3d printer", :sentence             => "3d printer"
+  "α-fetoprotein", :title             => "α-Fetoprotein"
+  "α-fetoprotein", :upper             => "α-FETOPROTEIN"
+  "β2-adrenergic receptor", :sentence => "β2-adrenergic receptor"
+  "\u{b5}-opioid receptor", :title    => "\u{b5}-Opioid Receptor"
+  "nuclear factor κB", :upper         => "NUCLEAR FACTOR κB"
+  "", :title                          => ""
 }
 
 test "a no-break space and a dash end a word" {
