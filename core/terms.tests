@@ -21,6 +21,31 @@ test "capitals leave the short form alone" {
     == ["MICRO RNA'S", "MICRO RNA'S (miRNA's)", "miRNA's"]
 }
 
+test "a lone Greek letter keeps its case, wherever it is and whatever is asked for" {
+  symbol = each("α", "ω", "ϵ", "α\u{302}", "\u{b5}")
+  reference = Reference {
+    key: "ca",
+    is_plural: each(false, true),
+    is_possessive: each(false, true),
+    capitals: each(Capitals.all),
+  }
+
+  for before in ["", "5", "(", "factor ", "x", "β,"] {
+    for after in ["", "2", ")", "-blocker", "B", "m", ",β"] {
+      term = Term { ..authority, long: before + symbol + after }
+      expect write(term, reference, :long, false, "'").contains(symbol)
+    }
+  }
+}
+
+test "a Greek word takes capitals like any other" {
+  term = Term { ..authority, long: "α\u{301}λφα και ωμέγα" }
+  expect write(term, Reference { key: "ca", capitals: :title }, :long, false, "'")
+    == "Α\u{301}λφα Και Ωμέγα"
+  expect write(term, Reference { key: "ca", capitals: :upper }, :long, false, "'")
+    == "Α\u{301}ΛΦΑ ΚΑΙ ΩΜΈΓΑ"
+}
+
 test "a term's own plurals replace the regular ones" {
   term = Term {
     key: "df",
