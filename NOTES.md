@@ -23,7 +23,7 @@
 - A plural or a possessive applies to both halves of an explanation: "certificate authority's (CA's)".
 - A short form's plural adds "s", and a long form's gives its last word a regular English ending. If a common preposition follows the long form's first word, in any case, a plural reference is refused until the term has a `long_plural`. That goes for "point of sale" and "proof-of-concept", but not "point-of-sale terminal", "plug-in" or "in vitro test".
 - A possessive adds "'s", or just "'" to a plural that ends in "s". A long form that equals its `long_plural`, such as "United Nations", counts as a plural.
-- `capital` and `title` leave alone a word that already has a capital, such as "pH". `title` leaves minor words such as "of" in lower case, unless they're first or last. A lone Greek letter never changes case.
+- `capital` and `title` leave alone a word that already has a capital, such as "pH". `title` leaves minor words such as "of" in lower case, unless they're first or last. A word ends at any space or dash. A micro sign or Greek letter with no other beside it, as in "β2" or "κB", never changes case.
 - An article counts as the reference's first word for capitals. It's refused on a plural, and for a term that doesn't give both articles.
 - Only a matched pair of parentheses in one region counts, and it covers any regions inside it. A short form that has parentheses is explained in square brackets. Parentheses that the author nests, or that are part of a term's own wording, stay as they are.
 - A term may be listed twice if both copies are identical. A blank key or wording is refused.

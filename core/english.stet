@@ -72,19 +72,37 @@ pub fn with_capitals(phrase: Str, capitals: Capitals) -> Text {
 }
 
 fn word_with_capitals(word: Str, capitals: Capitals, is_first: Bool, is_last: Bool) -> Text {
-  if is_greek_symbol(word) { return word }
-
   match capitals {
     :sentence if is_first => with_initial(word)
     :title if is_first or is_last or not minor_words.has(word) => with_initial(word)
-    :upper => unicode.upper(word)
+    :upper => in_upper_case(word)
     :as_written | :sentence | :title => word
   }
 }
 
-// As a capital, the α of "α-fetoprotein" would read as a Latin A.
-fn is_greek_symbol(word: Str) -> Bool {
-  word.char_list() is [letter] and unicode.script(letter) == :greek
+fn in_upper_case(word: Str) -> Text {
+  letters = unicode.graphemes(word).list()
+  var written = ""
+  for at, letter in letters {
+    if is_greek_symbol(letters, at) {
+      written.add(letter)
+    } else {
+      written.add(unicode.upper(letter))
+    }
+  }
+
+  written
+}
+
+// A Greek letter with no other beside it is a symbol. As a capital, the β of "β2-agonist" would
+// read as a Latin B.
+fn is_greek_symbol(letters: [Str], at: Size) -> Bool {
+  is_greek_at(letters, at) and not is_greek_at(letters, at - 1) and not is_greek_at(letters, at + 1)
+}
+
+// Unicode doesn't count the micro sign as Greek, but its capital is.
+fn is_greek_at(letters: [Str], at: Int) -> Bool {
+  letters.get(at)?.chars.first() is some(c) and (unicode.script(c) == :greek or c == '\u{b5}')
 }
 
 // A word that has a capital somewhere already, such as "pH" or "iOS", is spelled that way on
@@ -93,6 +111,8 @@ fn with_initial(word: Str) -> Text {
   if word.chars.any(letter => unicode.is_upper(letter)) { return word }
 
   (opening, rest) = unicode.split_prefix_where(word, c => c is '(' | '"' | '“' | '‘' | '*' | '_')
+  if is_greek_symbol(unicode.graphemes(rest).list(), 0) { return word }
+
   initial = rest.chars.first() else return word
   "{opening}{unicode.title_char(initial)}{rest[initial.utf8_size()..]}"
 }
