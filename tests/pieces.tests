@@ -165,3 +165,9 @@ test "the options set the apostrophe" {
   expect render_pieces([possessive], [authority], Options { min_uses: 1, apostrophe: "’" }).text
     == "certificate authority’s (CA’s)"
 }
+
+test "capitals leave the apostrophe as it's given" {
+  shouted: Piece = :reference(Reference { key: "ca", is_possessive: true, capitals: :upper })
+  expect render_pieces([shouted], [authority], Options { apostrophe: "&rsquo;" }).text
+    == "CERTIFICATE AUTHORITY&rsquo;S"
+}
