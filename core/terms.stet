@@ -112,36 +112,49 @@ pub fn plural_of_long(term: Term) -> Text? {
   term.long_plural else english.regular_plural(term.long)
 }
 
-spec fn inflected(noun: [u8], is_plural: Bool, is_possessive: Bool, apostrophe: [u8]) -> [u8] {
-  if not is_possessive { return noun }
-  if is_plural and noun.last() == 's' { noun + apostrophe } else { noun + apostrophe + ['s'] }
+// What follows a noun. `s` is that letter, in the case that's wanted.
+spec fn possessive_ending(noun: [u8], is_plural: Bool, apostrophe: [u8], s: u8) -> [u8] {
+  if is_plural and noun.last() == 's' { apostrophe } else { apostrophe + [s] }
 }
 
 spec fn short_wording(term: Term, reference: Reference, apostrophe: Str) -> [u8] {
   plural = if term.short_plural is some(own) { own.bytes } else { term.short.bytes + ['s'] }
   noun = if reference.is_plural { plural } else { term.short.bytes }
-  inflected(noun, reference.is_plural, reference.is_possessive, apostrophe)
+  if not reference.is_possessive { return noun }
+  noun + possessive_ending(noun, reference.is_plural, apostrophe, 's')
 }
 
-// The long form, before its capitals are changed.
-spec fn long_wording(term: Term, reference: Reference, apostrophe: Str) -> [u8] {
+// The long form and its article, before any capitals or possessive.
+spec fn long_phrase(term: Term, reference: Reference) -> [u8] {
   noun = if reference.is_plural and plural_of_long(term) is some(plural) {
     plural.bytes
   } else {
     term.long.bytes
   }
 
-  is_plural = reference.is_plural or term.long_plural == term.long
-  phrase = inflected(noun, is_plural, reference.is_possessive, apostrophe)
   if reference.has_article and term.long_article is some(article) {
-    article.bytes + [' '] + phrase
+    article.bytes + [' '] + noun
   } else {
-    phrase
+    noun
   }
 }
 
-// Whether `text` is what the reference should become. If it asks for capitals, this covers only the
-// short form and its brackets.
+spec fn long_ending(term: Term, reference: Reference, apostrophe: Str) -> [u8] {
+  if not reference.is_possessive { return [] }
+  is_plural = reference.is_plural or term.long_plural == term.long
+  s: u8 = if reference.capitals == :upper { 'S' } else { 's' }
+  possessive_ending(long_phrase(term, reference), is_plural, apostrophe, s)
+}
+
+// Whether `text` is `phrase` with these capitals, and then `rest` just as it is.
+spec fn is_capitalized(text: [u8], phrase: [u8], capitals: Capitals, rest: [u8]) -> Bool {
+  if capitals == :as_written { return text == phrase + rest }
+  any words: Text {
+    words.bytes == phrase and text == english.with_capitals(words, capitals).bytes + rest
+  }
+}
+
+// Whether `text` is what the reference should become.
 pub spec fn is_wording(
   text: [u8],
   term: Term,
@@ -151,24 +164,17 @@ pub spec fn is_wording(
   apostrophe: Str,
 ) -> Bool {
   short = short_wording(term, reference, apostrophe)
-  long = long_wording(term, reference, apostrophe)
-  has_capitals = reference.capitals != :as_written
+  long = long_phrase(term, reference)
+  ending = long_ending(term, reference, apostrophe)
   match form {
-    :long => has_capitals or text == long
+    :long => is_capitalized(text, long, reference.capitals, ending)
     :short if reference.has_article and term.short_article is some(article) =>
-      is_joined(text, article, [' '] + short, has_capitals)
+      is_capitalized(text, article, reference.capitals, [' '] + short)
     :short => text == short
     :explained if is_in_parentheses or short.has('(') =>
-      is_joined(text, long, " [".bytes + short + [']'], has_capitals)
-    :explained => is_joined(text, long, " (".bytes + short + [')'], has_capitals)
-  }
-}
-
-spec fn is_joined(text: [u8], start: [u8], ending: [u8], may_start_differ: Bool) -> Bool {
-  if may_start_differ {
-    text.size >= ending.size and text[text.size - ending.size..] == ending
-  } else {
-    text == start + ending
+      is_capitalized(text, long, reference.capitals, ending + " [".bytes + short + [']'])
+    :explained =>
+      is_capitalized(text, long, reference.capitals, ending + " (".bytes + short + [')'])
   }
 }
 
@@ -204,7 +210,12 @@ fn explanation(long: Str, short: Str, is_in_parentheses: Bool) -> Text {
 
 fn write_long(term: Term, reference: Reference, apostrophe: Str) -> Text {
   proved require can_write(term, reference)
-  claim if reference.capitals == :as_written { result == long_wording(term, reference, apostrophe) }
+  claim is_capitalized(
+    result,
+    long_phrase(term, reference),
+    reference.capitals,
+    long_ending(term, reference, apostrophe),
+  )
 
   var phrase = term.long
   if reference.is_plural {
