@@ -48,8 +48,10 @@ fn ends_in_consonant(text: Str) -> Bool {
   text.bytes.last() is some(last) and last.is_letter() and not "aeiou".has(last.lower_ascii())
 }
 
-pub fn possessive(noun: Str, is_plural: Bool, apostrophe: Str) -> Text {
-  if is_plural and noun.ends_with("s") { "{noun}{apostrophe}" } else { "{noun}{apostrophe}s" }
+// The apostrophe is never given capitals, since it may be markup such as "&rsquo;".
+pub fn possessive_ending(noun: Str, is_plural: Bool, apostrophe: Str, capitals: Capitals) -> Text {
+  if is_plural and noun.ends_with("s") { return apostrophe }
+  if capitals == :upper { "{apostrophe}S" } else { "{apostrophe}s" }
 }
 
 pub fn with_capitals(phrase: Str, capitals: Capitals) -> Text {

@@ -14,11 +14,12 @@ test regular_plural {
   "person under investigation"   => none
 }
 
-test possessive {
-  "agency", false, "'"  => "agency's"
-  "agencies", true, "'" => "agencies'"
-  "address", false, "'" => "address's"
-  "criteria", true, "’" => "criteria’s"
+test possessive_ending {
+  "agency", false, "'", :as_written  => "'s"
+  "agencies", true, "'", :as_written => "'"
+  "address", false, "'", :as_written => "'s"
+  "criteria", true, "’", :as_written => "’s"
+  "agency", false, "'", :upper       => "'S"
 }
 
 test with_capitals {

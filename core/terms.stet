@@ -222,27 +222,23 @@ fn write_long(term: Term, reference: Reference, apostrophe: Str) -> Text {
     phrase = plural_of_long(term) else panic("the reference was checked")
   }
 
-  if reference.is_possessive {
-    // A name that is its own plural, such as "United Nations", takes a plural's possessive.
-    phrase =
-      english.possessive(phrase, reference.is_plural or term.long_plural == term.long, apostrophe)
-  }
-
   if reference.has_article {
     article = term.long_article else panic("the reference was checked")
     phrase = "{article} {phrase}"
   }
 
-  english.with_capitals(phrase, reference.capitals)
+  written = english.with_capitals(phrase, reference.capitals)
+  if not reference.is_possessive { return written }
+
+  // A name that is its own plural, such as "United Nations", takes a plural's possessive.
+  is_plural = reference.is_plural or term.long_plural == term.long
+  written + english.possessive_ending(phrase, is_plural, apostrophe, reference.capitals)
 }
 
 fn write_short(term: Term, reference: Reference, apostrophe: Str) -> Text {
   claim result == short_wording(term, reference, apostrophe)
 
   word = if reference.is_plural { plural_of_short(term) } else { term.short }
-  if reference.is_possessive {
-    english.possessive(word, reference.is_plural, apostrophe)
-  } else {
-    word
-  }
+  if not reference.is_possessive { return word }
+  word + english.possessive_ending(word, reference.is_plural, apostrophe, :as_written)
 }
