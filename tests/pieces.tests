@@ -141,6 +141,11 @@ test "short forms clash by how they look, and not by how they're encoded" {
   expect not are_both_abbreviated("\u{c9}C", "E\u{301}C")
 }
 
+test "a micro sign or a stray space doesn't hide a clash" {
+  expect not are_both_abbreviated("\u{b5}C", "\u{3bc}C")
+  expect not are_both_abbreviated("PC", "PC ")
+}
+
 test "a term's own short plural clashes in place of the regular one" {
   expect not are_both_abbreviated("p.", "pp.", first_plural: "pp.")
   expect are_both_abbreviated("CA", "CAs", first_plural: "CA")
