@@ -146,6 +146,57 @@ test "a micro sign or a stray space doesn't hide a clash" {
   expect not are_both_abbreviated("PC", "PC ")
 }
 
+// The short forms in a row all look the same, and no two rows do.
+const look_alikes: List<List<Text>> = [
+  ["PC", "PC ", "\u{a0}PC", "PC\r\n", "\u{feff}PC", "P\u{ad}C", "PC \u{200b}", "P\u{2060}C"],
+  ["P C", "P\u{a0}C", "P\u{202f}C", "P  C"],
+  ["P-C", "P\u{2010}C", "P\u{2011}C"],
+  ["\u{b5}C", "\u{3bc}C"],
+  ["\u{c9}C", "E\u{301}C", "E\u{301}\u{ad}C"],
+  ["EC"],
+  ["Pc"],
+  ["P.C."],
+  ["m2"],
+  ["m²"],
+]
+
+// Every pair of those short forms, and whether they look the same.
+fn pairs_of_looks() -> List<(Text, Text, Bool)> {
+  var pairs = List<(Text, Text, Bool)>()
+  for first_at, first_row in look_alikes {
+    for second_at, second_row in look_alikes {
+      for first in first_row {
+        for second in second_row { pairs.push((first, second, first_at == second_at)) }
+      }
+    }
+  }
+
+  pairs
+}
+
+test "short forms clash exactly when they look the same" {
+  for (first, second, look_the_same) in pairs_of_looks() {
+    expect are_both_abbreviated(first, second) == not look_the_same
+    expect are_both_abbreviated("X", second, first_plural: first) == not look_the_same
+  }
+}
+
+test "the glossary prints two lines exactly when they look different" {
+  box: List<Piece> = [
+    :begin(:standalone),
+    :reference(Reference { key: "other" }),
+    :end(:standalone),
+  ]
+  for (first, second, look_the_same) in pairs_of_looks() {
+    terms = [
+      Term { key: "ca", short: first, long: first },
+      Term { key: "other", short: second, long: second },
+    ]
+    rendered = render_pieces([mention] + box, terms, Options { min_uses: 1 })
+    expect rendered.glossary_text().count("\n") == if look_the_same { 1 } else { 2 }
+  }
+}
+
 test "a term's own short plural clashes in place of the regular one" {
   expect not are_both_abbreviated("p.", "pp.", first_plural: "pp.")
   expect are_both_abbreviated("CA", "CAs", first_plural: "CA")
