@@ -4,7 +4,7 @@
 - **Does a standalone part inside another belong to it?** We take the safer answer for each rule. The two share no explanations, in either direction, but they do share short forms: "PC" has one meaning in a chapter and all of its boxes. The text outside every marked part is a part of its own, which contains none of them. To give a short form one meaning in a whole document, mark the whole document as standalone.
 - **Does an explanation in one heading or footnote count for another?** We say no, since a reader may skip any of them.
 - **What about an abbreviation that's typed as plain text,** or inside another term's long form, as in "messenger RNA"? The rules cover references only. The package never searches or rewrites an author's own words.
-- **Should short forms clash if they're only nearly the same?** We say no. "µm" with a micro sign differs from "μm" with a Greek letter, "PC " differs from "PC", and a short form "CA's" doesn't clash with the possessive of "CA".
+- **Should short forms clash if they're only nearly the same?** Those that differ only in encoding or in invisible ways do. But Latin "PC" doesn't clash with Cyrillic "РС", and a short form "CA's" doesn't clash with the possessive of "CA".
 
 ## Rules that must always hold
 1. I never meet an abbreviation before it has been explained in the part that I'm reading.
@@ -17,8 +17,8 @@
 
 ## Other rules
 - When two terms tie for a short form, the one that would be explained first keeps it.
-- Short forms are the same if their singulars or plurals match in any pairing, after Unicode normalization. Case matters, so "Pa" and "PA" differ.
-- A short form that has two meanings in separate parts gets two glossary entries. Two keys with the same wording get two entries, but one line of `glossary_text()`.
+- Short forms are the same if their singulars or plurals match in any pairing. That ignores how accents are encoded, invisible characters, extra spaces, the kind of space or hyphen, and a micro sign for a Greek mu. Case matters, so "Pa" and "PA" differ.
+- A short form that has two meanings in separate parts gets two glossary entries. Two keys whose wordings look the same get two entries, but one line of `glossary_text()`.
 - The glossary is sorted by short form and then long form, ignoring case and accents.
 - A plural or a possessive applies to both halves of an explanation: "certificate authority's (CA's)".
 - A short form's plural adds "s", and a long form's gives its last word a regular English ending. If a common preposition follows the long form's first word, in any case, a plural reference is refused until the term has a `long_plural`. That goes for "point of sale" and "proof-of-concept", but not "point-of-sale terminal", "plug-in" or "in vitro test".

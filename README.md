@@ -67,7 +67,7 @@ Everything but the tags is copied as it is, so the text can be Markdown, HTML, L
 ## What's proved
 These hold for every document, list of terms and options that `render_pieces` is given. `render` is proved to give the same result for the pieces that it reads from its tags. core/rules.stet and core/mistakes.stet have the exact statements.
 - A reference is short exactly when an earlier one in the same part explained its term, either in the main text or in the very same heading or footnote. So a reader who skips any region never loses an explanation that they need.
-- Two terms with the same short form are never both abbreviated in one part. That covers singulars, plurals and a term's own `short_plural`, each after Unicode normalization (NFC).
+- Two terms with the same short form are never both abbreviated in one part. That covers singulars, plurals and a term's own `short_plural`, however their accents are encoded. Which other spellings count as the same is only tested.
 - A term is explained just where the first two rules of "How forms are chosen" say, unless a term with the same short form is abbreviated in that part.
 - An explanation takes square brackets exactly when it's inside a pair of the author's parentheses, or its short form has a "(".
 - Each reference is worded in the form that's reported for it, with the possessive, article and short plural that it asks for. If it asks for capitals, only its short form and brackets are proved.
@@ -80,7 +80,7 @@ No call panics or loops forever, including `render` on any text, though one can 
 ## What's only tested
 - Reading tags into pieces, with the mistakes in tags, and the line that an error is at.
 - A long form's plural, whether it has one, and capitals.
-- Which of two terms wins a short form.
+- Which spellings look the same, such as "PC" with and without a stray space, and which of two terms wins a short form.
 - The glossary's order, and `glossary_text()`.
 
 Random documents with every kind of piece, request and parenthesis are compared with a slow model, both as pieces and as tags, and then have mistakes planted in them. Simpler ones have their finished text read back to check the rules. test/large.stet renders a million references, which takes about a second and 500 MB. Most error messages' wording has no test.

@@ -1,6 +1,7 @@
 // The list of abbreviations.
 
 import unicode
+import ./looks
 import ./plan { Form, Mention }
 import ./terms { Term }
 
@@ -66,7 +67,11 @@ fn alphabetical(text: Str) -> Text {
 pub fn format(entries: [Entry]) -> Text {
   // Two keys may stand for the same words, and a reader doesn't see the keys. Such entries needn't
   // be next to each other, since the order ignores case.
-  wordings = Set.of(entries.map(entry => (entry.short, entry.long)))
-  rows: List<List<Text>> = wordings.map(((short, long)) => [short, long])
+  var printed = Set<(Text, Text)>(), rows = List<List<Text>>()
+  for entry in entries {
+    is_new = printed.add((looks.as_seen(entry.short), looks.as_seen(entry.long)))
+    if is_new { rows.push([entry.short, entry.long]) }
+  }
+
   unicode.format_table(rows, [:left, :left])
 }

@@ -3,6 +3,7 @@
 
 import unicode
 import ./english { Capitals }
+import ./looks
 import ./plan { Candidate, Form, MinUses }
 
 pub data Term {
@@ -71,15 +72,9 @@ pub fn has_blank(term: Term) -> Bool {
 }
 
 // What a reader sees for the short form.
-spec fn singular_as_seen(term: Term) -> [u8] { unicode.nfc_spec(term.short) }
+spec fn singular_as_seen(term: Term) -> [u8] { looks.as_seen(term.short).bytes }
 
-spec fn plural_as_seen(term: Term) -> [u8] {
-  if term.short_plural is some(plural) {
-    unicode.nfc_spec(plural)
-  } else {
-    unicode.nfc_spec(term.short + "s")
-  }
-}
+spec fn plural_as_seen(term: Term) -> [u8] { looks.as_seen(plural_of_short(term)).bytes }
 
 pub spec fn share_a_short_form(a: Term, b: Term) -> Bool {
   singular_as_seen(a) == singular_as_seen(b)
@@ -94,18 +89,21 @@ pub spec fn is_candidate_for(candidate: Candidate, term: Term, default_min_uses:
     and candidate.min_uses == if term.min_uses is some(own) { own } else { default_min_uses }
 }
 
-// The spellings are normalized, since two encodings of "É" look the same to a reader.
 pub fn candidate(term: Term, default_min_uses: MinUses) -> Candidate {
   claim is_candidate_for(result, term, default_min_uses)
 
   Candidate {
-    short: unicode.nfc(term.short),
-    short_plural: unicode.nfc(plural_of_short(term)),
+    short: looks.as_seen(term.short),
+    short_plural: looks.as_seen(plural_of_short(term)),
     min_uses: term.min_uses else default_min_uses,
   }
 }
 
-fn plural_of_short(term: Term) -> Text { term.short_plural else "{term.short}s" }
+fn plural_of_short(term: Term) -> Text {
+  claim result == if term.short_plural is some(own) { own.bytes } else { term.short.bytes + ['s'] }
+
+  term.short_plural else "{term.short}s"
+}
 
 // Returns none if the term gives no plural, and its long form has no regular one.
 pub fn plural_of_long(term: Term) -> Text? {
