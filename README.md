@@ -35,7 +35,7 @@ TLS  transport layer security
 demo/main.stet is a longer example, which `stet run demo/main.stet` builds and runs.
 
 ## Tags
-Everything but the tags is copied as it is, so the text can be Markdown, HTML, LaTeX or plain. Nothing is escaped for you.
+Everything but the tags is copied as it is, so the text can be Markdown, HTML, LaTeX or plain. Nothing is escaped for you. Plurals and capitals treat a term's wording as plain words, so keep markup and stray spaces out of it.
 
 | Tag | Meaning |
 |-|-|
@@ -52,7 +52,7 @@ Everything but the tags is copied as it is, so the text can be Markdown, HTML, L
 - A term is explained at the first reference where that would serve at least `min_uses` references, counting that one. The default is 2, so no abbreviation is introduced and then never used.
 - An explanation in the main text serves the rest of its part, headings and footnotes included. One in a heading or a footnote serves only the rest of that heading or footnote.
 - Inside parentheses, an explanation takes square brackets.
-- If two terms would use one short form in a part, the one that would be abbreviated more often keeps it, and the other is spelled out.
+- If two terms would use one short form in a part, the one that would be abbreviated more often keeps it, and the other is spelled out. For this, a marked part includes all the parts inside it. The unmarked text includes none, so it may use "PC" for one term while a caption uses it for another.
 
 ## Calls
 | Name | What it is |
@@ -68,9 +68,9 @@ Everything but the tags is copied as it is, so the text can be Markdown, HTML, L
 These hold for every document, list of terms and options that `render_pieces` is given. `render` is proved to give the same result for the pieces that it reads from its tags. core/rules.stet and core/mistakes.stet have the exact statements.
 - A reference is short exactly when an earlier one in the same part explained its term, either in the main text or in the very same heading or footnote. So a reader who skips any region never loses an explanation that they need.
 - Two terms with the same short form are never both abbreviated in one part. That covers singulars, plurals and a term's own `short_plural`, however their accents are encoded. Which other spellings count as the same is only tested.
-- A term is explained just where the first two rules of "How forms are chosen" say, unless a term with the same short form is abbreviated in that part.
-- An explanation takes square brackets exactly when it's inside a pair of the author's parentheses, or its short form has a "(".
-- Each reference is worded in the form that's reported for it, with the possessive, article and short plural that it asks for. If it asks for capitals, only its short form and brackets are proved.
+- A term is explained just where the first two rules of "How forms are chosen" say, unless a term with the same short form is abbreviated somewhere in the same outermost part.
+- An explanation takes square brackets exactly when it's inside a pair of the author's parentheses that opens and closes in one region, or its short form has a "(".
+- Each reference is worded in the form that's reported for it, with the possessive, article and short plural that it asks for. Capitals are applied to its long form and article, and to nothing else but a possessive's "s".
 - The glossary has an entry for each abbreviated term, once, with that term's words, and no others.
 - The text is the author's pieces, byte for byte, and the references' wordings, in order, with nothing added.
 - A document is refused exactly when a term has a blank field, a key is given to terms that differ, a reference names no term, asks for an article on a plural or needs a plural or articles that its term lacks, or the regions don't nest. The error from `render_pieces` names a term or piece that really has that problem.
@@ -79,7 +79,7 @@ No call panics or loops forever, including `render` on any text, though one can 
 
 ## What's only tested
 - Reading tags into pieces, with the mistakes in tags, and the line that an error is at.
-- A long form's plural, whether it has one, and capitals.
+- A long form's plural, whether it has one, and what capitals do to its words.
 - Which spellings look the same, such as "PC" with and without a stray space, and which of two terms wins a short form.
 - The glossary's order, and `glossary_text()`.
 
