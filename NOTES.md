@@ -15,10 +15,11 @@
 1. I never meet an abbreviation before it has been explained in the part that I'm reading.
 2. I can skip every heading and footnote, and the main text still explains its abbreviations.
 3. A short form never stands for two terms in one part.
-4. A term that's used often enough is abbreviated, unless another has its short form. A rarer one is spelled out.
+4. A term that's used often enough is abbreviated, unless one that really has the same short form keeps it. A rarer one is spelled out.
 5. The parentheses that an explanation adds are never inside others, or around others.
 6. The glossary lists every abbreviation in the text, once, and nothing else.
 7. My own words come out as I wrote them, and a mistake in a reference is reported, never guessed at.
+8. An abbreviation that my unmarked text uses never means anything else in the document.
 
 ## Other rules
 - When two terms tie for a short form, the one that would be explained first keeps it.

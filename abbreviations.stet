@@ -93,6 +93,7 @@ pub fn render_pieces(document: [Piece], known: [Term], options: Options = Option
     gives_short_forms_one_meaning(uses, result.references, known)
   }
 
+  claim if succeeds { keeps_unmarked_meanings(uses, result.references, known) }
   claim if succeeds {
     abbreviates_frequent_terms(uses, result.references, known, options.min_uses)
   }

@@ -16,28 +16,43 @@ spec fn explains_before_abbreviating(uses: [Use], written: [Written]) -> Bool {
   }
 }
 
-// Whether the references are in the same outermost part, and name two terms that look alike.
-spec fn are_rivals(a: Use, b: Use, known: [Term]) -> Bool {
-  a.parts.first() == b.parts.first()
-    and a.reference.key != b.reference.key
-    and any a_term in known {
-      any b_term in known {
-        a_term.key == a.reference.key
-          and b_term.key == b.reference.key
-          and terms.share_a_short_form(a_term, b_term)
-      }
+// Whether the references name two terms that share a short form.
+spec fn look_alike(a: Use, b: Use, known: [Term]) -> Bool {
+  a.reference.key != b.reference.key and any a_term in known {
+    any b_term in known {
+      a_term.key == a.reference.key
+        and b_term.key == b.reference.key
+        and terms.share_a_short_form(a_term, b_term)
     }
+  }
 }
 
 // Rule 3.
 spec fn gives_short_forms_one_meaning(uses: [Use], written: [Written], known: [Term]) -> Bool {
   written.size == uses.size and every a in 0..uses.size {
     every b in 0..uses.size {
-      if are_rivals(uses[a], uses[b], known) {
+      if uses[a].parts.first() == uses[b].parts.first() and look_alike(uses[a], uses[b], known) {
         written[a].form == :long or written[b].form == :long
       }
     }
   }
+}
+
+// Rule 8.
+spec fn keeps_unmarked_meanings(uses: [Use], written: [Written], known: [Term]) -> Bool {
+  written.size == uses.size and every n in 0..uses.size {
+    if uses[n].parts.size == 0 and written[n].form != :long {
+      every other in 0..uses.size {
+        if look_alike(uses[other], uses[n], known) { written[other].form == :long }
+      }
+    }
+  }
+}
+
+// A term can lose its short form to one in its own outermost part, or in the unmarked text.
+spec fn can_lose_to(use: Use, other: Use, known: [Term]) -> Bool {
+  (use.parts.first() == other.parts.first() or other.parts.size == 0)
+    and look_alike(use, other, known)
 }
 
 // How many references an explanation at the nth would serve, counting its own.
@@ -64,7 +79,7 @@ spec fn abbreviates_frequent_terms(
       :explained => is_worth_explaining(uses, n, known, min_uses)
       :long => if is_worth_explaining(uses, n, known, min_uses) {
         any other in 0..uses.size {
-          written[other].form != :long and are_rivals(uses[n], uses[other], known)
+          written[other].form != :long and can_lose_to(uses[n], uses[other], known)
         }
       }
       :short => true
@@ -148,7 +163,8 @@ proof fn mentions_stand_for_uses(
     every b in 0..uses.size {
       plan.serves(mentions[a], mentions[b]) == counts_for(uses[a], uses[b])
         and clashes.clash(mentions[a], mentions[b], candidates)
-          == are_rivals(uses[a], uses[b], known)
+          == (uses[a].parts.first() == uses[b].parts.first()
+            and look_alike(uses[a], uses[b], known))
     }
   } by {
     outline.numbers_tell_regions_apart(document, known, mentions[a], mentions[b], uses[a], uses[b])

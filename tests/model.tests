@@ -206,9 +206,10 @@ fn Use.serves(self, later: Use) -> Bool {
 // The term, and the outermost part in which it asks for its short form.
 fn Use.bid(self) -> (Text, Int?) { (@reference.key, @parts.first()) }
 
-fn Use.is_rival_of(self, other: Use) -> Bool {
+// Whether abbreviating this reference rules out abbreviating the other.
+fn Use.rules_out(self, other: Use) -> Bool {
   @reference.key != other.reference.key
-    and @parts.first() == other.parts.first()
+    and (@parts.is_empty() or @parts.first() == other.parts.first())
     and @sample.looks.any(look => other.sample.looks.has(look))
 }
 
@@ -229,8 +230,11 @@ fn model_forms(uses: [Use], min_uses: Int) -> List<Form> {
 
   bids = abbreviated.map(at => uses[at].bid())
   var forms = List.filled(uses.size, Form.long)
-  for at in abbreviated.sorted_by(each => -bids.count(bid => bid == uses[each].bid())) {
-    if not abbreviated.any(other => forms[other] != :long and uses[other].is_rival_of(uses[at])) {
+  ranked = abbreviated.sorted_by(each => -bids.count(bid => bid == uses[each].bid()))
+  unmarked = ranked.filter(at => uses[at].parts.is_empty())
+  marked = ranked.filter(at => not uses[at].parts.is_empty())
+  for at in unmarked + marked {
+    if not abbreviated.any(other => forms[other] != :long and uses[other].rules_out(uses[at])) {
       forms[at] = draft[at]
     }
   }

@@ -92,6 +92,9 @@ fn read_as_a_person(rendered: Rendered) {
     previous = word
   }
 
+  // What the unmarked text abbreviates means nothing else, anywhere.
+  for (short, long) in explained { expect (unmarked_meanings.get(short) else long) == long }
+
   expect rendered.glossary.map(entry => (entry.short, entry.long)) == explained.keys().sorted()
 }
 
@@ -125,17 +128,23 @@ fn model_forms(uses: [Use], min_uses: Int) -> List<Form> {
   }
 
   List.filled_by(uses.size, at => {
-    // The abbreviations in this outermost part that are spelled like this one.
-    var alike = List<Text>()
-    for other, use in uses {
-      is_alike =
-        use.term.short == uses[at].term.short and use.parts().first() == uses[at].parts().first()
-      if is_alike and draft[other] != :long { alike.push(use.term.key) }
-    }
-
-    winner = alike.min_by(key => (-alike.count(each => each == key), alike.find(key) else 0))
+    short = uses[at].term.short
+    winner =
+      keeper(uses, draft, short, none) else keeper(uses, draft, short, uses[at].parts().first())
     if winner == uses[at].term.key { draft[at] } else { Form.long }
   })
+}
+
+// The key of the term that the draft most often gives this short form, in an outermost part or in
+// the unmarked text.
+fn keeper(uses: [Use], draft: [Form], short: Str, outermost: Span?) -> Text? {
+  var alike = List<Text>()
+  for at, use in uses {
+    is_alike = use.term.short == short and use.parts().first() == outermost
+    if is_alike and draft[at] != :long { alike.push(use.term.key) }
+  }
+
+  alike.min_by(key => (-alike.count(each => each == key), alike.find(key) else 0))
 }
 
 test "each reference takes the form that the model gives it" (seed: u32, min_uses: Threshold) {
