@@ -1,7 +1,7 @@
 # Notes
 
 ## Open questions about the spec
-- **Does a standalone part inside another belong to it?** The two share no explanations, in either direction, but they do share short forms: "PC" has one meaning in a chapter and all of its boxes. The text outside every marked part is a part of its own, which contains none of them, so the main text can use "PC" for one term on both sides of a caption that uses it for another. We could make the unmarked text clash with every part. For now, to give a short form one meaning in a whole document, mark the whole document as standalone.
+- **Does a standalone part inside another belong to it?** The two share no explanations, in either direction, but they do share short forms: "PC" has one meaning in a chapter and all of its boxes.
 - **Does an explanation in one heading or footnote count for another?** We say no, since a reader may skip any of them.
 - **What about an abbreviation that's typed as plain text,** or inside another term's long form, as in "messenger RNA"? The rules cover references only, so "RNA" can appear there before its explanation. The package never searches or rewrites an author's own words. We could let a long form hold references.
 - **Should short forms clash if they're only nearly the same?** Those that differ only in encoding or in invisible ways do. But Latin "PC" doesn't clash with Cyrillic "РС", and a short form "CA's" doesn't clash with the possessive of "CA".

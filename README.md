@@ -52,7 +52,8 @@ Everything but the tags is copied as it is, so the text can be Markdown, HTML, L
 - A term is explained at the first reference where that would serve at least `min_uses` references, counting that one. The default is 2, so no abbreviation is introduced and then never used.
 - An explanation in the main text serves the rest of its part, headings and footnotes included. One in a heading or a footnote serves only the rest of that heading or footnote.
 - Inside parentheses, an explanation takes square brackets.
-- If two terms would use one short form in a part, the one that would be abbreviated more often keeps it, and the other is spelled out. For this, a marked part includes all the parts inside it. The unmarked text includes none, so it may use "PC" for one term while a caption uses it for another.
+- If two terms would use one short form in a part, the one that would be abbreviated more often keeps it, and the other is spelled out. For this, a marked part includes all the parts inside it.
+- The unmarked text, with its headings and footnotes, settles its short forms first, and a term that it abbreviates keeps its short form in the whole document. Any other term with that short form is spelled out in every marked part, however often it's used there, and doesn't compete. Two outermost marked parts may still differ over a short form that the unmarked text doesn't use.
 
 ## Calls
 | Name | What it is |
@@ -67,8 +68,8 @@ Everything but the tags is copied as it is, so the text can be Markdown, HTML, L
 ## What's proved
 These hold for every document, list of terms and options that `render_pieces` is given. `render` is proved to give the same result for the pieces that it reads from its tags. core/rules.stet and core/mistakes.stet have the exact statements.
 - A reference is short exactly when an earlier one in the same part explained its term, either in the main text or in the very same heading or footnote. So a reader who skips any region never loses an explanation that they need.
-- Two terms with the same short form are never both abbreviated in one part. That covers singulars, plurals and a term's own `short_plural`, however their accents are encoded. Which other spellings count as the same is only tested.
-- A term is explained just where the first two rules of "How forms are chosen" say, unless a term with the same short form is abbreviated somewhere in the same outermost part.
+- Two terms with the same short form are never both abbreviated in one part, or anywhere in the document if the unmarked text abbreviates one of them. That covers singulars, plurals and a term's own `short_plural`, however their accents are encoded. Which other spellings count as the same is only tested.
+- A term is explained just where the first two rules of "How forms are chosen" say, unless a term with the same short form is abbreviated in the same outermost part or in the unmarked text.
 - An explanation takes square brackets exactly when it's inside a pair of the author's parentheses that opens and closes in one region, or its short form has a "(".
 - Each reference is worded in the form that's reported for it, with the possessive, article and short plural that it asks for. Capitals are applied to its long form and article, and to nothing else but a possessive's "s".
 - The glossary has an entry for each abbreviated term, once, with that term's words, and no others.
@@ -80,7 +81,7 @@ No call panics or loops forever, including `render` on any text, though one can 
 ## What's only tested
 - Reading tags into pieces, with the mistakes in tags, and the line that an error is at.
 - A long form's plural, whether it has one, and what capitals do to its words.
-- Which spellings look the same, such as "PC" with and without a stray space, and which of two terms wins a short form.
+- Which spellings look the same, such as "PC" with and without a stray space, and which of two terms in one part wins a short form.
 - The glossary's order, and `glossary_text()`.
 
 Random documents with every kind of piece, request and parenthesis are compared with a slow model, both as pieces and as tags, and then have mistakes planted in them. Simpler ones have their finished text read back to check the rules. test/large.stet renders a million references, which takes about a second and 500 MB.

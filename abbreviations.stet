@@ -118,6 +118,29 @@ pub fn render_pieces(document: [Piece], known: [Term], options: Options = Option
   }
 
   forms = clashes.final_forms(mentions, candidates)
+  prove every n in 0..uses.size {
+    is_worth_explaining(uses, n, known, options.min_uses)
+      == (count_served(uses, n) >= candidates[mentions[n].term].min_uses)
+  }
+
+  prove every n in 0..uses.size {
+    if forms[n] == :explained { is_worth_explaining(uses, n, known, options.min_uses) }
+  }
+
+  prove every n in 0..uses.size {
+    if forms[n] == :long and is_worth_explaining(uses, n, known, options.min_uses) {
+      any other in 0..uses.size {
+        forms[other] != :long and can_lose_to(uses[n], uses[other], known)
+      }
+    }
+  } by {
+    prove plan.choose_forms(mentions, candidates)[n] != :long
+    prove any other in 0..uses.size {
+      forms[other] != :long
+        and clashes.mention_can_lose_to(mentions[n], mentions[other], candidates)
+    }
+  }
+
   enclosed = parentheses.find_enclosed(document)
 
   var text = "", references = List<Written>()

@@ -1,6 +1,6 @@
-// Settles which term keeps a short form when several in one part would use it.
+// Settles which term keeps a short form when several would use it.
 
-import ./plan { Candidate, Form, Mention }
+import ./plan { Candidate, Form, Mention, unmarked_part }
 
 // A term that asks to be abbreviated in an outermost part.
 data Contender { outer_part: Size, term: Size }
@@ -20,17 +20,18 @@ spec fn look_alike(a: Candidate, b: Candidate) -> Bool {
     or a.short_plural == b.short_plural
 }
 
-// Whether abbreviating both would give one short form two meanings in a part.
-spec fn are_rivals(a: Contender, b: Contender, candidates: [Candidate]) -> Bool {
-  a.outer_part == b.outer_part
+// Whether `a` has to be spelled out if `b` is abbreviated. The unmarked text's short forms hold in
+// every part, but a marked part's hold only there.
+spec fn can_lose_to(a: Contender, b: Contender, candidates: [Candidate]) -> Bool {
+  (a.outer_part == b.outer_part or b.outer_part == unmarked_part)
     and a.term != b.term
     and a.term < candidates.size
     and b.term < candidates.size
     and look_alike(candidates[a.term], candidates[b.term])
 }
 
-pub spec fn clash(a: Mention, b: Mention, candidates: [Candidate]) -> Bool {
-  are_rivals(
+pub spec fn mention_can_lose_to(a: Mention, b: Mention, candidates: [Candidate]) -> Bool {
+  can_lose_to(
     Contender { outer_part: a.place.outer_part, term: a.term },
     Contender { outer_part: b.place.outer_part, term: b.term },
     candidates,
@@ -52,18 +53,22 @@ pub fn final_forms(mentions: [Mention], candidates: [Candidate]) -> List<Form> {
     if plan.is_explained_before(mentions, result, at) { result[at] == :short }
   }
 
-  // Two terms that look alike are never both abbreviated in one part.
+  // Two terms that look alike are never both abbreviated in one part, or anywhere at all if one of
+  // them is abbreviated in the unmarked text.
   claim every a in 0..mentions.size {
     every b in 0..mentions.size {
-      if clash(mentions[a], mentions[b], candidates) { result[a] == :long or result[b] == :long }
+      if mention_can_lose_to(mentions[a], mentions[b], candidates) {
+        result[a] == :long or result[b] == :long
+      }
     }
   }
 
-  // A term only loses its abbreviation to a rival that really is abbreviated in that part.
+  // A term only loses its abbreviation to a rival that really is abbreviated, in that part or
+  // in the unmarked text.
   claim every at in 0..mentions.size {
     if result[at] != plan.choose_forms(mentions, candidates)[at] {
       result[at] == :long and any other in 0..mentions.size {
-        result[other] != :long and clash(mentions[at], mentions[other], candidates)
+        result[other] != :long and mention_can_lose_to(mentions[at], mentions[other], candidates)
       }
     }
   }
@@ -75,10 +80,19 @@ pub fn final_forms(mentions: [Mention], candidates: [Candidate]) -> List<Form> {
   })
 }
 
-// Lists the terms that the draft abbreviates, with the most often abbreviated first. A tie goes to
-// the one that's explained first.
+spec fn has_unmarked_first(ranking: [Contender]) -> Bool {
+  every later in 0..ranking.size {
+    every earlier in 0..later {
+      if ranking[later].outer_part == unmarked_part { ranking[earlier].outer_part == unmarked_part }
+    }
+  }
+}
+
+// Lists the terms that the draft abbreviates: those in the unmarked text and then the rest, each
+// with the most often abbreviated first. A tie goes to the one that's explained first.
 fn rank_contenders(mentions: [Mention], draft: [Form]) -> List<Contender> {
   require draft.size == mentions.size
+  claim has_unmarked_first(result)
   claim every at in 0..mentions.size {
     if draft[at] != :long { result.has(contender_of(mentions[at])) }
   }
@@ -105,24 +119,32 @@ fn rank_contenders(mentions: [Mention], draft: [Form]) -> List<Contender> {
     if draft[at] != :long { uses.increment(contender_of(mention)) }
   }
 
-  uses.keys().sorted_by(contender => -(uses.get(contender) else panic("it's one of the keys")))
+  uses.keys().sorted_by(contender => {
+    count = uses.get(contender) else panic("it's one of the keys")
+    (contender.outer_part != unmarked_part, -count)
+  })
 }
 
 // Goes down the ranking, and gives each contender its spellings if both are still free.
 fn award_short_forms(ranking: [Contender], candidates: [Candidate]) -> Set<Contender> {
   proved require every contender in ranking { contender.term < candidates.size }
+  proved require has_unmarked_first(ranking)
   claim every winner in result { ranking.has(winner) }
   claim every a in result {
-    every b in result { not are_rivals(a, b, candidates) }
+    every b in result { not can_lose_to(a, b, candidates) }
   }
 
   claim every contender in ranking {
-    result.has(contender) or any winner in result { are_rivals(contender, winner, candidates) }
+    result.has(contender) or any winner in result { can_lose_to(contender, winner, candidates) }
   }
 
   var winners = Set<Contender>(), holders = Map<Spelling, Contender>()
   for at, contender in ranking {
-    invariant every winner in winners { ranking.has(winner) }
+    invariant every winner in winners { ranking[..at].has(winner) }
+    invariant every a in winners {
+      every b in winners { not can_lose_to(a, b, candidates) }
+    }
+
     invariant every winner in winners {
       holders.get(Spelling { outer_part: winner.outer_part, text: candidates[winner.term].short })
           == winner
@@ -140,13 +162,15 @@ fn award_short_forms(ranking: [Contender], candidates: [Candidate]) -> Set<Conte
     }
 
     invariant every done in ranking[..at] {
-      winners.has(done) or any winner in winners { are_rivals(done, winner, candidates) }
+      winners.has(done) or any winner in winners { can_lose_to(done, winner, candidates) }
     }
 
     candidate = candidates[contender.term]
     singular = Spelling { outer_part: contender.outer_part, text: candidate.short }
     plural = Spelling { outer_part: contender.outer_part, text: candidate.short_plural }
-    if holders.has(singular) or holders.has(plural) { continue }
+    if is_taken(singular, contender.term, holders) or is_taken(plural, contender.term, holders) {
+      continue
+    }
 
     holders[singular] = contender
     holders[plural] = contender
@@ -154,4 +178,11 @@ fn award_short_forms(ranking: [Contender], candidates: [Candidate]) -> Set<Conte
   }
 
   winners
+}
+
+// Whether the spelling is already held in its own part, or by another term in the unmarked text.
+fn is_taken(spelling: Spelling, term: Size, holders: Map<Spelling, Contender>) -> Bool {
+  if holders.has(spelling) { return true }
+  holders.get(Spelling { outer_part: unmarked_part, text: spelling.text }) is some(holder)
+    and holder.term != term
 }

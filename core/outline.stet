@@ -3,15 +3,15 @@
 import ./errors { Error }
 import ./mistakes
 import ./pieces { Piece, Region, regions_around }
-import ./plan { Mention, Place }
+import ./plan { Mention, Place, unmarked_part }
 import ./reading { Use, counts_for, is_use_in, list_uses, parts_among }
 import ./terms { Reference, Term, can_write, has_blank, is_incomplete, plural_of_long }
 
 // A region that has begun and hasn't ended. `began_at` is the position of its first piece.
 data OpenRegion { region: Region, began_at: Size, place: Place }
 
-// The text outside every region. A region's own number is at least 1.
-const unmarked = Place { outer_part: 0, part: 0, aside: none }
+// The text outside every region.
+const unmarked = Place { outer_part: unmarked_part, part: unmarked_part, aside: none }
 
 // Whether these are the numbers of the place inside those regions. A region's number is one more
 // than the position at which it begins.
@@ -106,7 +106,7 @@ fn enter(outside: Place, region: Region, number: Size) -> Place {
   match region {
     :heading | :footnote => Place { ..outside, aside: number }
     :standalone => {
-      is_outermost = outside.outer_part == unmarked.outer_part
+      is_outermost = outside.outer_part == unmarked_part
       outer_part = if is_outermost { number } else { outside.outer_part }
       Place { outer_part, part: number, aside: none }
     }
@@ -173,6 +173,7 @@ pub proof fn numbers_tell_regions_apart(
   require is_mention_of(a, a_use, terms), is_mention_of(b, b_use, terms)
   claim (a.term == b.term) == (a_use.reference.key == b_use.reference.key)
   claim (a.place.outer_part == b.place.outer_part) == (a_use.parts.first() == b_use.parts.first())
+  claim (b.place.outer_part == unmarked_part) == (b_use.parts.size == 0)
   claim plan.serves(a, b) == counts_for(a_use, b_use)
 
   // For each of the two, the innermost region or part decides all those around it.

@@ -11,6 +11,9 @@ pub data Place {
   aside: Size?,
 }
 
+// The part number of the text outside every marked part. A region's own number is at least 1.
+pub const unmarked_part = 0
+
 // One reference. `term` is a position in the list of candidates.
 pub data Mention { term: Size, place: Place }
 

@@ -162,9 +162,8 @@ proof fn mentions_stand_for_uses(
   claim every a in 0..uses.size {
     every b in 0..uses.size {
       plan.serves(mentions[a], mentions[b]) == counts_for(uses[a], uses[b])
-        and clashes.clash(mentions[a], mentions[b], candidates)
-          == (uses[a].parts.first() == uses[b].parts.first()
-            and look_alike(uses[a], uses[b], known))
+        and clashes.mention_can_lose_to(mentions[a], mentions[b], candidates)
+          == can_lose_to(uses[a], uses[b], known)
     }
   } by {
     outline.numbers_tell_regions_apart(document, known, mentions[a], mentions[b], uses[a], uses[b])
