@@ -72,6 +72,15 @@ test "a mistake in a term is still reported by its position" {
   }
 }
 
+test "a wording with a space or a carriage return after it is refused" {
+  spaced = Term { key: "ca", short: "CA ", long: "certificate authority " }
+  expect render("[[ca plural]] and [[ca plural]]", [spaced]) fails Error { at: :term(0), .. }
+
+  used = Term { key: "pc", short: "PC", long: "principal component" }
+  unused = Term { key: "ca", short: "CA", long: "certificate authority\r" }
+  expect render("[[pc]]", [used, unused]) fails Error { at: :term(1), .. }
+}
+
 test "an error reads as a sentence" {
   expect "{Error { at: :line(3), problem: :unknown_term("CA") }}"
     == `line 3: no term has the key "CA"`
