@@ -20,6 +20,7 @@
 6. The glossary lists every abbreviation in the text, once, and nothing else.
 7. My own words come out as I wrote them, and a mistake in a reference is reported, never guessed at.
 8. An abbreviation that my unmarked text uses never means anything else in the document.
+9. A wording that begins or ends with white space is reported, and never printed.
 
 ## Other rules
 - When two terms tie for a short form, the one that would be explained first keeps it.

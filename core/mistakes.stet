@@ -2,11 +2,13 @@
 
 import ./errors { Error }
 import ./pieces { Piece, can_end, regions_around }
-import ./terms { Term, can_write, has_both_articles, is_incomplete, plural_of_long }
+import ./terms {
+  Term, can_write, has_both_articles, has_padded_wording, is_incomplete, plural_of_long,
+}
 
 pub spec fn are_valid_terms(terms: [Term]) -> Bool {
   every a in terms {
-    not is_incomplete(a) and every b in terms {
+    not is_incomplete(a) and not has_padded_wording(a) and every b in terms {
       if a.key == b.key { a == b }
     }
   }

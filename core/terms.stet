@@ -46,6 +46,18 @@ pub spec fn is_incomplete(term: Term) -> Bool {
     or (term.long_article is some(text) and is_blank(text))
 }
 
+spec fn is_padded(text: Str) -> Bool { unicode.trim(text).size < text.size }
+
+// Whether a wording begins or ends with white space. The key isn't one, since it's never printed.
+pub spec fn has_padded_wording(term: Term) -> Bool {
+  is_padded(term.short)
+    or is_padded(term.long)
+    or (term.short_plural is some(text) and is_padded(text))
+    or (term.long_plural is some(text) and is_padded(text))
+    or (term.short_article is some(text) and is_padded(text))
+    or (term.long_article is some(text) and is_padded(text))
+}
+
 pub spec fn has_both_articles(term: Term) -> Bool {
   term.short_article is not none and term.long_article is not none
 }

@@ -64,6 +64,35 @@ test "a blank is refused in every field of a term" {
   expect render_pieces([], [term]) fails Error { at: :term(0), problem: :blank_term }
 }
 
+// Every character that Unicode counts as white space.
+const white_space = "\t\n\u{b}\u{c}\r \u{85}\u{a0}\u{1680}\u{2000}\u{2001}\u{2002}\u{2003}\u{2004}"
+  + "\u{2005}\u{2006}\u{2007}\u{2008}\u{2009}\u{200a}\u{2028}\u{2029}\u{202f}\u{205f}\u{3000}"
+
+// A term for each of the wordings that a term has, with that one replaced.
+fn with_each_wording(wording: Str) -> List<Term> {
+  [
+    Term { ..authority, short: wording },
+    Term { ..authority, long: wording },
+    Term { ..authority, short_plural: wording },
+    Term { ..authority, long_plural: wording },
+    Term { ..authority, short_article: wording },
+    Term { ..authority, long_article: wording },
+  ]
+}
+
+test "any white space is refused at either end of any wording, and accepted inside it" {
+  other = Term { ..authority, key: "other" }
+  for space in white_space.chars {
+    for term in with_each_wording("{space}é") + with_each_wording("é{space}") {
+      expect render_pieces([], [other, term]) fails Error { at: :term(1), .. }
+    }
+
+    for term in with_each_wording("à{space}à") {
+      expect render_pieces([], [other, term]).text == ""
+    }
+  }
+}
+
 test "a repeated key is refused, whichever field differs" {
   repeat = each(
     Term { ..authority, short: "C.A." },
