@@ -7,9 +7,10 @@
 - **Should short forms clash if they're only nearly the same?** Those that differ only in encoding or in invisible ways do. But Latin "PC" doesn't clash with Cyrillic "РС", and a short form "CA's" doesn't clash with the possessive of "CA".
 - **Should we avoid nesting that comes from a term's own parentheses?** We don't, since they're part of its name: "(poly(vinyl chloride) [PVC])".
 - **Which of the author's parentheses count?** Any "(" and ")" that match, however far apart. So the ")" of a list's "a)" can end a remark early, or pair with a lone "(" pages before, unless it's verbatim. Full-width parentheses don't count. We could stop a pair at a blank line.
-- **Should markup or stray spaces in a wording be refused?** We take a wording as it's given. So a trailing space gives "authority s", `upper` turns "&amp;" into "&AMP;", and `capital` does nothing to "<i>in vitro</i>".
+- **Should markup in a wording be refused?** We take a wording as it's given. So `upper` turns "&amp;" into "&AMP;", and `capital` does nothing to "<i>in vitro</i>".
 - **Should a long form's plural ever be guessed?** We guess a regular one, so without a `long_plural` we write "epoches" and "attorney generals". We could require one for every plural.
 - **Should several Greek letters in a row keep their case?** We take them for a Greek word, so `capital` gives "Γδ T cell".
+- **Is a zero-width space white space?** We go by Unicode, which says that it isn't, and nor is a byte order mark. So a wording may begin or end with one, even with a space just inside it.
 
 ## Rules that must always hold
 1. I never meet an abbreviation before it has been explained in the part that I'm reading.
@@ -33,7 +34,7 @@
 - `capital` and `title` leave alone a word that already has a capital, such as "pH". `title` leaves minor words such as "of" in lower case, unless they're first or last. A word ends at any space or dash. A micro sign or Greek letter with no other beside it, as in "β2" or "κB", never changes case.
 - An article counts as the reference's first word for capitals. It's refused on a plural, and for a term that doesn't give both articles.
 - Only a matched pair of parentheses in one region counts, and it covers any regions inside it. A short form that has parentheses is explained in square brackets. Parentheses that the author nests, or that are part of a term's own wording, stay as they are.
-- A term may be listed twice if both copies are identical. A blank key or wording is refused.
+- A term may be listed twice if both copies are identical. A blank key or wording is refused, and is reported before any stray space in that term. A key may begin or end with white space, since it's never printed.
 - Any tag may have spaces inside its brackets, so `[[ /verbatim ]]` ends verbatim text too.
 - Keys are case-sensitive. In a tag, a key can't have spaces or double brackets, or start with `#`, `/` or `[`.
 - A mark such as `[[#standalone]]` that has a line to itself, without even a space, takes that line with it.

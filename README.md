@@ -35,7 +35,7 @@ TLS  transport layer security
 demo/main.stet is a longer example, which `stet run demo/main.stet` builds and runs.
 
 ## Tags
-Everything but the tags is copied as it is, so the text can be Markdown, HTML, LaTeX or plain. Nothing is escaped for you. Plurals and capitals treat a term's wording as plain words, so keep markup and stray spaces out of it.
+Everything but the tags is copied as it is, so the text can be Markdown, HTML, LaTeX or plain. Nothing is escaped for you. Plurals and capitals treat a term's wording as plain words, so keep markup out of it.
 
 | Tag | Meaning |
 |-|-|
@@ -60,7 +60,7 @@ Everything but the tags is copied as it is, so the text can be Markdown, HTML, L
 |-|-|
 | `render(text, terms, options)` | Renders text with tags. `options` may be left out. |
 | `render_pieces(pieces, terms, options)` | The same for a list of `Piece`s, for a program that has its own parser: `:text`, `:verbatim`, `:reference`, `:begin` and `:end`. |
-| `Term` | `key`, `short` and `long`. Give `short_plural` or `long_plural` if a plural is irregular ("indices", "points of sale"), `short_article` and `long_article` if references ask for an article, and `min_uses` to replace the document's. |
+| `Term` | `key`, `short` and `long`. Give `short_plural` or `long_plural` if a plural is irregular ("indices", "points of sale"), `short_article` and `long_article` if references ask for an article, and `min_uses` to replace the document's. A term is refused if a form, plural or article begins or ends with white space, even if nothing refers to it. |
 | `Options` | `min_uses`, and the `apostrophe` for possessives. |
 | `Rendered` | `text`; `glossary`, a sorted list of `key`, `short` and `long`; `glossary_text()`; and `references`, the form and wording that each one got. |
 | `Error` | What both calls fail with. It has the `problem` and the line, piece or term that it's `at`, and prints as `line 3: no term has the key "CA"`. |
@@ -74,14 +74,14 @@ These hold for every document, list of terms and options that `render_pieces` is
 - Each reference is worded in the form that's reported for it, with the possessive, article and short plural that it asks for. Capitals are applied to its long form and article, and to nothing else but a possessive's "s".
 - The glossary has an entry for each abbreviated term, once, with that term's words, and no others.
 - The text is the author's pieces, byte for byte, and the references' wordings, in order, with nothing added.
-- A document is refused exactly when a term has a blank field, a key is given to terms that differ, a reference names no term, asks for an article on a plural or needs a plural or articles that its term lacks, or the regions don't nest. The error from `render_pieces` names a term or piece that really has that problem.
+- A document is refused exactly when a term has a blank field or a wording that begins or ends with white space, a key is given to terms that differ, a reference names no term, asks for an article on a plural or needs a plural or articles that its term lacks, or the regions don't nest. The error from `render_pieces` names a term or piece that really has that problem.
 
 No call panics or loops forever, including `render` on any text, though one can still run out of memory. To rely on that, write `claim never panics` in your function that calls the package. A `must not panic` line in your own file is still refused, because that check doesn't use all of a package's claims. A `min_uses` below 1 breaks its type, and so panics in your own code, before the call. Check a number from outside with `MinUses.of(n)`.
 
 ## What's only tested
 - Reading tags into pieces, with the mistakes in tags, and the line that an error is at.
 - A long form's plural, whether it has one, and what capitals do to its words.
-- Which spellings look the same, such as "PC" with and without a stray space, and which of two terms in one part wins a short form.
+- Which spellings look the same, such as "PC" with and without a soft hyphen, and which of two terms in one part wins a short form.
 - The glossary's order, and `glossary_text()`.
 
 Random documents with every kind of piece, request and parenthesis are compared with a slow model, both as pieces and as tags, and then have mistakes planted in them. Simpler ones have their finished text read back to check the rules. test/large.stet renders a million references, which takes about a second and 500 MB.

@@ -7,6 +7,7 @@ pub type Location = term(Size) | piece(Size) | line(Size)
 
 pub type Problem =
   | blank_term
+  | stray_space(Text)
   | conflicting_terms(Text)
   | unknown_term(Text)
   | needs_long_plural(Text)
@@ -38,6 +39,8 @@ pub Error is Shown {
 fn describe(problem: Problem) -> Text {
   match problem {
     :blank_term => "a term's key and wordings can't be blank"
+    :stray_space(key) =>
+      "a short form, long form, plural or article of \"{key}\" begins or ends with white space"
     :conflicting_terms(key) => "an earlier term has the key \"{key}\", and differs from this one"
     :unknown_term(key) => "no term has the key \"{key}\""
     :needs_long_plural(key) => "the plural of \"{key}\" isn't regular, so give it a long_plural"

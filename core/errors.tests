@@ -1,5 +1,6 @@
 test describe {
   :blank_term                => "a term's key and wordings can't be blank"
+  :stray_space("ca")         => `a short form, long form, plural or article of "ca" begins or ends with white space`
   :conflicting_terms("ca")   => `an earlier term has the key "ca", and differs from this one`
   :unknown_term("ca")        => `no term has the key "ca"`
   :needs_long_plural("ca")   => `the plural of "ca" isn't regular, so give it a long_plural`

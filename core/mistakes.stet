@@ -34,6 +34,8 @@ pub spec fn has_no_mistake(pieces: [Piece], terms: [Term]) -> Bool {
 pub spec fn is_mistake_in_term(error: Error, terms: [Term]) -> Bool {
   error.at is :term(at) and at < terms.size and match error.problem {
     :blank_term => is_incomplete(terms[at])
+    :stray_space(key) =>
+      terms[at].key == key and has_padded_wording(terms[at]) and not is_incomplete(terms[at])
     :conflicting_terms(key) => terms[at].key == key
       and any earlier in 0..at { terms[earlier].key == key and terms[earlier] != terms[at] }
     else => false

@@ -5,7 +5,10 @@ import ./mistakes
 import ./pieces { Piece, Region, regions_around }
 import ./plan { Mention, Place, unmarked_part }
 import ./reading { Use, counts_for, is_use_in, list_uses, parts_among }
-import ./terms { Reference, Term, can_write, has_blank, is_incomplete, plural_of_long }
+import ./terms {
+  Reference, Term, can_write, has_blank, has_padded_wording, has_stray_space, is_incomplete,
+  plural_of_long,
+}
 
 // A region that has begun and hasn't ended. `began_at` is the position of its first piece.
 data OpenRegion { region: Region, began_at: Size, place: Place }
@@ -130,11 +133,16 @@ fn index_by_key(terms: [Term]) -> Map<Text, Size> {
     invariant every key, first in positions { first < at and is_first_with_key(terms, first, key) }
     invariant every done in 0..at {
       not is_incomplete(terms[done])
+        and not has_padded_wording(terms[done])
         and positions.get(terms[done].key) is some(first)
         and terms[first] == terms[done]
     }
 
     if has_blank(term) { fail Error { at: :term(at), problem: :blank_term } }
+    if has_stray_space(term) {
+      fail Error { at: :term(at), problem: :stray_space(term.key) }
+    }
+
     first = positions.get_or_insert(term.key, at)
     if terms[first] != term {
       fail Error { at: :term(at), problem: :conflicting_terms(term.key) }

@@ -83,6 +83,20 @@ pub fn has_blank(term: Term) -> Bool {
   fields.any(field => field is some(text) and unicode.trim(text).is_empty())
 }
 
+pub fn has_stray_space(term: Term) -> Bool {
+  claim result == has_padded_wording(term)
+
+  wordings: [Text?; 6] = [
+    term.short,
+    term.long,
+    term.short_plural,
+    term.long_plural,
+    term.short_article,
+    term.long_article,
+  ]
+  wordings.any(wording => wording is some(text) and unicode.trim(text).size < text.size)
+}
+
 // What a reader sees for the short form.
 spec fn singular_as_seen(term: Term) -> [u8] { looks.as_seen(term.short).bytes }
 

@@ -74,11 +74,14 @@ test "a mistake in a term is still reported by its position" {
 
 test "a wording with a space or a carriage return after it is refused" {
   spaced = Term { key: "ca", short: "CA ", long: "certificate authority " }
-  expect render("[[ca plural]] and [[ca plural]]", [spaced]) fails Error { at: :term(0), .. }
+  expect render("[[ca plural]] and [[ca plural]]", [spaced]) fails Error {
+    at: :term(0),
+    problem: :stray_space("ca"),
+  }
 
   used = Term { key: "pc", short: "PC", long: "principal component" }
   unused = Term { key: "ca", short: "CA", long: "certificate authority\r" }
-  expect render("[[pc]]", [used, unused]) fails Error { at: :term(1), .. }
+  expect render("[[pc]]", [used, unused]) fails Error { at: :term(1), problem: :stray_space("ca") }
 }
 
 test "an error reads as a sentence" {

@@ -84,13 +84,24 @@ test "any white space is refused at either end of any wording, and accepted insi
   other = Term { ..authority, key: "other" }
   for space in white_space.chars {
     for term in with_each_wording("{space}é") + with_each_wording("é{space}") {
-      expect render_pieces([], [other, term]) fails Error { at: :term(1), .. }
+      expect render_pieces([], [other, term]) fails Error {
+        at: :term(1),
+        problem: :stray_space("ca"),
+      }
     }
 
     for term in with_each_wording("à{space}à") {
       expect render_pieces([], [other, term]).text == ""
     }
   }
+}
+
+test "a blank is reported before a stray space, and a key may have one" {
+  term = Term { ..authority, short: "CA ", long_plural: " " }
+  expect render_pieces([], [term]) fails Error { at: :term(0), problem: :blank_term }
+
+  spaced: Piece = :reference(Reference { key: "ca " })
+  expect render_pieces([spaced], [Term { ..authority, key: "ca " }]).text == "certificate authority"
 }
 
 test "a repeated key is refused, whichever field differs" {
@@ -170,14 +181,22 @@ test "short forms clash by how they look, and not by how they're encoded" {
   expect not are_both_abbreviated("\u{c9}C", "E\u{301}C")
 }
 
-test "a micro sign or a stray space doesn't hide a clash" {
+test "a micro sign or a doubled space doesn't hide a clash" {
   expect not are_both_abbreviated("\u{b5}C", "\u{3bc}C")
-  expect not are_both_abbreviated("PC", "PC ")
+  expect not are_both_abbreviated("P C", "P  C")
 }
 
 // The short forms in a row all look the same, and no two rows do.
 const look_alikes: List<List<Text>> = [
-  ["PC", "PC ", "\u{a0}PC", "PC\r\n", "\u{feff}PC", "P\u{ad}C", "PC \u{200b}", "P\u{2060}C"],
+  [
+    "PC",
+    "\u{feff}\u{a0}PC",
+    "PC\r\n\u{200b}",
+    "\u{feff}PC",
+    "P\u{ad}C",
+    "PC \u{200b}",
+    "P\u{2060}C",
+  ],
   ["P C", "P\u{a0}C", "P\u{202f}C", "P  C"],
   ["P-C", "P\u{2010}C", "P\u{2011}C"],
   ["\u{b5}C", "\u{3bc}C"],
