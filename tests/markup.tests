@@ -20,6 +20,16 @@ test text_of {
   "[[#verbatim]][[/verbatim]]"        => ""
 }
 
+test "capitals leave a Greek prefix alone, but not a long form that's all Greek" {
+  greek = [
+    Term { key: "gd", short: "GDT", long: "γδ T cell", min_uses: 9 },
+    Term { key: "ao", short: "AO", long: "άλφα και ωμέγα" },
+  ]
+  expect render("[[gd capital]]; [[gd title]]; [[gd upper]]", greek).text
+    == "γδ T cell; γδ T Cell; γδ T CELL"
+  expect render("[[ao title]]", greek).text == "Άλφα Και Ωμέγα"
+}
+
 test "an article suits the form that follows it" {
   expect text_of("[[ngo article]], [[ngo article]]") == "a nonprofit (NGO), an NGO"
   expect text_of("[[ngo article capital]]. [[ngo article capital possessive]]")
