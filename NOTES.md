@@ -9,7 +9,6 @@
 - **Which of the author's parentheses count?** Any "(" and ")" that match, however far apart. So the ")" of a list's "a)" can end a remark early, or pair with a lone "(" pages before, unless it's verbatim. Full-width parentheses don't count. We could stop a pair at a blank line.
 - **Should markup in a wording be refused?** We take a wording as it's given. So `upper` turns "&amp;" into "&AMP;", and `capital` does nothing to "<i>in vitro</i>".
 - **Should a long form's plural ever be guessed?** We guess a regular one, so without a `long_plural` we write "epoches" and "attorney generals". We could require one for every plural.
-- **Should several Greek letters in a row keep their case?** We take them for a Greek word, so `capital` gives "Γδ T cell".
 - **Is a zero-width space white space?** We go by Unicode, which says that it isn't, and nor is a byte order mark. So a wording may begin or end with one, even with a space just inside it.
 
 ## Rules that must always hold
@@ -31,7 +30,8 @@
 - A plural or a possessive applies to both halves of an explanation: "certificate authority's (CA's)".
 - A short form's plural adds "s", and a long form's gives its last word a regular English ending. If a common preposition follows the long form's first word, in any case, a plural reference is refused until the term has a `long_plural`. That goes for "point of sale" and "proof-of-concept", but not "point-of-sale terminal", "plug-in" or "in vitro test".
 - A possessive adds "'s", or just "'" to a plural that ends in "s". A long form that equals its `long_plural`, such as "United Nations", counts as a plural.
-- `capital` and `title` leave alone a word that already has a capital, such as "pH". `title` leaves minor words such as "of" in lower case, unless they're first or last. A word ends at any space or dash. A micro sign or Greek letter with no other beside it, as in "β2" or "κB", never changes case.
+- `capital` and `title` leave alone a word that already has a capital, such as "pH". `title` leaves minor words such as "of" in lower case, unless they're first or last. A word ends at any space or dash.
+- Whether a long form has a letter from A to Z, and so keeps the case of its Greek letters, goes by the term's `long` alone, and holds for its plural too. An article isn't part of it either way. A micro sign counts as a Greek letter.
 - An article counts as the reference's first word for capitals. It's refused on a plural, and for a term that doesn't give both articles.
 - Only a matched pair of parentheses in one region counts, and it covers any regions inside it. A short form that has parentheses is explained in square brackets. Parentheses that the author nests, or that are part of a term's own wording, stay as they are.
 - A term may be listed twice if both copies are identical. A blank key or wording is refused, and is reported before any stray space in that term. A key may begin or end with white space, since it's never printed.

@@ -48,6 +48,8 @@ Everything but the tags is copied as it is, so the text can be Markdown, HTML, L
 | `[[#footnote]]…[[/footnote]]` | A footnote. Write it where its mark goes, since that's when it's read. |
 | `[[#verbatim]]…[[/verbatim]]` | Code or other text in which tags and parentheses mean nothing. Use it to write `[[`. |
 
+If a long form has any letter from A to Z, none of its Greek letters ever changes case. So "γδ T cell" becomes "γδ T CELL", but a Greek phrase with one Latin letter in it gets no Greek capitals either. In any other long form, only a Greek letter with no other beside it keeps its case, so `capital` turns a bare "γδ" into "Γδ".
+
 ## How forms are chosen
 - A term is explained at the first reference where that would serve at least `min_uses` references, counting that one. The default is 2, so no abbreviation is introduced and then never used.
 - An explanation in the main text serves the rest of its part, headings and footnotes included. One in a heading or a footnote serves only the rest of that heading or footnote.

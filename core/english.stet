@@ -54,15 +54,17 @@ pub fn possessive_ending(noun: Str, is_plural: Bool, apostrophe: Str, capitals: 
   if capitals == :upper { "{apostrophe}S" } else { "{apostrophe}s" }
 }
 
-pub fn with_capitals(phrase: Str, capitals: Capitals) -> Text {
+// From the offset `symbols_from` on, every Greek letter is a symbol, and keeps its case.
+pub fn with_capitals(phrase: Str, capitals: Capitals, symbols_from: Int? = none) -> Text {
   claim if capitals == :as_written { result == phrase }
 
   if capitals == :as_written { return phrase }
 
-  var written = "", word = ""
-  for c in phrase.chars {
+  var written = "", word = "", keeps_greek = false
+  for (at, c) in unicode.char_indices(phrase) {
+    if symbols_from == at { keeps_greek = true }
     if c.is_space() or is_dash(c) {
-      written.add(word_with_capitals(word, capitals, written.is_empty(), false))
+      written.add(word_with_capitals(word, capitals, written.is_empty(), false, keeps_greek))
       written.push_char(c)
       word.clear()
     } else {
@@ -70,23 +72,29 @@ pub fn with_capitals(phrase: Str, capitals: Capitals) -> Text {
     }
   }
 
-  written + word_with_capitals(word, capitals, written.is_empty(), true)
+  written + word_with_capitals(word, capitals, written.is_empty(), true, keeps_greek)
 }
 
-fn word_with_capitals(word: Str, capitals: Capitals, is_first: Bool, is_last: Bool) -> Text {
+fn word_with_capitals(
+  word: Str,
+  capitals: Capitals,
+  is_first: Bool,
+  is_last: Bool,
+  keeps_greek: Bool,
+) -> Text {
   match capitals {
-    :sentence if is_first => with_initial(word)
-    :title if is_first or is_last or not minor_words.has(word) => with_initial(word)
-    :upper => in_upper_case(word)
+    :sentence if is_first => with_initial(word, keeps_greek)
+    :title if is_first or is_last or not minor_words.has(word) => with_initial(word, keeps_greek)
+    :upper => in_upper_case(word, keeps_greek)
     :as_written | :sentence | :title => word
   }
 }
 
-fn in_upper_case(word: Str) -> Text {
+fn in_upper_case(word: Str, keeps_greek: Bool) -> Text {
   letters = unicode.graphemes(word).list()
   var written = ""
   for at, letter in letters {
-    if is_greek_symbol(letters, at) {
+    if is_greek_symbol(letters, at, keeps_greek) {
       written.add(letter)
     } else {
       written.add(unicode.upper(letter))
@@ -96,24 +104,30 @@ fn in_upper_case(word: Str) -> Text {
   written
 }
 
-// A Greek letter with no other beside it is a symbol. As a capital, the β of "β2-agonist" would
-// read as a Latin B.
-fn is_greek_symbol(letters: [Str], at: Size) -> Bool {
+// A Greek letter with no other beside it is always a symbol. As a capital, the β of "β2-agonist"
+// would read as a Latin B.
+fn is_greek_symbol(letters: [Str], at: Size, keeps_greek: Bool) -> Bool {
+  if keeps_greek {
+    return letters.get(at) is some(letter) and letter.chars.any(is_greek)
+  }
+
   is_greek_at(letters, at) and not is_greek_at(letters, at - 1) and not is_greek_at(letters, at + 1)
 }
 
-// Unicode doesn't count the micro sign as Greek, but its capital is.
 fn is_greek_at(letters: [Str], at: Int) -> Bool {
-  letters.get(at)?.chars.first() is some(c) and (unicode.script(c) == :greek or c == '\u{b5}')
+  letters.get(at)?.chars.first() is some(c) and is_greek(c)
 }
+
+// Unicode doesn't count the micro sign as Greek, but its capital is.
+fn is_greek(c: Char) -> Bool { unicode.script(c) == :greek or c == '\u{b5}' }
 
 // A word that has a capital somewhere already, such as "pH" or "iOS", is spelled that way on
 // purpose.
-fn with_initial(word: Str) -> Text {
+fn with_initial(word: Str, keeps_greek: Bool) -> Text {
   if word.chars.any(letter => unicode.is_upper(letter)) { return word }
 
   (opening, rest) = unicode.split_prefix_where(word, c => c is '(' | '"' | '“' | '‘' | '*' | '_')
-  if is_greek_symbol(unicode.graphemes(rest).list(), 0) { return word }
+  if is_greek_symbol(unicode.graphemes(rest).list(), 0, keeps_greek) { return word }
 
   initial = rest.chars.first() else return word
   "{opening}{unicode.title_char(initial)}{rest[initial.utf8_size()..]}"

@@ -171,10 +171,17 @@ spec fn long_ending(term: Term, reference: Reference, apostrophe: Str) -> [u8] {
 }
 
 // Whether `text` is `phrase` with these capitals, and then `rest` just as it is.
-spec fn is_capitalized(text: [u8], phrase: [u8], capitals: Capitals, rest: [u8]) -> Bool {
+spec fn is_capitalized(
+  text: [u8],
+  phrase: [u8],
+  capitals: Capitals,
+  symbols_from: Int?,
+  rest: [u8],
+) -> Bool {
   if capitals == :as_written { return text == phrase + rest }
   any words: Text {
-    words.bytes == phrase and text == english.with_capitals(words, capitals).bytes + rest
+    words.bytes == phrase
+      and text == english.with_capitals(words, capitals, symbols_from).bytes + rest
   }
 }
 
@@ -190,15 +197,26 @@ pub spec fn is_wording(
   short = short_wording(term, reference, apostrophe)
   long = long_phrase(term, reference)
   ending = long_ending(term, reference, apostrophe)
+  symbols_from = start_of_symbols(term, reference)
   match form {
-    :long => is_capitalized(text, long, reference.capitals, ending)
+    :long => is_capitalized(text, long, reference.capitals, symbols_from, ending)
     :short if reference.has_article and term.short_article is some(article) =>
-      is_capitalized(text, article, reference.capitals, [' '] + short)
+      is_capitalized(text, article, reference.capitals, none, [' '] + short)
     :short => text == short
-    :explained if is_in_parentheses or short.has('(') =>
-      is_capitalized(text, long, reference.capitals, ending + " [".bytes + short + [']'])
-    :explained =>
-      is_capitalized(text, long, reference.capitals, ending + " (".bytes + short + [')'])
+    :explained if is_in_parentheses or short.has('(') => is_capitalized(
+      text,
+      long,
+      reference.capitals,
+      symbols_from,
+      ending + " [".bytes + short + [']'],
+    )
+    :explained => is_capitalized(
+      text,
+      long,
+      reference.capitals,
+      symbols_from,
+      ending + " (".bytes + short + [')'],
+    )
   }
 }
 
@@ -238,6 +256,7 @@ fn write_long(term: Term, reference: Reference, apostrophe: Str) -> Text {
     result,
     long_phrase(term, reference),
     reference.capitals,
+    start_of_symbols(term, reference),
     long_ending(term, reference, apostrophe),
   )
 
@@ -251,12 +270,19 @@ fn write_long(term: Term, reference: Reference, apostrophe: Str) -> Text {
     phrase = "{article} {phrase}"
   }
 
-  written = english.with_capitals(phrase, reference.capitals)
+  written = english.with_capitals(phrase, reference.capitals, start_of_symbols(term, reference))
   if not reference.is_possessive { return written }
 
   // A name that is its own plural, such as "United Nations", takes a plural's possessive.
   is_plural = reference.is_plural or term.long_plural == term.long
   written + english.possessive_ending(phrase, is_plural, apostrophe, reference.capitals)
+}
+
+// In a long form that has a letter from A to Z, such as "γδ T cell", the Greek letters are symbols
+// and not words. Returns where such a long form starts, after any article and its space.
+fn start_of_symbols(term: Term, reference: Reference) -> Int? {
+  if not term.long.bytes.any(byte => byte.is_letter()) { return none }
+  if reference.has_article and term.long_article is some(article) { article.size + 1 } else { 0 }
 }
 
 fn write_short(term: Term, reference: Reference, apostrophe: Str) -> Text {
