@@ -30,6 +30,16 @@ test "capitals leave a Greek prefix alone, but not a long form that's all Greek"
   expect render("[[ao title]]", greek).text == "Άλφα Και Ωμέγα"
 }
 
+test "a plus sign makes a different short form" {
+  markers = [
+    Term { key: "cd", short: "CD4", long: "cluster of differentiation 4" },
+    Term { key: "cdp", short: "CD4+", long: "CD4-positive" },
+  ]
+  rendered = render("[[cd]], [[cd]]; [[cdp]], [[cdp]]", markers)
+  expect rendered.text == "cluster of differentiation 4 (CD4), CD4; CD4-positive (CD4+), CD4+"
+  expect rendered.glossary.map(entry => entry.key) == ["cd", "cdp"]
+}
+
 test "an article suits the form that follows it" {
   expect text_of("[[ngo article]], [[ngo article]]") == "a nonprofit (NGO), an NGO"
   expect text_of("[[ngo article capital]]. [[ngo article capital possessive]]")

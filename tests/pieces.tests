@@ -202,6 +202,8 @@ const look_alikes: List<List<Text>> = [
   ["\u{b5}C", "\u{3bc}C"],
   ["\u{c9}C", "E\u{301}C", "E\u{301}\u{ad}C"],
   ["EC"],
+  ["\u{420}\u{421}"],  // These are Cyrillic letters that are drawn like "PC".
+  ["PC's"],
   ["Pc"],
   ["P.C."],
   ["m2"],
@@ -227,6 +229,19 @@ test "short forms clash exactly when they look the same" {
     expect are_both_abbreviated(first, second) == not look_the_same
     expect are_both_abbreviated("X", second, first_plural: first) == not look_the_same
   }
+}
+
+test "every printable ASCII character tells short forms apart, whatever is around it" {
+  before = each("", "CD4", "γδ T")
+  after = each("", "X", " é")
+  var shorts = List.filled_by(94, n => "{before}{Char(u8('!' + n))}{after}")
+  if not (before + after).is_empty() { shorts.push((before + after).trim()) }
+
+  terms = shorts.map(short => Term { key: short, short, long: "term", short_plural: short })
+  pieces = shorts.map(key => Piece.reference(Reference { key }))
+  rendered = render_pieces(pieces, terms, Options { min_uses: 1 })
+  expect rendered.references.filter(written => written.form != :explained) == []
+  expect rendered.glossary_text().count("\n") == shorts.size
 }
 
 test "the glossary prints two lines exactly when they look different" {
