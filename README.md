@@ -70,7 +70,8 @@ If a long form has any letter from A to Z, none of its Greek letters ever change
 ## What's proved
 These hold for every document, list of terms and options that `render_pieces` is given. `render` is proved to give the same result for the pieces that it reads from its tags. core/rules.stet and core/mistakes.stet have the exact statements.
 - A reference is short exactly when an earlier one in the same part explained its term, either in the main text or in the very same heading or footnote. So a reader who skips any region never loses an explanation that they need.
-- Two terms with the same short form are never both abbreviated in one part, or anywhere in the document if the unmarked text abbreviates one of them. That covers singulars, plurals and a term's own `short_plural`, however their accents are encoded. Which other spellings count as the same is only tested.
+- Two terms with the same short form are never both abbreviated in one part, or anywhere in the document if the unmarked text abbreviates one of them. That covers singulars, plurals and a term's own `short_plural`, however their accents are encoded.
+- Two spellings made of printable ASCII characters, without spaces, count as the same only if they're equal, so "CD4+" never loses its abbreviation to "CD4". Which other spellings count as the same is only tested.
 - A term is explained just where the first two rules of "How forms are chosen" say, unless a term with the same short form is abbreviated in the same outermost part or in the unmarked text.
 - An explanation takes square brackets exactly when it's inside a pair of the author's parentheses that opens and closes in one region, or its short form has a "(".
 - Each reference is worded in the form that's reported for it, with the possessive, article and short plural that it asks for. Capitals are applied to its long form and article, and to nothing else but a possessive's "s".
@@ -83,7 +84,7 @@ No call panics or loops forever, including `render` on any text, though one can 
 ## What's only tested
 - Reading tags into pieces, with the mistakes in tags, and the line that an error is at.
 - A long form's plural, whether it has one, and what capitals do to its words.
-- Which spellings look the same, such as "PC" with and without a soft hyphen, and which of two terms in one part wins a short form.
+- Which other spellings look the same, such as "PC" with and without a soft hyphen, and which of two terms in one part wins a short form.
 - The glossary's order, and `glossary_text()`.
 
 Random documents with every kind of piece, request and parenthesis are compared with a slow model, both as pieces and as tags, and then have mistakes planted in them. Simpler ones have their finished text read back to check the rules. test/large.stet renders a million references, which takes about a second and 500 MB.

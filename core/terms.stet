@@ -98,9 +98,9 @@ pub fn has_stray_space(term: Term) -> Bool {
 }
 
 // What a reader sees for the short form.
-spec fn singular_as_seen(term: Term) -> [u8] { looks.as_seen(term.short).bytes }
+spec fn singular_as_seen(term: Term) -> [u8] { looks.appearance(term.short) }
 
-spec fn plural_as_seen(term: Term) -> [u8] { looks.as_seen(plural_of_short(term)).bytes }
+spec fn plural_as_seen(term: Term) -> [u8] { looks.appearance(plural_of_short(term)) }
 
 pub spec fn share_a_short_form(a: Term, b: Term) -> Bool {
   singular_as_seen(a) == singular_as_seen(b)
