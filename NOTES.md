@@ -1,14 +1,6 @@
 # Notes
 
 ## Open questions about the spec
-- **Does a standalone part inside another belong to it?** The two share no explanations, in either direction, but they do share short forms: "PC" has one meaning in a chapter and all of its boxes.
-- **Does an explanation in one heading or footnote count for another?** We say no, since a reader may skip any of them.
-- **What about an abbreviation that's typed as plain text,** or inside another term's long form, as in "messenger RNA"? The rules cover references only, so "RNA" can appear there before its explanation. The package never searches or rewrites an author's own words. We could let a long form hold references.
-- **Should short forms clash if they're only nearly the same?** Those that differ only in encoding or in invisible ways do. But Latin "PC" doesn't clash with Cyrillic "РС", and a short form "CA's" doesn't clash with the possessive of "CA".
-- **Should we avoid nesting that comes from a term's own parentheses?** We don't, since they're part of its name: "(poly(vinyl chloride) [PVC])".
-- **Which of the author's parentheses count?** Any "(" and ")" that match, however far apart. So the ")" of a list's "a)" can end a remark early, or pair with a lone "(" pages before, unless it's verbatim. Full-width parentheses don't count. We could stop a pair at a blank line.
-- **Should markup in a wording be refused?** We take a wording as it's given. So `upper` turns "&amp;" into "&AMP;", and `capital` does nothing to "<i>in vitro</i>".
-- **Should a long form's plural ever be guessed?** We guess a regular one, so without a `long_plural` we write "epoches" and "attorney generals". We could require one for every plural.
 - **Is a zero-width space white space?** We go by Unicode, which says that it isn't, and nor is a byte order mark. So a wording may begin or end with one, even with a space just inside it.
 
 ## Rules that must always hold
@@ -26,14 +18,14 @@
 - When two terms tie for a short form, the one that would be explained first keeps it.
 - Short forms are the same if their singulars or plurals match in any pairing. That ignores how accents are encoded, invisible characters, extra spaces, the kind of space or hyphen, and a micro sign for a Greek mu. Case matters, so "Pa" and "PA" differ.
 - A short form that has two meanings in separate parts gets two glossary entries. Two keys whose wordings look the same get two entries, but one line of `glossary_text()`.
-- The glossary is sorted by short form and then long form, ignoring case and accents. Letters such as "Ø" and "Ł" come after "Z".
+- The glossary is sorted by short form and then long form, ignoring case and accents.
 - A plural or a possessive applies to both halves of an explanation: "certificate authority's (CA's)".
 - A short form's plural adds "s", and a long form's gives its last word a regular English ending. If a common preposition follows the long form's first word, in any case, a plural reference is refused until the term has a `long_plural`. That goes for "point of sale" and "proof-of-concept", but not "point-of-sale terminal", "plug-in" or "in vitro test".
 - A possessive adds "'s", or just "'" to a plural that ends in "s". A long form that equals its `long_plural`, such as "United Nations", counts as a plural.
 - `capital` and `title` leave alone a word that already has a capital, such as "pH". `title` leaves minor words such as "of" in lower case, unless they're first or last. A word ends at any space or dash.
 - Whether a long form has a letter from A to Z, and so keeps the case of its Greek letters, goes by the term's `long` alone, and holds for its plural too. An article isn't part of it either way. A micro sign counts as a Greek letter.
 - An article counts as the reference's first word for capitals. It's refused on a plural, and for a term that doesn't give both articles.
-- Only a matched pair of parentheses in one region counts, and it covers any regions inside it. A short form that has parentheses is explained in square brackets. Parentheses that the author nests, or that are part of a term's own wording, stay as they are.
+- Only a matched pair of parentheses in one region counts, and it covers any regions inside it. A short form that has parentheses is explained in square brackets.
 - A term may be listed twice if both copies are identical. A blank key or wording is refused, and is reported before any stray space in that term. A key may begin or end with white space, since it's never printed.
 - Any tag may have spaces inside its brackets, so `[[ /verbatim ]]` ends verbatim text too.
 - Keys are case-sensitive. In a tag, a key can't have spaces or double brackets, or start with `#`, `/` or `[`.

@@ -35,7 +35,7 @@ TLS  transport layer security
 demo/main.stet is a longer example, which `stet run demo/main.stet` builds and runs.
 
 ## Tags
-Everything but the tags is copied as it is, so the text can be Markdown, HTML, LaTeX or plain. Nothing is escaped for you. Plurals and capitals treat a term's wording as plain words, so keep markup out of it.
+Everything but the tags is copied as it is, so the text can be Markdown, HTML, LaTeX or plain. Nothing is escaped for you.
 
 | Tag | Meaning |
 |-|-|
@@ -48,14 +48,23 @@ Everything but the tags is copied as it is, so the text can be Markdown, HTML, L
 | `[[#footnote]]…[[/footnote]]` | A footnote. Write it where its mark goes, since that's when it's read. |
 | `[[#verbatim]]…[[/verbatim]]` | Code or other text in which tags and parentheses mean nothing. Use it to write `[[`. |
 
-If a long form has any letter from A to Z, none of its Greek letters ever changes case. So "γδ T cell" becomes "γδ T CELL", but a Greek phrase with one Latin letter in it gets no Greek capitals either. In any other long form, only a Greek letter with no other beside it keeps its case, so `capital` turns a bare "γδ" into "Γδ".
-
 ## How forms are chosen
 - A term is explained at the first reference where that would serve at least `min_uses` references, counting that one. The default is 2, so no abbreviation is introduced and then never used.
 - An explanation in the main text serves the rest of its part, headings and footnotes included. One in a heading or a footnote serves only the rest of that heading or footnote.
 - Inside parentheses, an explanation takes square brackets.
 - If two terms would use one short form in a part, the one that would be abbreviated more often keeps it, and the other is spelled out. For this, a marked part includes all the parts inside it.
 - The unmarked text, with its headings and footnotes, settles its short forms first, and a term that it abbreviates keeps its short form in the whole document. Any other term with that short form is spelled out in every marked part, however often it's used there, and doesn't compete. Two outermost marked parts may still differ over a short form that the unmarked text doesn't use.
+
+## Limits
+- Nested parts share short forms, but no explanations, in either direction: "PC" has one meaning in a chapter and its boxes, and each explains it for itself. One heading's or footnote's explanation doesn't count for another, since a reader may skip either.
+- Only references count. An abbreviation that's typed as plain text, in the document or in a long form such as "messenger RNA", isn't noticed, so it can come before its explanation or have another meaning.
+- Latin and Cyrillic letters differ, so "PC" doesn't clash with "РС". Nor does a short form "CA's" clash with the possessive of "CA".
+- A term's own parentheses may nest, as in "(poly(vinyl chloride) [PVC])", and so may yours.
+- Your parentheses pair up at any distance in a region. So the ")" of a list's "a)" can end a remark early, or pair with a lone "(" pages before, unless it's verbatim. Full-width parentheses don't count.
+- Markup in a wording is treated as plain words: `upper` turns `&amp;` into `&AMP;`, and `capital` does nothing to `<i>in vitro</i>`.
+- A regular plural is guessed unless the term gives its own, so without a `long_plural` you get "epoches" and "attorney generals".
+- If a long form has any letter from A to Z, none of its Greek letters ever changes case. So "γδ T cell" becomes "γδ T CELL", but a Greek phrase with one Latin letter in it gets no Greek capitals either. In any other long form, only a Greek letter with no other beside it keeps its case, so `capital` turns a bare "γδ" into "Γδ".
+- In the glossary, letters such as "Ø" and "Ł" sort after "Z".
 
 ## Calls
 | Name | What it is |

@@ -1,0 +1,27 @@
+// The examples that README.md gives under "Limits".
+
+import abbreviations { Options, Term, render }
+
+fn text_for(markup: Str, long: Str) -> Text {
+  render(markup, [Term { key: "t", short: "T", long }]).text
+}
+
+test text_for {
+  "T is [[t]], [[t]]", "time"              => "T is time (T), T"
+  "([[t]], [[t]])", "poly(vinyl chloride)" => "(poly(vinyl chloride) [T], T)"
+  "(see a) [[t]], [[t]])", "time"          => "(see a) time (T), T)"
+  "(\n\n[[t]], [[t]]\n\na)", "time"        => "(\n\ntime [T], T\n\na)"
+  "（[[t]], [[t]]）", "time"               => "（time (T), T）"
+  "[[t upper]]", "rock &amp; roll"         => "ROCK &AMP; ROLL"
+  "[[t capital]]", "<i>in vitro</i>"       => "<i>in vitro</i>"
+  "[[t plural]]", "epoch"                  => "epoches"
+  "[[t plural]]", "attorney general"       => "attorney generals"
+  "[[t capital]]", "γδ"                    => "Γδ"
+  "[[t title]]", "κύτταρο T"               => "κύτταρο T"
+}
+
+test "a letter with a stroke sorts after Z" {
+  terms = ["Ø", "Ł", "Z"].map(short => Term { key: short, short, long: "term" })
+  rendered = render("[[Ø]] [[Ł]] [[Z]]", terms, Options { min_uses: 1 })
+  expect rendered.glossary.map(entry => entry.short) == ["Z", "Ø", "Ł"]
+}
