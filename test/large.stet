@@ -26,6 +26,22 @@ fn check_many_references() {
   if not is_right { fail WrongAnswer { document: "many references" } }
 }
 
+// Every caption asks for a short form that the main text, at the very end, gives to another term.
+fn check_many_captions() {
+  terms = List.filled_by(term_count, n => Term { key: "t{n}", short: "T{n / 2}", long: "γδ x{n}" })
+  var captions = "", main_text = ""
+  for n in 0..term_count by 2 {
+    captions.add("[[#standalone]][[t{n + 1} upper]], [[t{n + 1}]]. [[/standalone]]")
+    main_text.add("[[t{n}]], [[t{n}]]. ")
+  }
+
+  rendered = abbreviations.render(captions.repeat(rounds) + main_text, terms)
+  is_right = rendered.glossary.size == term_count / 2
+    and rendered.references.count(written => written.form != :long) == term_count
+    and rendered.text.starts_with("γδ X1, γδ x1. γδ X3, γδ x3. ")
+  if not is_right { fail WrongAnswer { document: "many captions" } }
+}
+
 fn check_deep_nesting() {
   depth = 200_000
   terms = [Term { key: "a", short: "A", long: "apple" }]
@@ -41,5 +57,6 @@ fn check_deep_nesting() {
 
 fn main() {
   check_many_references()
+  check_many_captions()
   check_deep_nesting()
 }
