@@ -184,9 +184,11 @@ pub proof fn numbers_tell_regions_apart(
   claim (b.place.outer_part == unmarked_part) == (b_use.parts.size == 0)
   claim plan.serves(a, b) == counts_for(a_use, b_use)
 
-  // For each of the two, the innermost region or part decides all those around it.
+  // For each of the two, the innermost region decides all those around it.
   reading.regions_keep_their_surroundings(pieces, a_use.at)
   reading.regions_keep_their_surroundings(pieces, b_use.at)
+
+  // So does the innermost part.
   reading.innermost_part_decides(pieces, a_use.at)
   reading.innermost_part_decides(pieces, b_use.at)
 }

@@ -122,6 +122,7 @@ fn pair_up(edit unclosed: List<Int>, edit reaches: List<Size>, words: [u8], at: 
   }
 
   for offset, byte in words {
+    // What's still open is just what the words so far have left open.
     invariant unclosed == unclosed_after(old unclosed, words[..offset], at)
 
     if byte == '(' { unclosed.push(at) }
