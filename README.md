@@ -96,4 +96,4 @@ No call panics or loops forever, including `render` on any text, though one can 
 - Which other spellings look the same, such as "PC" with and without a soft hyphen, and which of two terms in one part wins a short form.
 - The glossary's order, and `glossary_text()`.
 
-Random documents with every kind of piece, request and parenthesis are compared with a slow model, both as pieces and as tags, and then have mistakes planted in them. Simpler ones have their finished text read back to check the rules. test/large.stet renders a million references, which takes about a second and 500 MB.
+Random documents with every kind of piece, request and parenthesis are compared with a slow model, both as pieces and as tags, and then have mistakes planted in them. Simpler ones have their finished text read back to check the rules. test/large.stet renders documents of up to a million references, which takes about a second and 500 MB.

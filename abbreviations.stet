@@ -118,6 +118,8 @@ pub fn render_pieces(document: [Piece], known: [Term], options: Options = Option
   }
 
   forms = clashes.final_forms(mentions, candidates)
+
+  // These three steps show rule 4 of the forms alone, before any wording is involved.
   prove every n in 0..uses.size {
     is_worth_explaining(uses, n, known, options.min_uses)
       == (count_served(uses, n) >= candidates[mentions[n].term].min_uses)
