@@ -1,7 +1,9 @@
 # Notes
 
 ## Open questions about the spec
-- **Is a zero-width space white space?** We go by Unicode, which says that it isn't, and nor is a byte order mark. So a wording may begin or end with one, even with a space just inside it.
+- **Does "people living with [[hiv]]" pass its plural on?** We say no: the check for prepositions comes first, so a plural is refused until the term has a `long_plural`, and "people living with HIVs" is never guessed.
+- **Is it a loop if it only closes by way of long plurals?** We say yes, even if spelling out would end, as when the plural of `a` has `[[b]]` and the plural of `b` has `[[a]]`. Each term's count would depend on the other's.
+- **Is "reformed [[un]]" its own plural, as "United Nations" is?** Only if it has a `long_plural` that's typed just like its `long`. Otherwise its possessive is "reformed United Nations's".
 
 ## Rules that must always hold
 1. I never meet an abbreviation before it has been explained in the part that I'm reading.
@@ -13,6 +15,9 @@
 7. My own words come out as I wrote them, and a mistake in a reference is reported, never guessed at.
 8. An abbreviation that my unmarked text uses never means anything else in the document.
 9. A wording that begins or ends with white space is reported, and never printed.
+10. An abbreviation that a long form refers to is like any other: it never comes before its explanation, never has a second meaning, and is in the glossary.
+11. An explanation is never inside another term's long form.
+12. A term that leads back to itself is reported, and never hangs my program.
 
 ## Other rules
 - When two terms tie for a short form, the one that would be explained first keeps it.
@@ -23,10 +28,13 @@
 - A short form's plural adds "s", and a long form's gives its last word a regular English ending. If a common preposition follows the long form's first word, in any case, a plural reference is refused until the term has a `long_plural`. That goes for "point of sale" and "proof-of-concept", but not "point-of-sale terminal", "plug-in" or "in vitro test".
 - A possessive adds "'s", or just "'" to a plural that ends in "s". A long form that equals its `long_plural`, such as "United Nations", counts as a plural.
 - `capital` and `title` leave alone a word that already has a capital, such as "pH". `title` leaves minor words such as "of" in lower case, unless they're first or last. A word ends at any space or dash.
-- Whether a long form has a letter from A to Z, and so keeps the case of its Greek letters, goes by the term's `long` alone, and holds for its plural too. An article isn't part of it either way. A micro sign counts as a Greek letter.
-- An article counts as the reference's first word for capitals. It's refused on a plural, and for a term that doesn't give both articles.
+- Whether a long form has a letter from A to Z, and so keeps the case of its Greek letters, goes by the `long` of the term that the document refers to, fully spelled out, and holds for its plural too. An article isn't part of it either way. A micro sign counts as a Greek letter.
+- An article counts as the reference's first word for capitals. It's refused on a plural, and for a term that doesn't give both articles. A term whose long form begins with a reference still needs its own two, and the error names the term that lacks them. That inner reference may be a plural.
 - Only a matched pair of parentheses in one region counts, and it covers any regions inside it. A short form that has parentheses is explained in square brackets.
 - A term may be listed twice if both copies are identical. A blank key or wording is refused, and is reported before any stray space in that term. A key may begin or end with white space, since it's never printed.
+- A long form that's blank, or begins or ends with white space, once its verbatim marks are taken out, is refused too. Like any mistake in a long form's tags, that's reported after the mistakes that can be seen without reading them, in any term.
+- The limit of 100 references is on `long` and on `long_plural`, each by itself. A plural that's worked out is only counted where another long form asks for it.
+- A plural that's passed on to a term that has none is reported under the key that asked for it. A regular ending goes by the words after the long form's last reference.
 - Any tag may have spaces inside its brackets, so `[[ /verbatim ]]` ends verbatim text too.
 - Keys are case-sensitive. In a tag, a key can't have spaces or double brackets, or start with `#`, `/` or `[`.
 - A mark such as `[[#standalone]]` that has a line to itself, without even a space, takes that line with it.
