@@ -58,6 +58,7 @@ Everything but the tags is copied as it is, so the text can be Markdown, HTML, L
 ## Limits
 - Nested parts share short forms, but no explanations, in either direction: "PC" has one meaning in a chapter and its boxes, and each explains it for itself. One heading's or footnote's explanation doesn't count for another, since a reader may skip either.
 - Only references count. An abbreviation that's typed as plain text, in the document or in a long form such as "messenger RNA", isn't noticed, so it can come before its explanation or have another meaning.
+- White space is what Unicode says it is, and a zero-width space or a byte order mark isn't. So a wording may begin or end with one, even with a space just inside it.
 - Latin and Cyrillic letters differ, so "PC" doesn't clash with "РС". Nor does a short form "CA's" clash with the possessive of "CA".
 - A term's own parentheses may nest, as in "(poly(vinyl chloride) [PVC])", and so may yours.
 - Your parentheses pair up at any distance in a region. So the ")" of a list's "a)" can end a remark early, or pair with a lone "(" pages before, unless it's verbatim. Full-width parentheses don't count.

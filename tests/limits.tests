@@ -25,3 +25,9 @@ test "a letter with a stroke sorts after Z" {
   rendered = render("[[Ø]] [[Ł]] [[Z]]", terms, Options { min_uses: 1 })
   expect rendered.glossary.map(entry => entry.short) == ["Z", "Ø", "Ł"]
 }
+
+test "a zero-width space or a byte order mark isn't white space" {
+  invisible = each("\u{200b}", "\u{feff}")
+  long = "{invisible} time {invisible}"
+  expect text_for("[[t]]", long) == long
+}
