@@ -13,6 +13,7 @@ import ./core/clashes
 import ./core/english
 import ./core/errors
 import ./core/glossary
+import ./core/lexicon { Lexicon }
 import ./core/markup
 import ./core/mistakes
 import ./core/outline
@@ -108,7 +109,8 @@ pub fn render_pieces(document: [Piece], known: [Term], options: Options = Option
 
   claim if succeeds { result.text == assembled(document, result.references) }
 
-  mentions = outline.find_mentions(document, known)
+  lexicon = Lexicon(known)
+  mentions = outline.find_mentions(document, lexicon)
   candidates = known.map(term => terms.candidate(term, options.min_uses))
   proof mentions_stand_for_uses(document, known, uses, mentions, candidates, options.min_uses)
   prove every n in 0..uses.size {

@@ -1,14 +1,12 @@
 // Checks a document against its terms, and finds which term and place each reference has.
 
 import ./errors { Error }
+import ./lexicon { Lexicon, is_first_with_key }
 import ./mistakes
 import ./pieces { Piece, Region, regions_around }
 import ./plan { Mention, Place, unmarked_part }
 import ./reading { Use, counts_for, is_use_in, list_uses, parts_among }
-import ./terms {
-  Reference, Term, can_write, has_blank, has_padded_wording, has_stray_space, is_incomplete,
-  plural_of_long,
-}
+import ./terms { Reference, Term, can_write, plural_of_long }
 
 // A region that has begun and hasn't ended. `began_at` is the position of its first piece.
 data OpenRegion { region: Region, began_at: Size, place: Place }
@@ -25,12 +23,6 @@ spec fn is_place_inside(place: Place, regions: [Int], parts: [Int]) -> Bool {
     and if place.aside is some(aside) { regions.last() == aside - 1 }
 }
 
-spec fn is_first_with_key(terms: [Term], at: Int, key: Str) -> Bool {
-  0 <= at < terms.size
-    and terms[at].key == key
-    and every earlier in 0..at { terms[earlier].key != key }
-}
-
 pub spec fn is_mention_of(mention: Mention, use: Use, terms: [Term]) -> Bool {
   is_first_with_key(terms, mention.term, use.reference.key)
     and can_write(terms[mention.term], use.reference)
@@ -43,12 +35,11 @@ pub spec fn are_mentions_of(mentions: [Mention], uses: [Use], terms: [Term]) -> 
 }
 
 // Returns a mention for each reference, in order.
-pub fn find_mentions(pieces: [Piece], terms: [Term]) -> List<Mention> {
-  claim succeeds == mistakes.has_no_mistake(pieces, terms)
-  claim if fails error {
-    mistakes.is_mistake_in_term(error, terms) or mistakes.is_mistake_in_piece(error, pieces, terms)
-  }
+pub fn find_mentions(pieces: [Piece], lexicon: Lexicon) -> List<Mention> {
+  spec terms = lexicon.terms
 
+  claim succeeds == mistakes.has_no_mistake(pieces, terms)
+  claim if fails error { mistakes.is_mistake_in_piece(error, pieces, terms) }
   claim if succeeds {
     every mention in result { mention.term < terms.size }
   }
@@ -57,7 +48,6 @@ pub fn find_mentions(pieces: [Piece], terms: [Term]) -> List<Mention> {
     are_mentions_of(result, list_uses(pieces, pieces.size), terms)
   }
 
-  positions = index_by_key(terms)
   var mentions = List<Mention>(), open = List<OpenRegion>()
   for at, piece in pieces {
     invariant every done in 0..at { mistakes.is_valid_piece(pieces, done, terms) }
@@ -83,9 +73,9 @@ pub fn find_mentions(pieces: [Piece], terms: [Term]) -> List<Mention> {
     match piece {
       :text(_) | :verbatim(_) => {}
       :reference(reference) => {
-        term = positions.get(reference.key)
+        term = lexicon.positions.get(reference.key)
           else fail Error { at: :piece(at), problem: :unknown_term(reference.key) }
-        check_wording(reference, terms[term], at)
+        check_wording(reference, lexicon.terms[term], at)
         mentions.push(Mention { term, place })
       }
       :begin(region) => {
@@ -114,42 +104,6 @@ fn enter(outside: Place, region: Region, number: Size) -> Place {
       Place { outer_part, part: number, aside: none }
     }
   }
-}
-
-// An exact repeat of a term is accepted, since each reusable section may bring the terms it needs.
-fn index_by_key(terms: [Term]) -> Map<Text, Size> {
-  claim succeeds == mistakes.are_valid_terms(terms)
-  claim if fails error { mistakes.is_mistake_in_term(error, terms) }
-  claim if succeeds {
-    every term in terms { result.has(term.key) }
-  }
-
-  claim if succeeds {
-    every key, at in result { is_first_with_key(terms, at, key) }
-  }
-
-  var positions = Map<Text, Size>()
-  for at, term in terms {
-    invariant every key, first in positions { first < at and is_first_with_key(terms, first, key) }
-    invariant every done in 0..at {
-      not is_incomplete(terms[done])
-        and not has_padded_wording(terms[done])
-        and positions.get(terms[done].key) is some(first)
-        and terms[first] == terms[done]
-    }
-
-    if has_blank(term) { fail Error { at: :term(at), problem: :blank_term } }
-    if has_stray_space(term) {
-      fail Error { at: :term(at), problem: :stray_space(term.key) }
-    }
-
-    first = positions.get_or_insert(term.key, at)
-    if terms[first] != term {
-      fail Error { at: :term(at), problem: :conflicting_terms(term.key) }
-    }
-  }
-
-  positions
 }
 
 // This doesn't depend on the form that the reference ends up in, so a section that's accepted in

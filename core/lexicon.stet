@@ -1,0 +1,60 @@
+// A list of terms that has been checked.
+
+import ./errors { Error }
+import ./mistakes
+import ./terms { Term, has_blank, has_padded_wording, has_stray_space, is_incomplete }
+
+pub type Lexicon { pub readonly terms: [Term], pub readonly positions: Map<Text, Size> }
+  claim mistakes.are_valid_terms(@terms)
+  claim every term in @terms { @positions.has(term.key) }
+  claim every key, at in @positions { is_first_with_key(@terms, at, key) }
+
+pub fn Lexicon.new(terms: [Term]) -> Lexicon {
+  claim succeeds == mistakes.are_valid_terms(terms)
+  claim if fails error { mistakes.is_mistake_in_term(error, terms) }
+  claim if succeeds { identical(result.terms, terms) }
+
+  Lexicon { terms, positions: index_by_key(terms) }
+}
+
+pub spec fn is_first_with_key(terms: [Term], at: Int, key: Str) -> Bool {
+  0 <= at < terms.size
+    and terms[at].key == key
+    and every earlier in 0..at { terms[earlier].key != key }
+}
+
+// An exact repeat of a term is accepted, since each reusable section may bring the terms it needs.
+fn index_by_key(terms: [Term]) -> Map<Text, Size> {
+  claim succeeds == mistakes.are_valid_terms(terms)
+  claim if fails error { mistakes.is_mistake_in_term(error, terms) }
+  claim if succeeds {
+    every term in terms { result.has(term.key) }
+  }
+
+  claim if succeeds {
+    every key, at in result { is_first_with_key(terms, at, key) }
+  }
+
+  var positions = Map<Text, Size>()
+  for at, term in terms {
+    invariant every key, first in positions { first < at and is_first_with_key(terms, first, key) }
+    invariant every done in 0..at {
+      not is_incomplete(terms[done])
+        and not has_padded_wording(terms[done])
+        and positions.get(terms[done].key) is some(first)
+        and terms[first] == terms[done]
+    }
+
+    if has_blank(term) { fail Error { at: :term(at), problem: :blank_term } }
+    if has_stray_space(term) {
+      fail Error { at: :term(at), problem: :stray_space(term.key) }
+    }
+
+    first = positions.get_or_insert(term.key, at)
+    if terms[first] != term {
+      fail Error { at: :term(at), problem: :conflicting_terms(term.key) }
+    }
+  }
+
+  positions
+}
