@@ -21,6 +21,8 @@ pub type Problem =
   | conflicting_capitals
   | unknown_mark(Text)
   | unclosed_verbatim
+  | mark_in_long_form(Region)
+  | request_in_long_form(Text)
 
 pub data Error { at: Location, problem: Problem }
 
@@ -55,5 +57,7 @@ fn describe(problem: Problem) -> Text {
     :conflicting_capitals => "a reference can ask for only one of capital, title and upper"
     :unknown_mark(name) => "[[{name}]] doesn't begin or end any region"
     :unclosed_verbatim => "this [[#verbatim]] has no [[/verbatim]]"
+    :mark_in_long_form(region) => "a long form can't begin or end a {region.name} region"
+    :request_in_long_form(key) => "a long form's reference to \"{key}\" can only ask for plural"
   }
 }

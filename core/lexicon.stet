@@ -1,8 +1,9 @@
 // A list of terms that has been checked.
 
 import ./errors { Error }
+import ./long_forms
 import ./mistakes
-import ./terms { Term, has_blank, has_padded_wording, has_stray_space, is_incomplete }
+import ./terms { Term, has_blank, has_padded_wording, has_stray_space, has_tags, is_incomplete }
 
 pub type Lexicon { pub readonly terms: [Term], pub readonly positions: Map<Text, Size> }
   claim mistakes.are_valid_terms(@terms)
@@ -10,11 +11,17 @@ pub type Lexicon { pub readonly terms: [Term], pub readonly positions: Map<Text,
   claim every key, at in @positions { is_first_with_key(@terms, at, key) }
 
 pub fn Lexicon.new(terms: [Term]) -> Lexicon {
-  claim succeeds == mistakes.are_valid_terms(terms)
+  claim if succeeds { mistakes.are_valid_terms(terms) }
   claim if fails error { mistakes.is_mistake_in_term(error, terms) }
   claim if succeeds { identical(result.terms, terms) }
 
-  Lexicon { terms, positions: index_by_key(terms) }
+  positions = index_by_key(terms)
+  for at, term in terms {
+    if not has_tags(term) { continue }
+    _ = long_forms.parse(term, positions) catch problem { fail Error { at: :term(at), problem } }
+  }
+
+  Lexicon { terms, positions }
 }
 
 pub spec fn is_first_with_key(terms: [Term], at: Int, key: Str) -> Bool {

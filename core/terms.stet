@@ -10,7 +10,8 @@ pub data Term {
   // What references call the term. It's never printed.
   key: Text,
   short: Text,
-  // The long form as it's written in the middle of a sentence.
+  // The long form as it's written in the middle of a sentence. Like `long_plural`, it may refer to
+  // other terms, as in "messenger [[rna]]".
   long: Text,
   // If this is left out, it's the short form and an "s".
   short_plural: Text? = none,
@@ -95,6 +96,10 @@ pub fn has_stray_space(term: Term) -> Bool {
     term.long_article,
   ]
   wordings.any(wording => wording is some(text) and unicode.trim(text).size < text.size)
+}
+
+pub fn has_tags(term: Term) -> Bool {
+  term.long.contains("[[") or (term.long_plural is some(plural) and plural.contains("[["))
 }
 
 // What a reader sees for the short form.

@@ -1,0 +1,69 @@
+// Reads the tags in a term's long form and long plural.
+
+import unicode
+import ./errors { Problem }
+import ./markup
+import ./terms { Reference, Term }
+
+// A reference inside a long form. `term` is a position in the list of terms.
+pub data Inner { term: Size, is_plural: Bool = false }
+
+// Words are never empty, and never follow other words.
+pub type Segment = words(Text) | inner(Inner)
+
+// The long forms that a term gives.
+pub data Given { singular: List<Segment>, plural: List<Segment>? }
+
+pub fn parse(term: Term, positions: Map<Text, Size>) -> Given fails Problem {
+  singular = parse_one(term.long, term.key, positions)
+  plural = term.long_plural else return Given { singular, plural: none }
+  Given { singular, plural: parse_one(plural, term.key, positions) }
+}
+
+fn parse_one(long: Str, key: Str, positions: Map<Text, Size>) -> List<Segment> fails Problem {
+  if not long.contains("[[") { return [:words(long)] }
+
+  parsed = markup.parse(long) catch error { fail error.problem }
+  var segments = List<Segment>(), words = ""
+  for piece in parsed.pieces {
+    match piece {
+      :text(text) | :verbatim(text) => words.add(text)
+      :reference(reference) => {
+        if not words.is_empty() { segments.push(:words(replace(edit words, ""))) }
+        segments.push(:inner(resolve(reference, positions)))
+      }
+      :begin(region) | :end(region) => fail :mark_in_long_form(region)
+    }
+  }
+
+  if not words.is_empty() { segments.push(:words(words)) }
+
+  // Verbatim marks could hide these two mistakes from the check on the term's own fields.
+  outline = with_references_as_words(segments)
+  if unicode.trim(outline).is_empty() { fail :blank_term }
+  if unicode.trim(outline).size < outline.size { fail :stray_space(key) }
+
+  segments
+}
+
+fn resolve(reference: Reference, positions: Map<Text, Size>) -> Inner fails Problem {
+  term = positions.get(reference.key) else fail :unknown_term(reference.key)
+  if reference != (Reference { key: reference.key, is_plural: reference.is_plural }) {
+    fail :request_in_long_form(reference.key)
+  }
+
+  Inner { term, is_plural: reference.is_plural }
+}
+
+// The long form with an "x" for each reference, since no preposition has that letter.
+fn with_references_as_words(segments: [Segment]) -> Text {
+  var outline = ""
+  for segment in segments {
+    match segment {
+      :words(words) => outline.add(words)
+      :inner(_) => outline.add("x")
+    }
+  }
+
+  outline
+}
