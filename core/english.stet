@@ -21,6 +21,10 @@ const minor_words: List<Text> = [
 // Returns the phrase with a regular plural ending, or none if that might miss its noun.
 pub fn regular_plural(phrase: Str) -> Text? {
   if may_end_in_an_object(phrase) { return none }
+  with_plural_ending(phrase)
+}
+
+pub fn with_plural_ending(phrase: Str) -> Text {
   if phrase.strip_suffix("sis") is some(stem) { return "{stem}ses" }
   if ["s", "x", "z", "ch", "sh"].any(ending => phrase.ends_with(ending)) { return "{phrase}es" }
   if phrase.strip_suffix("y") is some(stem) and ends_in_consonant(stem) { return "{stem}ies" }
@@ -30,7 +34,7 @@ pub fn regular_plural(phrase: Str) -> Text? {
 // With a preposition after the first word, the noun could be anywhere: compare "points of sale"
 // with "point of sale terminals". Hyphens settle that, except in the middle of the last word, as in
 // "proofs-of-concept".
-fn may_end_in_an_object(phrase: Str) -> Bool {
+pub fn may_end_in_an_object(phrase: Str) -> Bool {
   words = unicode.words(phrase)
   last = words.last() else return false
   parts = unicode.split_where(last, is_dash)

@@ -1,5 +1,6 @@
 // The mistakes that a document or its terms can have.
 
+import ./long_forms { max_references }
 import ./pieces { Region }
 
 // A position in the list of terms or of pieces, counted from 0, or a line of markup, from 1.
@@ -23,6 +24,8 @@ pub type Problem =
   | unclosed_verbatim
   | mark_in_long_form(Region)
   | request_in_long_form(Text)
+  | circular_term(Text)
+  | too_many_references(Text)
 
 pub data Error { at: Location, problem: Problem }
 
@@ -59,5 +62,8 @@ fn describe(problem: Problem) -> Text {
     :unclosed_verbatim => "this [[#verbatim]] has no [[/verbatim]]"
     :mark_in_long_form(region) => "a long form can't begin or end a {region.name} region"
     :request_in_long_form(key) => "a long form's reference to \"{key}\" can only ask for plural"
+    :circular_term(key) => "the long form or long plural of \"{key}\" leads back to that term"
+    :too_many_references(key) =>
+      "\"{key}\" takes more than {max_references} references to spell out"
   }
 }

@@ -16,6 +16,8 @@ test describe {
   :unclosed_verbatim           => "this [[#verbatim]] has no [[/verbatim]]"
   :mark_in_long_form(:heading) => "a long form can't begin or end a heading region"
   :request_in_long_form("ca")  => `a long form's reference to "ca" can only ask for plural`
+  :circular_term("ca")         => `the long form or long plural of "ca" leads back to that term`
+  :too_many_references("ca")   => `"ca" takes more than 100 references to spell out`
 }
 
 test "an error starts with where it is" {

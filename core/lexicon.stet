@@ -1,11 +1,15 @@
 // A list of terms that has been checked.
 
 import ./errors { Error }
-import ./long_forms
+import ./links { Links }
 import ./mistakes
-import ./terms { Term, has_blank, has_padded_wording, has_stray_space, has_tags, is_incomplete }
+import ./terms { Term, has_blank, has_padded_wording, has_stray_space, is_incomplete }
 
-pub type Lexicon { pub readonly terms: [Term], pub readonly positions: Map<Text, Size> }
+pub type Lexicon {
+  pub readonly terms: [Term],
+  pub readonly positions: Map<Text, Size>,
+  pub readonly links: Links,
+}
   claim mistakes.are_valid_terms(@terms)
   claim every term in @terms { @positions.has(term.key) }
   claim every key, at in @positions { is_first_with_key(@terms, at, key) }
@@ -16,12 +20,7 @@ pub fn Lexicon.new(terms: [Term]) -> Lexicon {
   claim if succeeds { identical(result.terms, terms) }
 
   positions = index_by_key(terms)
-  for at, term in terms {
-    if not has_tags(term) { continue }
-    _ = long_forms.parse(term, positions) catch problem { fail Error { at: :term(at), problem } }
-  }
-
-  Lexicon { terms, positions }
+  Lexicon { terms, links: Links(terms, positions), positions }
 }
 
 pub spec fn is_first_with_key(terms: [Term], at: Int, key: Str) -> Bool {

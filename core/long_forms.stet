@@ -1,9 +1,13 @@
 // Reads the tags in a term's long form and long plural.
 
 import unicode
+import ./english
 import ./errors { Problem }
 import ./markup
 import ./terms { Reference, Term }
+
+// The most references that a long form may take to spell out, at all depths together.
+pub const max_references = 100
 
 // A reference inside a long form. `term` is a position in the list of terms.
 pub data Inner { term: Size, is_plural: Bool = false }
@@ -43,6 +47,9 @@ fn parse_one(long: Str, key: Str, positions: Map<Text, Size>) -> List<Segment> f
   if unicode.trim(outline).is_empty() { fail :blank_term }
   if unicode.trim(outline).size < outline.size { fail :stray_space(key) }
 
+  // Refusing this early keeps the search through the other terms quick.
+  if references_in(segments).size > max_references { fail :too_many_references(key) }
+
   segments
 }
 
@@ -53,6 +60,22 @@ fn resolve(reference: Reference, positions: Map<Text, Size>) -> Inner fails Prob
   }
 
   Inner { term, is_plural: reference.is_plural }
+}
+
+pub fn references_in(segments: [Segment]) -> List<Inner> {
+  segments.filter_map(segment => if segment is :inner(inner) { inner } else { none })
+}
+
+// Puts the plural on the last word, or passes it to the reference that's there. Returns none if
+// that might miss the noun.
+pub fn regular_plural(singular: [Segment]) -> List<Segment>? {
+  if english.may_end_in_an_object(with_references_as_words(singular)) { return none }
+  ending: Segment = match try singular.last() {
+    :words(words) => :words(english.with_plural_ending(words))
+    :inner(inner) => :inner(Inner { ..inner, is_plural: true })
+  }
+
+  singular[..singular.size - 1] + [ending]
 }
 
 // The long form with an "x" for each reference, since no preposition has that letter.
