@@ -58,51 +58,65 @@ pub fn possessive_ending(noun: Str, is_plural: Bool, apostrophe: Str, capitals: 
   if capitals == :upper { "{apostrophe}S" } else { "{apostrophe}s" }
 }
 
-// From the offset `symbols_from` on, every Greek letter is a symbol, and keeps its case.
-pub fn with_capitals(phrase: Str, capitals: Capitals, symbols_from: Int? = none) -> Text {
+// From the offset `symbols_from` on, every Greek letter is a symbol, and keeps its case. So does
+// any letter with a byte that `fixed` marks. Bytes past the end of `fixed` aren't marked.
+pub fn with_capitals(
+  phrase: Str,
+  capitals: Capitals,
+  symbols_from: Int? = none,
+  fixed: [Bool] = [],
+) -> Text {
   claim if capitals == :as_written { result == phrase }
 
   if capitals == :as_written { return phrase }
 
-  var written = "", word = "", keeps_greek = false
+  // `marks` starts where `word` does.
+  var written = "", word = "", marks = fixed, keeps_greek = false
   for (at, c) in unicode.char_indices(phrase) {
     if symbols_from == at { keeps_greek = true }
     if c.is_space() or is_dash(c) {
-      written.add(word_with_capitals(word, capitals, written.is_empty(), false, keeps_greek))
+      written.add(word_with_capitals(word, marks, capitals, written.is_empty(), false, keeps_greek))
       written.push_char(c)
+      marks = marks_after(marks, word.size + c.utf8_size())
       word.clear()
     } else {
       word.push_char(c)
     }
   }
 
-  written + word_with_capitals(word, capitals, written.is_empty(), true, keeps_greek)
+  written + word_with_capitals(word, marks, capitals, written.is_empty(), true, keeps_greek)
 }
+
+fn marks_after(fixed: [Bool], bytes: Size) -> [Bool] { fixed[min(bytes, fixed.size)..] }
 
 fn word_with_capitals(
   word: Str,
+  fixed: [Bool],
   capitals: Capitals,
   is_first: Bool,
   is_last: Bool,
   keeps_greek: Bool,
 ) -> Text {
   match capitals {
-    :sentence if is_first => with_initial(word, keeps_greek)
-    :title if is_first or is_last or not minor_words.has(word) => with_initial(word, keeps_greek)
-    :upper => in_upper_case(word, keeps_greek)
+    :sentence if is_first => with_initial(word, fixed, keeps_greek)
+    :title if is_first or is_last or not minor_words.has(word) =>
+      with_initial(word, fixed, keeps_greek)
+    :upper => in_upper_case(word, fixed, keeps_greek)
     :as_written | :sentence | :title => word
   }
 }
 
-fn in_upper_case(word: Str, keeps_greek: Bool) -> Text {
+fn in_upper_case(word: Str, fixed: [Bool], keeps_greek: Bool) -> Text {
   letters = unicode.graphemes(word).list()
-  var written = ""
+  var written = "", marks = fixed
   for at, letter in letters {
-    if is_greek_symbol(letters, at, keeps_greek) {
+    if marks.first_items(letter.size).has(true) or is_greek_symbol(letters, at, keeps_greek) {
       written.add(letter)
     } else {
       written.add(unicode.upper(letter))
     }
+
+    marks = marks_after(marks, letter.size)
   }
 
   written
@@ -127,10 +141,11 @@ fn is_greek(c: Char) -> Bool { unicode.script(c) == :greek or c == '\u{b5}' }
 
 // A word that has a capital somewhere already, such as "pH" or "iOS", is spelled that way on
 // purpose.
-fn with_initial(word: Str, keeps_greek: Bool) -> Text {
+fn with_initial(word: Str, fixed: [Bool], keeps_greek: Bool) -> Text {
   if word.chars.any(letter => unicode.is_upper(letter)) { return word }
 
   (opening, rest) = unicode.split_prefix_where(word, c => c is '(' | '"' | '“' | '‘' | '*' | '_')
+  if fixed.get(opening.size) == true { return word }
   if is_greek_symbol(unicode.graphemes(rest).list(), 0, keeps_greek) { return word }
 
   initial = rest.chars.first() else return word

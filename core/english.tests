@@ -40,6 +40,32 @@ test with_capitals {
   "", :title                          => ""
 }
 
+// The letters between "<" and ">" are fixed.
+fn with_fixed_letters(sketch: Str, capitals: Capitals) -> Text {
+  var phrase = "", fixed = List<Bool>(), is_fixed = false
+  for c in sketch.chars {
+    if c is '<' | '>' {
+      is_fixed = c == '<'
+    } else {
+      phrase.push_char(c)
+      fixed.grow_to(phrase.size, is_fixed)
+    }
+  }
+
+  with_capitals(phrase, capitals, none, fixed)
+}
+
+test with_fixed_letters {
+  "<df> test", :sentence           => "df test"
+  "<df> test", :title              => "df Test"
+  "<df> test", :upper              => "df TEST"
+  "“<df>” test", :title            => "“df” Test"
+  "anti-<p-val sq> of use", :title => "Anti-p-val sq of Use"
+  "pre<df>", :title                => "Predf"
+  "pre<RNA> cap", :title           => "preRNA Cap"
+  "ŉé–pré<mé>ase <x>y", :upper     => "ʼNÉ–PRÉméASE xY"
+}
+
 test "a no-break space and a dash end a word" {
   expect with_capitals("vitamin\u{a0}D receptor", :sentence) == "Vitamin\u{a0}D receptor"
   expect with_capitals("gas chromatography–mass spectrometry", :title)
