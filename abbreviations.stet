@@ -18,6 +18,7 @@ import ./core/markup
 import ./core/mistakes
 import ./core/outline
 import ./core/parentheses
+import ./core/phrases
 import ./core/pieces
 import ./core/plan
 import ./core/reading { Use, counts_for }
@@ -146,6 +147,11 @@ pub fn render_pieces(document: [Piece], known: [Term], options: Options = Option
   }
 
   enclosed = parentheses.find_enclosed(document)
+  explanations = if lexicon.links.terms.is_empty() {
+    none
+  } else {
+    plan.Explanations(mentions, forms)
+  }
 
   var text = "", references = List<Written>()
   for at, piece in document {
@@ -162,9 +168,18 @@ pub fn render_pieces(document: [Piece], known: [Term], options: Options = Option
     match piece {
       :text(words) | :verbatim(words) => text.add(words)
       :reference(reference) => {
-        form = forms[references.size]
-        term = known[mentions[references.size].term]
-        words = terms.write(term, reference, form, enclosed[at], options.apostrophe)
+        count = references.size
+        form = forms[count]
+        mention = mentions[count]
+        term = known[mention.term]
+        var built: terms.Phrase? = none
+        if form != :short and explanations is some(earlier) and terms.has_tags(term) {
+          built = phrases.build(lexicon, mention.term, reference, inner => {
+            earlier.serve(plan.Mention { ..mention, term: inner }, count)
+          })
+        }
+
+        words = terms.write(term, reference, form, enclosed[at], options.apostrophe, built)
         text.add(words)
         references.push(Written { key: reference.key, form, text: words })
       }
@@ -172,5 +187,5 @@ pub fn render_pieces(document: [Piece], known: [Term], options: Options = Option
     }
   }
 
-  Rendered { text, glossary: glossary.list_entries(mentions, forms, known), references }
+  Rendered { text, glossary: glossary.list_entries(mentions, forms, lexicon), references }
 }

@@ -1,16 +1,21 @@
 // The list of abbreviations.
 
 import unicode
+import ./lexicon { Lexicon }
 import ./looks
+import ./phrases
 import ./plan { Form, Mention }
 import ./terms { Term }
 
+// `long` is fully spelled out.
 pub data Entry { key: Text, short: Text, long: Text }
 
 // Lists the terms that are abbreviated somewhere, in alphabetical order of their short forms.
-pub fn list_entries(mentions: [Mention], forms: [Form], terms: [Term]) -> List<Entry> {
+pub fn list_entries(mentions: [Mention], forms: [Form], lexicon: Lexicon) -> List<Entry> {
+  spec terms = lexicon.terms
+
   require forms.size == mentions.size
-  require every mention in mentions { mention.term < terms.size }
+  require every mention in mentions { mention.term < lexicon.terms.size }
 
   // Every abbreviation that's used is listed, and nothing else is, and nothing is listed twice.
   claim every at in 0..mentions.size {
@@ -29,20 +34,13 @@ pub fn list_entries(mentions: [Mention], forms: [Form], terms: [Term]) -> List<E
     every b in 0..a { result[a] != result[b] }
   }
 
-  var entries = Set<Entry>()
+  var abbreviated = Set<Size>()
   for at, mention in mentions {
-    invariant every done in 0..at {
-      if forms[done] != :long { entries.has(entry_for(terms[mentions[done].term])) }
-    }
-
-    invariant every entry in entries {
-      any done in 0..at {
-        forms[done] != :long and is_entry_for(entry, terms[mentions[done].term])
-      }
-    }
-
-    if forms[at] != :long { entries.add(entry_for(terms[mention.term])) }
+    if forms[at] != :long { abbreviated.add(mention.term) }
   }
+
+  var entries = Set<Entry>()
+  for at in abbreviated { entries.add(entry_for(lexicon, at)) }
 
   entries.keys().sorted_by(entry => (alphabetical(entry.short), alphabetical(entry.long)))
 }
@@ -51,7 +49,10 @@ pub spec fn is_entry_for(entry: Entry, term: Term) -> Bool {
   entry.key == term.key and entry.short == term.short and entry.long == term.long
 }
 
-fn entry_for(term: Term) -> Entry { Entry { key: term.key, short: term.short, long: term.long } }
+fn entry_for(lexicon: Lexicon, at: Size) -> Entry {
+  term = lexicon.terms[at]
+  Entry { key: term.key, short: term.short, long: phrases.spelled_out(lexicon, at) }
+}
 
 // A sort key that ignores case and accents.
 fn alphabetical(text: Str) -> Text {

@@ -2,7 +2,11 @@ import ./plan { Place }
 
 fn entries_for(terms: [Term], uses: [(Size, Form)]) -> List<Entry> {
   place = Place { outer_part: 0, part: 0, aside: none }
-  list_entries(uses.map(use => Mention { term: use.0, place }), uses.map(use => use.1), terms)
+  list_entries(
+    uses.map(use => Mention { term: use.0, place }),
+    uses.map(use => use.1),
+    Lexicon(terms),
+  )
 }
 
 test "the order ignores case and accents, and then goes by the long form" {

@@ -2,8 +2,11 @@
 
 import ./errors { Error }
 import ./links { Links }
+import ./long_forms { Inner }
 import ./mistakes
-import ./terms { Term, has_blank, has_padded_wording, has_stray_space, is_incomplete }
+import ./terms {
+  Term, has_blank, has_padded_wording, has_stray_space, has_tags, is_incomplete, plural_of_long,
+}
 
 pub type Lexicon {
   pub readonly terms: [Term],
@@ -21,6 +24,11 @@ pub fn Lexicon.new(terms: [Term]) -> Lexicon {
 
   positions = index_by_key(terms)
   Lexicon { terms, links: Links(terms, positions), positions }
+}
+
+pub fn Lexicon.has_plural(self, at: Size) -> Bool {
+  if not has_tags(@terms[at]) { return plural_of_long(@terms[at]) is not none }
+  @links.long_form(Inner { term: at, is_plural: true }) is not none
 }
 
 pub spec fn is_first_with_key(terms: [Term], at: Int, key: Str) -> Bool {

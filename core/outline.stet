@@ -6,7 +6,7 @@ import ./mistakes
 import ./pieces { Piece, Region, regions_around }
 import ./plan { Mention, Place, unmarked_part }
 import ./reading { Use, counts_for, is_use_in, list_uses, parts_among }
-import ./terms { Reference, Term, can_write, plural_of_long }
+import ./terms { Reference, Term, can_write }
 
 // A region that has begun and hasn't ended. `began_at` is the position of its first piece.
 data OpenRegion { region: Region, began_at: Size, place: Place }
@@ -75,7 +75,7 @@ pub fn find_mentions(pieces: [Piece], lexicon: Lexicon) -> List<Mention> {
       :reference(reference) => {
         term = lexicon.positions.get(reference.key)
           else fail Error { at: :piece(at), problem: :unknown_term(reference.key) }
-        check_wording(reference, lexicon.terms[term], at)
+        check_wording(reference, lexicon, term, at)
         mentions.push(Mention { term, place })
       }
       :begin(region) => {
@@ -108,8 +108,9 @@ fn enter(outside: Place, region: Region, number: Size) -> Place {
 
 // This doesn't depend on the form that the reference ends up in, so a section that's accepted in
 // one document is accepted in any other.
-fn check_wording(reference: Reference, term: Term, at: Size) {
-  if reference.is_plural and plural_of_long(term) is none {
+fn check_wording(reference: Reference, lexicon: Lexicon, position: Size, at: Size) {
+  term = lexicon.terms[position]
+  if reference.is_plural and not lexicon.has_plural(position) {
     fail Error { at: :piece(at), problem: :needs_long_plural(term.key) }
   }
 

@@ -115,3 +115,23 @@ fn count_uses_ahead(mentions: [Mention]) -> List<Int> {
 
   uses
 }
+
+// The position of each explanation among some mentions.
+pub type Explanations { positions: Map<Mention, Size> }
+
+pub fn Explanations.new(mentions: [Mention], forms: [Form]) -> Explanations {
+  require forms.size == mentions.size
+
+  var positions = Map<Mention, Size>()
+  for at, mention in mentions {
+    if forms[at] == :explained { _ = positions.get_or_insert(mention, at) }
+  }
+
+  Explanations { positions }
+}
+
+// Whether one of the first `count` mentions is an explanation that serves this one.
+pub fn Explanations.serve(self, mention: Mention, count: Size) -> Bool {
+  (@positions.get(mention) is some(at) and at < count)
+    or (@positions.get(mention.in_main_text()) is some(at) and at < count)
+}

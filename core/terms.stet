@@ -35,6 +35,15 @@ pub data Reference {
   capitals: Capitals = :as_written,
 }
 
+// A long form and any article as they're written in one place, before capitals or a possessive.
+pub data Phrase {
+  text: Text,
+  // Marks the bytes of inner references that are short. It may end after the last of those.
+  is_in_short_form: List<Bool> = [],
+  // Where Greek letters start to keep their case, if they do.
+  symbols_from: Int? = none,
+}
+
 spec fn is_blank(text: Str) -> Bool { unicode.trim(text).size == 0 }
 
 pub spec fn is_incomplete(term: Term) -> Bool {
@@ -226,25 +235,27 @@ pub spec fn is_wording(
 }
 
 // Writes a reference to the term, which has to have the plural or the articles that it asks for.
+// If the term has tags, `built` is what its long form comes to there.
 pub fn write(
   term: Term,
   reference: Reference,
   form: Form,
   is_in_parentheses: Bool,
   apostrophe: Str,
+  take built: Phrase? = none,
 ) -> Text {
   proved require can_write(term, reference)
   claim is_wording(result, term, reference, form, is_in_parentheses, apostrophe)
 
   match form {
-    :long => write_long(term, reference, apostrophe)
+    :long => write_long(built else plain_phrase(term, reference), term, reference, apostrophe)
     :short if reference.has_article => {
       article = term.short_article else panic("the reference was checked")
       "{english.with_capitals(article, reference.capitals)} {write_short(term, reference, apostrophe)}"
     }
     :short => write_short(term, reference, apostrophe)
     :explained => {
-      long = write_long(term, reference, apostrophe)
+      long = write_long(built else plain_phrase(term, reference), term, reference, apostrophe)
       explanation(long, write_short(term, reference, apostrophe), is_in_parentheses)
     }
   }
@@ -255,45 +266,51 @@ fn explanation(long: Str, short: Str, is_in_parentheses: Bool) -> Text {
   if is_in_parentheses or short.has('(') { "{long} [{short}]" } else { "{long} ({short})" }
 }
 
-fn write_long(term: Term, reference: Reference, apostrophe: Str) -> Text {
+fn plain_phrase(term: Term, reference: Reference) -> Phrase {
   proved require can_write(term, reference)
-  claim is_capitalized(
-    result,
-    long_phrase(term, reference),
-    reference.capitals,
-    start_of_symbols(term, reference),
-    long_ending(term, reference, apostrophe),
-  )
+  claim result.text == long_phrase(term, reference)
 
-  var phrase = term.long
+  var text = term.long
   if reference.is_plural {
-    phrase = plural_of_long(term) else panic("the reference was checked")
+    text = plural_of_long(term) else panic("the reference was checked")
   }
 
   if reference.has_article {
     article = term.long_article else panic("the reference was checked")
-    phrase = "{article} {phrase}"
+    text = "{article} {text}"
   }
 
-  written = english.with_capitals(phrase, reference.capitals, start_of_symbols(term, reference))
+  Phrase { text, symbols_from: start_of_symbols(term, reference) }
+}
+
+fn write_long(phrase: Phrase, term: Term, reference: Reference, apostrophe: Str) -> Text {
+  capitals = reference.capitals
+  written =
+    english.with_capitals(phrase.text, capitals, phrase.symbols_from, phrase.is_in_short_form)
   if not reference.is_possessive { return written }
 
   // A name that is its own plural, such as "United Nations", takes a plural's possessive.
   is_plural = reference.is_plural or term.long_plural == term.long
-  written + english.possessive_ending(phrase, is_plural, apostrophe, reference.capitals)
+  written + english.possessive_ending(phrase.text, is_plural, apostrophe, capitals)
 }
 
 // In a long form that has a letter from A to Z, such as "γδ T cell", the Greek letters are symbols
 // and not words. Returns where such a long form starts, after any article and its space.
 fn start_of_symbols(term: Term, reference: Reference) -> Int? {
-  if not term.long.bytes.any(byte => byte.is_letter()) { return none }
+  if not has_latin_letter(term.long) { return none }
   if reference.has_article and term.long_article is some(article) { article.size + 1 } else { 0 }
+}
+
+pub fn has_latin_letter(long: Str) -> Bool { long.bytes.any(byte => byte.is_letter()) }
+
+pub fn short_form(term: Term, is_plural: Bool) -> Text {
+  if is_plural { plural_of_short(term) } else { term.short }
 }
 
 fn write_short(term: Term, reference: Reference, apostrophe: Str) -> Text {
   claim result == short_wording(term, reference, apostrophe)
 
-  word = if reference.is_plural { plural_of_short(term) } else { term.short }
+  word = short_form(term, reference.is_plural)
   if not reference.is_possessive { return word }
   word + english.possessive_ending(word, reference.is_plural, apostrophe, :as_written)
 }

@@ -1,6 +1,8 @@
 // Long forms that refer to other terms.
 
-import abbreviations { Error, Problem, Term, render }
+import abbreviations {
+  Entry, Error, Piece, Problem, Reference, Term, Written, render, render_pieces,
+}
 
 const rna = Term {
   key: "rna",
@@ -20,9 +22,125 @@ const terms: List<Term> = [
 fn term(key: Str, long: Str) -> Term { Term { key, short: key.upper_ascii(), long } }
 
 // These helpers list the `added` terms after the three above.
+fn text_of(markup: Str, added: [Term] = []) -> Text { render(markup, terms + added).text }
+
+fn glossary_keys(markup: Str, added: [Term] = []) -> List<Text> {
+  render(markup, terms + added).glossary.map(entry => entry.key)
+}
+
 fn refusal(markup: Str, added: [Term]) -> Error? {
   _ = render(markup, terms + added) catch error { return error }
   none
+}
+
+test "an inner reference is spelled out until its term has been explained" {
+  expect text_of("[[mrna capital]] is a kind of [[rna]]. [[mrna]] and [[rna]] decay.")
+    == "Messenger ribonucleic acid (mRNA) is a kind of ribonucleic acid (RNA). mRNA and RNA decay."
+  expect text_of("[[rna]], [[rna]], [[trna]]") == "ribonucleic acid (RNA), RNA, transfer RNA"
+}
+
+test "there's no inner reference where the outer term is short" {
+  markup = "[[mrna]], [[rna]], [[mrna]]"
+  expect text_of(markup) == "messenger ribonucleic acid (mRNA), ribonucleic acid, mRNA"
+  expect glossary_keys(markup) == ["mrna"]
+}
+
+test "pieces get inner references too, and report only their own" {
+  pieces = ["rna", "rna", "trna"].map(key => Piece.reference(Reference { key }))
+  expect render_pieces(pieces, terms).references[2..]
+    == [Written { key: "trna", form: :long, text: "transfer RNA" }]
+}
+
+test "capitals cover the whole phrase, except an inner short form" {
+  vaccine = Term { key: "vac", short: "MV", long: "[[mrna]] vaccine", min_uses: 9 }
+  expect text_of("[[mrna]] [[mrna]]; [[vac capital]]; [[vac title]]", [vaccine])
+    == "messenger ribonucleic acid (mRNA) mRNA; mRNA vaccine; mRNA Vaccine"
+
+  freedom = Term { key: "df", short: "df", long: "degree of freedom", min_uses: 1 }
+  added = [freedom, Term { ..term("x", "[[df]] for [[df]]"), min_uses: 9 }]
+  expect text_of("[[x title]]; [[x capital]]; [[df]]; [[x title]]; [[x upper]]", added)
+    == "Degree of Freedom for Degree of Freedom; Degree of freedom for degree of freedom; "
+      + "degree of freedom (df); df for df; df FOR df"
+}
+
+test "Greek letters go by the outer long form, fully spelled out" {
+  greek = Term { key: "greek", short: "G", long: "άλφα", min_uses: 1 }
+  latin = Term { key: "latin", short: "Λ", long: "cell", min_uses: 1 }
+  added = [
+    greek,
+    latin,
+    term("x", "γδ [[greek]]"),
+    term("y", "γδ [[latin]]"),
+    term("z", "[[greek]] t"),
+  ]
+  expect text_of("[[x upper]]; [[y upper]]; [[z upper]]", added) == "ΓΔ ΆΛΦΑ; γδ CELL; άλφα T"
+  expect text_of("[[greek]] [[latin]]; [[x upper]]; [[y upper]]", added)
+    == "άλφα (G) cell (Λ); ΓΔ G; γδ Λ"
+}
+
+const point_of_sale = Term { key: "pos", short: "POS", long: "point of sale" }
+
+const index = Term {
+  key: "ix",
+  short: "ix.",
+  long: "index",
+  short_plural: "ixx.",
+  long_plural: "indices",
+  min_uses: 1,
+}
+
+fn plural_of(long: Str) -> Text? {
+  text_of("[[x plural]]", [term("x", long), point_of_sale, index]) catch error {
+    expect error == Error { at: :line(1), problem: :needs_long_plural("x") }
+    return none
+  }
+}
+
+test plural_of {
+  "modified [[mrna]]"                       => "modified messenger ribonucleic acids"
+  "[[ix]]"                                  => "indices"
+  "joint [[ix plural]]"                     => "joint indices"
+  "body [[ix]][[#verbatim]][[/verbatim]]"   => "body indices"
+  "[[ix]] entry"                            => "index entries"
+  "[[ix plural]] box"                       => "indices boxes"
+  "[[pos]] terminal"                        => "point of sale terminals"
+  "[[ix]]-of-sale terminal"                 => "index-of-sale terminals"
+  "retail [[pos]]"                          => none
+  "people living with [[rna]]"              => none
+  "[[rna]] of yeast"                        => none
+  "[[ix]]-of-[[ix]]"                        => none
+  "[[#verbatim]]point of[[/verbatim]] sale" => none
+}
+
+test "a term's own long plural has its own references" {
+  x = Term { ..term("x", "[[ix]] of [[rna]]"), long_plural: "[[ix plural]] of [[trna]]" }
+  expect text_of("[[x plural]]", [x, index]) == "indices of transfer ribonucleic acid"
+  expect text_of("[[ix]], [[x plural]]", [x, index])
+    == "index (ix.), ixx. of transfer ribonucleic acid"
+}
+
+test "a possessive follows the whole phrase" {
+  expect text_of("[[mrna possessive]], [[trna plural possessive]]")
+    == "messenger ribonucleic acid's, transfer ribonucleic acids'"
+  expect text_of("[[rna]] [[rna]], [[mrna possessive upper]], [[trna plural possessive]]")
+    == "ribonucleic acid (RNA) RNA, MESSENGER RNA'S, transfer RNAs'"
+}
+
+test "verbatim marks let a long form have double brackets" {
+  x = term("x", "[[#verbatim]]2-[[4-amino]methyl]phenol[[/verbatim]]")
+  expect text_of("[[x]]", [x]) == "2-[[4-amino]methyl]phenol"
+}
+
+test "the glossary spells each long form out, and sorts by that" {
+  added = [
+    Term { key: "x", short: "X", long: "[[mrna]] cap", min_uses: 1 },
+    Term { key: "y", short: "x", long: "gap", min_uses: 1 },
+  ]
+  expect render("[[mrna]] [[mrna]] [[x]] [[y]]", terms + added).glossary == [
+    Entry { key: "mrna", short: "mRNA", long: "messenger ribonucleic acid" },
+    Entry { key: "y", short: "x", long: "gap" },
+    Entry { key: "x", short: "X", long: "messenger ribonucleic acid cap" },
+  ]
 }
 
 const mistakes: List<(Text, Problem)> = [
