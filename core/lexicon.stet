@@ -5,7 +5,8 @@ import ./links { Links }
 import ./long_forms { Inner }
 import ./mistakes
 import ./terms {
-  Term, has_blank, has_padded_wording, has_stray_space, has_tags, is_incomplete, plural_of_long,
+  Term, gives_articles, has_blank, has_padded_wording, has_stray_space, has_tags, is_incomplete,
+  plural_of_long,
 }
 
 pub type Lexicon {
@@ -29,6 +30,13 @@ pub fn Lexicon.new(terms: [Term]) -> Lexicon {
 pub fn Lexicon.has_plural(self, at: Size) -> Bool {
   if not has_tags(@terms[at]) { return plural_of_long(@terms[at]) is not none }
   @links.long_form(Inner { term: at, is_plural: true }) is not none
+}
+
+// Returns the key of a term whose articles the one at `at` needs, and which doesn't give both.
+pub fn Lexicon.lacks_articles(self, at: Size) -> Text? {
+  if not gives_articles(@terms[at]) { return @terms[at].key }
+  if not has_tags(@terms[at]) { return none }
+  @links.long_form(Inner { term: at })?.lacks_articles
 }
 
 pub spec fn is_first_with_key(terms: [Term], at: Int, key: Str) -> Bool {

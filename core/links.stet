@@ -2,9 +2,14 @@
 
 import ./errors { Error, Problem }
 import ./long_forms { Given, Inner, Segment, max_references, references_in }
-import ./terms { Term, has_tags }
+import ./terms { Term, gives_articles, has_tags }
 
-pub data LongForm { segments: List<Segment> }
+pub data LongForm {
+  segments: List<Segment>,
+  // If this can't take an article, the key of the term that lacks them: its own, or one that it
+  // begins with.
+  lacks_articles: Text?,
+}
 
 // `plural` is none if the term has none. A term's rank is above that of any that it refers to.
 pub data Linked { singular: LongForm, plural: LongForm?, rank: Size }
@@ -65,16 +70,29 @@ fn Links.first_unlinked(self, given: Given) -> Size? {
 
 // Adds a term, once all those that it refers to have been added.
 fn Links.add(edit self, visit: Visit, terms: [Term]) fails Problem {
-  key = terms[visit.term].key
-  @check(visit.given.singular, key, terms)
-  if visit.given.plural is some(plural) { @check(plural, key, terms) }
+  term = terms[visit.term]
+  @check(visit.given.singular, term.key, terms)
+  if visit.given.plural is some(plural) { @check(plural, term.key, terms) }
 
   plural = visit.given.plural else @regular_plural(visit.given.singular)
   @terms[visit.term] = Linked {
-    singular: LongForm { segments: visit.given.singular },
-    plural: plural.map(segments => LongForm { segments }),
+    singular: @complete(visit.given.singular, term),
+    plural: plural.map(segments => @complete(segments, term)),
     rank: @terms.size,
   }
+}
+
+fn Links.complete(self, take segments: List<Segment>, term: Term) -> LongForm {
+  var lacks_articles: Text? = none
+  if not gives_articles(term) {
+    lacks_articles = term.key
+  } else if segments.first() is some(:inner(first)) {
+    // The inner term has to be able to take one, and so does its plural if that's what's written.
+    lacks_articles =
+      @long_form(Inner { term: first.term })?.lacks_articles else @long_form(first)?.lacks_articles
+  }
+
+  LongForm { segments, lacks_articles }
 }
 
 fn Links.check(self, segments: [Segment], key: Str, terms: [Term]) fails Problem {

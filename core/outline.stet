@@ -109,17 +109,16 @@ fn enter(outside: Place, region: Region, number: Size) -> Place {
 // This doesn't depend on the form that the reference ends up in, so a section that's accepted in
 // one document is accepted in any other.
 fn check_wording(reference: Reference, lexicon: Lexicon, position: Size, at: Size) {
-  term = lexicon.terms[position]
   if reference.is_plural and not lexicon.has_plural(position) {
-    fail Error { at: :piece(at), problem: :needs_long_plural(term.key) }
+    fail Error { at: :piece(at), problem: :needs_long_plural(reference.key) }
   }
 
   if reference.has_article and reference.is_plural {
     fail Error { at: :piece(at), problem: :article_on_plural }
   }
 
-  if reference.has_article and (term.short_article is none or term.long_article is none) {
-    fail Error { at: :piece(at), problem: :needs_articles(term.key) }
+  if reference.has_article and lexicon.lacks_articles(position) is some(key) {
+    fail Error { at: :piece(at), problem: :needs_articles(key) }
   }
 }
 

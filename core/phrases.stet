@@ -12,12 +12,14 @@ pub fn build(
   reference: Reference,
   is_short: pure fn(Size) -> Bool,
 ) -> Phrase {
+  outer = Inner { term: at, is_plural: reference.is_plural }
   var phrase = Phrase { text: "" }
+  if reference.has_article { phrase.text = "{article_for(lexicon, outer, is_short)} " }
   if reference.capitals != :as_written and terms.has_latin_letter(spelled_out(lexicon, at)) {
     phrase.symbols_from = phrase.text.size
   }
 
-  add_words(edit phrase, lexicon, Inner { term: at, is_plural: reference.is_plural }, is_short)
+  add_words(edit phrase, lexicon, outer, is_short)
   phrase
 }
 
@@ -28,6 +30,21 @@ pub fn spelled_out(lexicon: Lexicon, at: Size) -> Text {
   var phrase = Phrase { text: "" }
   add_words(edit phrase, lexicon, Inner { term: at }, _ => false)
   phrase.text
+}
+
+// The article is that of the term whose own words come first.
+fn article_for(lexicon: Lexicon, outer: Inner, is_short: pure fn(Size) -> Bool) -> Text {
+  var first = outer
+  while not is_short(first.term) {
+    long_form = lexicon.links.long_form(first) else panic("the reference was checked")
+    some(:inner(inner)) = long_form.segments.first() else {
+      return lexicon.terms[first.term].long_article else panic("the reference was checked")
+    }
+
+    first = inner
+  }
+
+  lexicon.terms[first.term].short_article else panic("the reference was checked")
 }
 
 fn add_words(edit phrase: Phrase, lexicon: Lexicon, outer: Inner, is_short: pure fn(Size) -> Bool) {

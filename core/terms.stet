@@ -107,6 +107,12 @@ pub fn has_stray_space(term: Term) -> Bool {
   wordings.any(wording => wording is some(text) and unicode.trim(text).size < text.size)
 }
 
+pub fn gives_articles(term: Term) -> Bool {
+  claim result == has_both_articles(term)
+
+  term.short_article is not none and term.long_article is not none
+}
+
 pub fn has_tags(term: Term) -> Bool {
   term.long.contains("[[") or (term.long_plural is some(plural) and plural.contains("[["))
 }

@@ -126,6 +126,59 @@ test "a possessive follows the whole phrase" {
     == "ribonucleic acid (RNA) RNA, MESSENGER RNA'S, transfer RNAs'"
 }
 
+// Each of its articles says whose it is, and which form it's for.
+fn with_articles(key: Str, long: Str) -> Term {
+  Term { ..term(key, long), short_article: "short_{key}", long_article: "long_{key}" }
+}
+
+test "a long form takes the article of the term whose words come first" {
+  added = [
+    with_articles("x", "[[y]] x"),
+    with_articles("y", "[[z]] y"),
+    with_articles("z", "z [[mrna]]"),
+  ]
+  expect text_of("[[x article]]", added) == "long_z z messenger ribonucleic acid y x"
+  expect text_of("[[z]] [[z]]; [[x article]]", added).ends_with("; short_z Z y x")
+  expect text_of("[[y]] [[y]]; [[x article upper]], [[x article]]", added)
+    .ends_with("; SHORT_Y Y X (X), short_x X")
+}
+
+test "an inner plural brings the article of its own first words" {
+  y = Term { ..with_articles("y", "y"), long_plural: "[[rna]] ys" }
+  expect text_of("[[x article]]", [with_articles("x", "[[y plural]] x"), y])
+    == "a ribonucleic acid ys x"
+}
+
+test "an article is refused unless every term that could come first has both" {
+  (added, key) = each(
+    ([term("x", "[[rna]] x"), term("y", "y")], "x"),
+    ([with_articles("x", "[[y]] x"), Term { ..term("y", "y"), long_article: "a" }], "y"),
+    ([with_articles("x", "[[y]] x"), with_articles("y", "[[mrna]] y")], "mrna"),
+    (
+      [
+        with_articles("x", "[[y plural]] x"),
+        Term { ..with_articles("y", "y"), long_plural: "[[mrna]] ys" },
+      ],
+      "mrna",
+    ),
+    (
+      [
+        with_articles("x", "[[y plural]] x"),
+        Term { ..with_articles("y", "[[mrna]] y"), long_plural: "ys" },
+      ],
+      "mrna",
+    ),
+  )
+  expect refusal("[[x]] [[x]]", added) is none
+  expect refusal("[[x]]\n[[x article]]", added)
+    == Error { at: :line(2), problem: :needs_articles(key) }
+}
+
+test "a Greek article takes capitals in front of an inner reference" {
+  greek = Term { ..term("greek", "γδ t"), short_article: "ένα", long_article: "ένα" }
+  expect text_of("[[x article upper]]", [with_articles("x", "[[greek]] x"), greek]) == "ΈΝΑ γδ T X"
+}
+
 test "verbatim marks let a long form have double brackets" {
   x = term("x", "[[#verbatim]]2-[[4-amino]methyl]phenol[[/verbatim]]")
   expect text_of("[[x]]", [x]) == "2-[[4-amino]methyl]phenol"
