@@ -13,6 +13,7 @@ import ./core/clashes
 import ./core/english
 import ./core/errors
 import ./core/glossary
+import ./core/inner_uses
 import ./core/lexicon { Lexicon }
 import ./core/markup
 import ./core/mistakes
@@ -120,7 +121,8 @@ pub fn render_pieces(document: [Piece], known: [Term], options: Options = Option
     counts_agree(mentions[n], mentions[n..], uses[n], uses[n..])
   }
 
-  forms = clashes.final_forms(mentions, candidates)
+  inner_counts = inner_uses.count(document, mentions, candidates, lexicon.links)
+  forms = clashes.final_forms(mentions, inner_counts, candidates)
 
   // These three steps show rule 4 of the forms alone, before any wording is involved.
   prove every n in 0..uses.size {
@@ -139,7 +141,7 @@ pub fn render_pieces(document: [Piece], known: [Term], options: Options = Option
       }
     }
   } by {
-    prove plan.choose_forms(mentions, candidates)[n] != :long
+    prove plan.choose_forms(mentions, inner_counts, candidates)[n] != :long
     prove any other in 0..uses.size {
       forms[other] != :long
         and clashes.mention_can_lose_to(mentions[n], mentions[other], candidates)

@@ -38,8 +38,9 @@ pub spec fn mention_can_lose_to(a: Mention, b: Mention, candidates: [Candidate])
   )
 }
 
-// Returns the form in which each mention is written. The mentions are in reading order.
-pub fn final_forms(mentions: [Mention], candidates: [Candidate]) -> List<Form> {
+// Returns the form in which each mention is written. The arguments are those of `choose_forms`.
+pub fn final_forms(mentions: [Mention], inner_uses: [Size], candidates: [Candidate]) -> List<Form> {
+  require inner_uses.size == mentions.size
   require every mention in mentions { mention.term < candidates.size }
   claim result.size == mentions.size
 
@@ -66,15 +67,15 @@ pub fn final_forms(mentions: [Mention], candidates: [Candidate]) -> List<Form> {
   // A term only loses its abbreviation to a rival that really is abbreviated, in that part or
   // in the unmarked text.
   claim every at in 0..mentions.size {
-    if result[at] != plan.choose_forms(mentions, candidates)[at] {
+    if result[at] != plan.choose_forms(mentions, inner_uses, candidates)[at] {
       result[at] == :long and any other in 0..mentions.size {
         result[other] != :long and mention_can_lose_to(mentions[at], mentions[other], candidates)
       }
     }
   }
 
-  draft = plan.choose_forms(mentions, candidates)
-  winners = award_short_forms(rank_contenders(mentions, draft), candidates)
+  draft = plan.choose_forms(mentions, inner_uses, candidates)
+  winners = award_short_forms(rank_contenders(mentions, inner_uses, draft), candidates)
   List.filled_by(mentions.size, at => {
     if winners.has(contender_of(mentions[at])) { draft[at] } else { Form.long }
   })
@@ -90,8 +91,8 @@ spec fn has_unmarked_first(ranking: [Contender]) -> Bool {
 
 // Lists the terms that the draft abbreviates: those in the unmarked text and then the rest, each
 // with the most often abbreviated first. A tie goes to the one that's explained first.
-fn rank_contenders(mentions: [Mention], draft: [Form]) -> List<Contender> {
-  require draft.size == mentions.size
+fn rank_contenders(mentions: [Mention], inner_uses: [Size], draft: [Form]) -> List<Contender> {
+  require draft.size == mentions.size, inner_uses.size == mentions.size
   claim has_unmarked_first(result)
   claim every at in 0..mentions.size {
     if draft[at] != :long { result.has(contender_of(mentions[at])) }
@@ -103,7 +104,7 @@ fn rank_contenders(mentions: [Mention], draft: [Form]) -> List<Contender> {
     }
   }
 
-  var uses = Map<Contender, Int>()
+  var uses = Map<Contender, i128>()
   for at, mention in mentions {
     invariant every done in 0..at {
       if draft[done] != :long { uses.has(contender_of(mentions[done])) }
@@ -116,7 +117,9 @@ fn rank_contenders(mentions: [Mention], draft: [Form]) -> List<Contender> {
       }
     }
 
-    if draft[at] != :long { uses.increment(contender_of(mention)) }
+    // An inner reference that's short has just one explanation that serves it.
+    served = if draft[at] == :explained { inner_uses[at] } else { 0 }
+    if draft[at] != :long { uses.get_or_insert(contender_of(mention), 0) += 1 + served }
   }
 
   uses.keys().sorted_by(contender => {

@@ -14,7 +14,7 @@ pub data Place {
 // The part number of the text outside every marked part. A region's own number is at least 1.
 pub const unmarked_part = 0
 
-// One reference. `term` is a position in the list of candidates.
+// One of the document's own references. `term` is a position in the list of candidates.
 pub data Mention { term: Size, place: Place }
 
 // An explanation has to serve this many references, counting its own.
@@ -51,8 +51,13 @@ pub spec fn uses_served(first: Mention, mentions: [Mention]) -> Int {
 }
 
 // Returns a form for each mention, as if no two terms shared a short form. The mentions are in
-// reading order.
-pub fn choose_forms(mentions: [Mention], candidates: [Candidate]) -> List<Form> {
+// reading order, and `inner_uses` has how many inner references each would serve if it explained.
+pub fn choose_forms(
+  mentions: [Mention],
+  inner_uses: [Size],
+  candidates: [Candidate],
+) -> List<Form> {
+  require inner_uses.size == mentions.size
   require every mention in mentions { mention.term < candidates.size }
   claim result.size == mentions.size
 
@@ -66,7 +71,8 @@ pub fn choose_forms(mentions: [Mention], candidates: [Candidate]) -> List<Form> 
   claim every at in 0..mentions.size {
     if result[at] != :short {
       (result[at] == :explained)
-        == (uses_served(mentions[at], mentions[at..]) >= candidates[mentions[at].term].min_uses)
+        == (uses_served(mentions[at], mentions[at..]) + inner_uses[at]
+          >= candidates[mentions[at].term].min_uses)
     }
   }
 
@@ -84,7 +90,7 @@ pub fn choose_forms(mentions: [Mention], candidates: [Candidate]) -> List<Form> 
 
     if explanations.has(mention) or explanations.has(mention.in_main_text()) {
       forms.push(:short)
-    } else if uses[at] >= candidates[mention.term].min_uses {
+    } else if uses[at] + inner_uses[at] >= candidates[mention.term].min_uses {
       explanations.add(mention)
       forms.push(:explained)
     } else {
@@ -108,12 +114,17 @@ fn count_uses_ahead(mentions: [Mention]) -> List<Int> {
       uses[done] == uses_served(mentions[done], mentions[done..])
     }
 
-    ahead.increment(mention)
-    if mention.place.aside is not none { ahead.increment(mention.in_main_text()) }
+    count_use(edit ahead, mention)
     uses[at] = ahead.get(mention) else panic("the mention was just counted")
   }
 
   uses
+}
+
+// Counts a reference toward each place from which an explanation would serve it.
+pub fn count_use(edit ahead: Map<Mention, Int>, mention: Mention) {
+  ahead.increment(mention)
+  if mention.place.aside is not none { ahead.increment(mention.in_main_text()) }
 }
 
 // The position of each explanation among some mentions.

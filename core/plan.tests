@@ -8,7 +8,7 @@ fn in_aside(term: Size, aside: Size) -> Mention {
 
 fn forms_of(mentions: [Mention], min_uses: MinUses = 2) -> List<Form> {
   candidates = ["A", "B"].map(short => Candidate { short, short_plural: "{short}s", min_uses })
-  choose_forms(mentions, candidates)
+  choose_forms(mentions, List.filled(mentions.size, Size(0)), candidates)
 }
 
 test "a repeated term is explained at its first use, and a rare one is spelled out" {

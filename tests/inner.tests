@@ -45,6 +45,69 @@ test "there's no inner reference where the outer term is short" {
   expect glossary_keys(markup) == ["mrna"]
 }
 
+test "an explanation serves the later inner references that appear" {
+  markup = "[[rna capital]] includes [[mrna]] and [[trna plural]]; [[mrna]] is read."
+  rendered = render(markup, terms)
+  expect rendered.text
+    == "Ribonucleic acid (RNA) includes messenger RNA (mRNA) and transfer RNAs; mRNA is read."
+  expect rendered.glossary == [
+    Entry { key: "mrna", short: "mRNA", long: "messenger ribonucleic acid" },
+    Entry { key: "rna", short: "RNA", long: "ribonucleic acid" },
+  ]
+
+  expect rendered.references.size == 4
+  expect rendered.references[1]
+    == Written { key: "mrna", form: :explained, text: "messenger RNA (mRNA)" }
+}
+
+test "an inner reference is in its outer term's heading or part" {
+  markup = "[[rna]]. [[#heading]][[trna title]][[/heading]]: "
+    + "[[#standalone]]([[mrna plural]], [[mrna]])[[/standalone]]"
+  expect text_of(markup)
+    == "ribonucleic acid (RNA). Transfer RNA: (messenger ribonucleic acids [mRNAs], mRNA)"
+  expect text_of("[[#footnote]][[rna]][[/footnote]], [[trna]]")
+    == "ribonucleic acid, transfer ribonucleic acid"
+}
+
+test "the article suits what's written" {
+  rnap = Term { ..rna, key: "rnap", short: "RNAP", long: "[[rna]] polymerase", min_uses: 9 }
+  expect text_of("[[rnap article capital]] makes [[rna]], which needs [[rnap article]].", [rnap])
+    == "A ribonucleic acid polymerase makes ribonucleic acid (RNA), which needs an RNA polymerase."
+}
+
+test "a term that's only ever spelled out isn't in the glossary" {
+  vaccine = Term { key: "vac", short: "MV", long: "[[mrna]] vaccine", min_uses: 9 }
+  markup = "[[vac title]]; [[mrna]]; [[vac upper]]"
+  expect text_of(markup, [vaccine])
+    == "Messenger Ribonucleic Acid Vaccine; messenger ribonucleic acid (mRNA); mRNA VACCINE"
+  expect glossary_keys(markup, [vaccine]) == ["mrna"]
+}
+
+const aide = Term { key: "aide", short: "RNA", long: "registered nursing assistant" }
+
+test "an inner reference is spelled out if its term lost the short form" {
+  markup = "[[rna]], [[aide]], [[aide]], [[aide]], [[trna]]"
+  expect text_of(markup, [aide])
+    == "ribonucleic acid, registered nursing assistant (RNA), RNA, RNA, transfer ribonucleic acid"
+  expect glossary_keys(markup, [aide]) == ["aide"]
+}
+
+test "inner references count when terms compete, if an explanation serves them" {
+  expect text_of("[[aide]], [[aide]], [[rna]], [[trna]], [[mrna]]", [aide])
+    == "registered nursing assistant, registered nursing assistant, "
+      + "ribonucleic acid (RNA), transfer RNA, messenger RNA"
+  expect glossary_keys("[[aide]], [[aide]], [[trna]], [[rna]], [[mrna]]", [aide]) == ["aide"]
+}
+
+test "an inner reference that only a lost short form brings out isn't counted" {
+  modified = Term { key: "mod", short: "mRNA", long: "modified [[rna]]" }
+  expect text_of("[[mrna]], [[mrna]], [[mod]], [[rna]], [[mod]]", [modified])
+    == "messenger ribonucleic acid (mRNA), mRNA, modified ribonucleic acid, ribonucleic acid, "
+      + "modified ribonucleic acid"
+  expect text_of("[[mrna]], [[mrna]], [[mod]], [[rna]], [[rna]], [[mod]]", [modified])
+    .ends_with("modified ribonucleic acid, ribonucleic acid (RNA), RNA, modified RNA")
+}
+
 test "pieces get inner references too, and report only their own" {
   pieces = ["rna", "rna", "trna"].map(key => Piece.reference(Reference { key }))
   expect render_pieces(pieces, terms).references[2..]
