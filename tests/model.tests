@@ -85,6 +85,92 @@ const samples: List<Sample> = [
   },
 ]
 
+// These refer to one another, and follow the others in the glossary.
+const nested_samples: List<Sample> = [
+  Sample {
+    term: Term {
+      key: "tea",
+      short: "tb",
+      long: "tea bag",
+      short_article: "one",
+      long_article: "a",
+    },
+    shorts: "tbs",
+    longs: "tea bags",
+    looks: ["tb", "tbs"],
+  },
+  Sample {
+    term: Term { key: "tin", short: "tb", long: "tin [[urn]]" },
+    shorts: "tbs",
+    longs: "tin [[urn plural]]",
+    looks: ["tb", "tbs"],
+  },
+  Sample {
+    term: Term {
+      key: "urn",
+      short: "UX",
+      long: "urn index",
+      short_plural: "UXi",
+      long_plural: "urn indices",
+      short_article: "a",
+      long_article: "an",
+    },
+    shorts: "UXi",
+    longs: "urn indices",
+    looks: ["UX", "UXi"],
+  },
+  Sample {
+    term: Term {
+      key: "van",
+      short: "V",
+      long: "[[tea]] van of [[urn plural]]",
+      long_plural: "[[tin]] vans",
+      short_article: "this",
+      long_article: "that",
+      min_uses: 3,
+    },
+    shorts: "Vs",
+    longs: "[[tin]] vans",
+    looks: ["V", "Vs"],
+  },
+  Sample {
+    term: Term {
+      key: "way",
+      short: "W",
+      long: "[[van]] [[tea]] [[tea]] way",
+      short_article: "some",
+      long_article: "each",
+    },
+    shorts: "Ws",
+    longs: "[[van]] [[tea]] [[tea]] ways",
+    looks: ["W", "Ws"],
+  },
+  Sample {
+    term: Term { key: "wet", short: "W", long: "wet [[van]]" },
+    shorts: "Ws",
+    longs: "wet [[van plural]]",
+    looks: ["W", "Ws"],
+  },
+  Sample {
+    term: Term {
+      key: "zone",
+      short: "Z",
+      long: "[[way]] [[wet]]",
+      short_article: "my",
+      long_article: "our",
+    },
+    shorts: "Zs",
+    longs: "[[way]] [[wet plural]]",
+    looks: ["Z", "Zs"],
+  },
+]
+
+const all_samples: List<Sample> = samples + nested_samples
+
+fn sample_for(key: Str) -> Sample {
+  all_samples.first_where(each => each.term.key == key) else panic("it's a sample")
+}
+
 const phrases: List<Text> = [
   "(",
   "(",
@@ -141,8 +227,8 @@ fn random_pieces(edit rng: random.Rng, terms: [Term], depth: Int) -> List<Piece>
 }
 
 // A document keeps to a few terms, so that they repeat.
-fn random_document(edit rng: random.Rng) -> List<Piece> {
-  terms = List.filled_by(3, _ => pick(edit rng, samples).term)
+fn random_document(edit rng: random.Rng, choices: [Sample] = samples) -> List<Piece> {
+  terms = List.filled_by(3, _ => pick(edit rng, choices).term)
   random_pieces(edit rng, terms, 0)
 }
 
@@ -188,7 +274,7 @@ fn list_uses(pieces: [Piece]) -> List<Use> {
   var uses = List<Use>()
   for at, piece in pieces {
     :reference(reference) = piece else continue
-    sample = samples.first_where(each => each.term.key == reference.key) else panic("it's a sample")
+    sample = sample_for(reference.key)
     regions = regions_around(pieces, at)
     parts = regions.filter(begin => pieces[begin] == :begin(:standalone))
     uses.push(Use { reference, sample, regions, parts })
@@ -213,22 +299,105 @@ fn Use.rules_out(self, other: Use) -> Bool {
     and @sample.looks.any(look => other.sample.looks.has(look))
 }
 
-fn model_forms(uses: [Use], min_uses: Int) -> List<Form> {
-  var draft = List<Form>(), abbreviated = List<Int>()
-  for at, use in uses {
-    if any earlier in 0..at { draft[earlier] == :explained and uses[earlier].serves(use) } {
-      draft.push(:short)
-    } else {
-      needed = use.sample.term.min_uses else min_uses
-      draft.push(
-        if uses[at..].count(later => use.serves(later)) >= needed { :explained } else { :long }
-      )
+// A word of a long form, and the term whose own word or short form it is.
+data Word { text: Text, key: Text, is_short: Bool }
+
+// A long form as it's written in one place, and the keys of the inner references that appear in it.
+data Spelled { words: List<Word> = [], inner: List<Text> = [] }
+
+fn spell(sample: Sample, is_plural: Bool, explained: [Text]) -> Spelled {
+  var spelled = Spelled {}
+  long = if is_plural { sample.longs } else { sample.term.long }
+  for word in long.replace(" plural]]", "+]]").words().list() {
+    tag = word.strip_prefix("[[")?.trim_suffix("]]") else {
+      spelled.words.push(Word { text: word, key: sample.term.key, is_short: false })
+      continue
     }
 
-    if draft[at] != :long { abbreviated.push(at) }
+    key = tag.trim_suffix("+")
+    inner = sample_for(key)
+    spelled.inner.push(key)
+    if explained.has(key) {
+      text = if tag.ends_with("+") { inner.shorts } else { inner.term.short }
+      spelled.words.push(Word { text, key, is_short: true })
+    } else {
+      deeper = spell(inner, tag.ends_with("+"), explained)
+      spelled.words.append(deeper.words)
+      spelled.inner.append(deeper.inner)
+    }
   }
 
-  bids = abbreviated.map(at => uses[at].bid())
+  spelled
+}
+
+// The same reference, but to another term.
+fn Use.naming(self, key: Str) -> Use {
+  Use { ..self, reference: Reference { key }, sample: sample_for(key) }
+}
+
+// The keys of the terms whose earlier explanations count at this reference.
+fn explained_at(uses: [Use], forms: [Form], at: Int) -> List<Text> {
+  var keys = List<Text>()
+  for earlier, use in uses[..at] {
+    if forms[earlier] == :explained and use.serves(uses[at].naming(use.reference.key)) {
+      keys.push(use.reference.key)
+    }
+  }
+
+  keys
+}
+
+// For each of the document's references, the inner ones that appear there.
+fn inner_uses(uses: [Use], forms: [Form]) -> List<List<Use>> {
+  List.filled_by(uses.size, at => {
+    if forms[at] == :short { return List<Use>() }
+    use = uses[at]
+    spell(use.sample, use.reference.is_plural, explained_at(uses, forms, at)).inner
+      .map(key => use.naming(key))
+  })
+}
+
+fn forms_counting(uses: [Use], inner: [List<Use>], min_uses: Int) -> List<Form> {
+  var forms = List<Form>()
+  for at, use in uses {
+    if any earlier in 0..at { forms[earlier] == :explained and uses[earlier].serves(use) } {
+      forms.push(:short)
+    } else {
+      served = uses[at..].count(later => use.serves(later))
+        + inner[at + 1..].sum(list => list.count(later => use.serves(later)))
+      forms.push(
+        if served >= (use.sample.term.min_uses else min_uses) { :explained } else { :long }
+      )
+    }
+  }
+
+  forms
+}
+
+fn model_forms(uses: [Use], min_uses: Int) -> List<Form> {
+  // The forms decide which inner references appear, and those count toward the forms. So this
+  // guesses, and tries again until the two agree.
+  var draft = List.filled(uses.size, Form.long), inner = List<List<Use>>()
+  loop {
+    inner = inner_uses(uses, draft)
+    better = forms_counting(uses, inner, min_uses)
+    if better == draft { break }
+    draft = better
+  }
+
+  var abbreviated = List<Int>(), bids = List<(Text, Int?)>()
+  for at, use in uses {
+    if draft[at] != :long {
+      abbreviated.push(at)
+      bids.push(use.bid())
+    }
+
+    explained = explained_at(uses, draft, at)
+    for each in inner[at] {
+      if explained.has(each.reference.key) { bids.push(each.bid()) }
+    }
+  }
+
   var forms = List.filled(uses.size, Form.long)
   ranked = abbreviated.sorted_by(each => -bids.count(bid => bid == uses[each].bid()))
   unmarked = ranked.filter(at => uses[at].parts.is_empty())
@@ -253,26 +422,43 @@ fn capitalized(phrase: Str, capitals: Capitals) -> Text {
   }
 }
 
-fn Use.wording(self, form: Form, is_enclosed: Bool, apostrophe: Str) -> Text {
+// Capitals go on the whole phrase, and then each short form is put back as it was.
+fn with_capitals(words: [Word], capitals: Capitals) -> List<Text> {
+  changed = capitalized(words.map(word => word.text).join(" "), capitals)
+    .words()
+    .list()
+    .map(word => copy word)
+  List.filled_by(words.size, at => if words[at].is_short { words[at].text } else { changed[at] })
+}
+
+fn Use.wording(self, form: Form, explained: [Text], is_enclosed: Bool, apostrophe: Str) -> Text {
   term = @sample.term
   is_plural = @reference.is_plural
   var short = if is_plural { @sample.shorts } else { term.short }
-  var long = if is_plural { @sample.longs } else { term.long }
+  var words = spell(@sample, is_plural, explained).words, ending = ""
   if @reference.is_possessive {
     short += apostrophe + if is_plural and short.ends_with("s") { "" } else { "s" }
-    long += apostrophe + if long == @sample.longs and long.ends_with("s") { "" } else { "s" }
+    is_bare =
+      (is_plural or term.long == @sample.longs) and words[words.size - 1].text.ends_with("s")
+    ending = apostrophe
+      + if is_bare { "" } else if @reference.capitals == :upper { "S" } else { "s" }
   }
 
-  if @reference.has_article
-      and (term.short_article, term.long_article) is (some(short_article), some(long_article)) {
+  if @reference.has_article {
     if form == :short {
-      return "{capitalized(short_article, @reference.capitals)} {short}"
+      return "{capitalized(term.short_article else panic("it has one"), @reference.capitals)} {short}"
     }
 
-    long = "{long_article} {long}"
+    first = sample_for(words[0].key).term
+    article = if words[0].is_short { first.short_article } else { first.long_article }
+    words.insert(0, Word {
+      text: article else panic("it has one"),
+      key: first.key,
+      is_short: false,
+    })
   }
 
-  long = capitalized(long, @reference.capitals)
+  long = with_capitals(words, @reference.capitals).join(" ") + ending
   match form {
     :long => long
     :short => short
@@ -289,15 +475,23 @@ fn model(pieces: [Piece], options: Options) -> Rendered {
     if piece is :text(words) | :verbatim(words) { text += words }
     if piece is :reference(reference) {
       form = forms[references.size]
-      wording =
-        uses[references.size].wording(form, is_in_parentheses(pieces, at), options.apostrophe)
+      explained = explained_at(uses, forms, references.size)
+      wording = uses[references.size].wording(
+        form,
+        explained,
+        is_in_parentheses(pieces, at),
+        options.apostrophe,
+      )
       text += wording
       references.push(Written { key: reference.key, form, text: wording })
     }
   }
 
-  glossary = samples
-    .map(sample => Entry { key: sample.term.key, short: sample.term.short, long: sample.term.long })
+  glossary = all_samples
+    .map(sample => {
+      long = spell(sample, false, []).words.map(word => word.text).join(" ")
+      Entry { key: sample.term.key, short: sample.term.short, long }
+    })
     .filter(entry => references.any(written => written.key == entry.key and written.form != :long))
   Rendered { text, glossary, references }
 }
@@ -324,14 +518,14 @@ fn as_markup(edit rng: random.Rng, piece: Piece) -> Text {
   }
 }
 
-test "pieces and tags both give the model's text, glossary and references" (seed: u32) {
+fn compare_with_model(seed: u32, choices: [Sample]) {
   var rng = random.new(seed)
   for _ in 0..5 {
-    pieces = random_document(edit rng)
+    pieces = random_document(edit rng, choices)
     options = Options { min_uses: 1 + rng.below(3), apostrophe: pick(edit rng, ["'", "’"]) }
 
     // Neither the order of the terms nor an exact repeat should matter.
-    var terms = samples.map(sample => sample.term) + [pick(edit rng, samples).term]
+    var terms = choices.map(sample => sample.term) + [pick(edit rng, choices).term]
     rng.shuffle(edit terms)
 
     expected = model(pieces, options)
@@ -340,6 +534,16 @@ test "pieces and tags both give the model's text, glossary and references" (seed
     expect abbreviations.render(markup, terms, options) == expected
   }
 }
+
+test "pieces and tags both give the model's text, glossary and references" (seed: u32) {
+  compare_with_model(seed, samples)
+}
+
+test "so do terms whose long forms refer to one another" (seed: u32) {
+  compare_with_model(seed, nested_samples)
+}
+
+test "and so does a mixture of the two kinds" (seed: u32) { compare_with_model(seed, all_samples) }
 
 const mistakes: List<(Text, abbreviations.Problem)> = [
   ("[[nobody]]", :unknown_term("nobody")),
