@@ -55,8 +55,69 @@ fn check_deep_nesting() {
   }
 }
 
+// Each of these references takes 100 more to spell out, until "c50" has been explained.
+fn check_deep_long_forms() {
+  terms = List.filled_by(101, n => Term {
+    key: "c{n}",
+    short: "C{n}",
+    long: if n == 100 { "end" } else { "c [[c{n + 1}]]" },
+    min_uses: if n == 0 { 1_000_000 } else { 2 },
+  })
+
+  half = "[[c0]] ".repeat(50_000)
+  rendered = abbreviations.render(half + "[[c50]] " + half, terms)
+  expected = "{"c ".repeat(100)}end ".repeat(50_000)
+    + "{"c ".repeat(50)}end (C50) "
+    + "{"c ".repeat(50)}C50 ".repeat(50_000)
+  if rendered.text != expected { fail WrongAnswer { document: "deep long forms" } }
+}
+
+// Each term's plural refers to the next term, so whether one is explained decides the next.
+fn check_long_chain() {
+  size = 200_000
+  var terms = List.filled_by(size, n => Term {
+    key: "t{n}",
+    short: "T{n}",
+    long: "term",
+    long_plural: if n + 1 == size { "terms" } else { "[[t{n + 1}]] terms" },
+    min_uses: 3,
+  })
+
+  markup = List.filled_by(size, n => "[[t{n}]] ").join("")
+    + List.filled_by(size, n => "[[t{n} plural]] ").join("")
+  glossary = abbreviations.render(markup, terms).glossary
+  is_right =
+    glossary.size == size / 2 and glossary.all(entry => "13579".has(entry.key[entry.key.size - 1]))
+  if not is_right { fail WrongAnswer { document: "long chain" } }
+
+  terms[size - 1].long = "[[t0]]"
+  _ = abbreviations.render(markup, terms) catch error {
+    if error.problem is :circular_term(_) { return }
+  }
+
+  fail WrongAnswer { document: "long loop" }
+}
+
+// Spelling out the first of these would take 100 to the power of 1,000 references.
+fn check_explosion() {
+  terms = List.filled_by(1_001, n => Term {
+    key: "t{n}",
+    short: "T{n}",
+    long: if n == 1_000 { "end" } else { "[[t{n + 1}]]".repeat(100) },
+  })
+
+  _ = abbreviations.render("[[t0]]", terms) catch error {
+    if error.problem is :too_many_references(_) { return }
+  }
+
+  fail WrongAnswer { document: "explosion" }
+}
+
 fn main() {
   check_many_references()
   check_many_captions()
   check_deep_nesting()
+  check_deep_long_forms()
+  check_long_chain()
+  check_explosion()
 }
