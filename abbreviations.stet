@@ -19,9 +19,9 @@ import ./core/markup
 import ./core/mistakes
 import ./core/outline
 import ./core/parentheses
-import ./core/phrases
+import ./core/phrases { Setting }
 import ./core/pieces
-import ./core/plan
+import ./core/plan { Explanations, Mention }
 import ./core/reading { Use, counts_for }
 import ./core/terms
 
@@ -65,7 +65,7 @@ pub fn render(document: Str, known: [Term], options: Options = Options {}) -> Re
   // Once the tags are read, it gives the same answer as `render_pieces`, and so keeps its rules.
   claim if succeeds { markup.parse(document) succeeds }
   claim if markup.parse(document) returns read {
-    succeeds == mistakes.has_no_mistake(read.pieces, known)
+    succeeds == (Lexicon(known) returns lexicon and mistakes.has_no_mistake(read.pieces, lexicon))
       and if succeeds { result == render_pieces(read.pieces, known, options) }
   }
 
@@ -81,10 +81,13 @@ pub fn render(document: Str, known: [Term], options: Options = Options {}) -> Re
 pub fn render_pieces(document: [Piece], known: [Term], options: Options = Options {}) -> Rendered
     fails Error {
   // A document is refused if it has a mistake and only then, and the error says where one is.
-  claim succeeds == mistakes.has_no_mistake(document, known)
-  claim if fails error {
-    mistakes.is_mistake_in_term(error, known)
-      or mistakes.is_mistake_in_piece(error, document, known)
+  claim if Lexicon(known) returns lexicon {
+    mistakes.are_valid_terms(known)
+      and identical(lexicon.terms, known)
+      and succeeds == mistakes.has_no_mistake(document, lexicon)
+      and if fails error { mistakes.is_mistake_in_piece(error, document, lexicon) }
+  } else {
+    fails error and mistakes.is_mistake_in_terms(error, known)
   }
 
   // core/rules.stet defines the rules that follow.
@@ -98,15 +101,22 @@ pub fn render_pieces(document: [Piece], known: [Term], options: Options = Option
 
   claim if succeeds { keeps_unmarked_meanings(uses, result.references, known) }
   claim if succeeds {
-    abbreviates_frequent_terms(uses, result.references, known, options.min_uses)
+    abbreviates_frequent_terms(uses, result.references, Lexicon(known), options.min_uses)
   }
 
   claim if succeeds {
-    words_each_reference(document, uses, result.references, known, options.apostrophe)
+    words_each_reference(
+      document,
+      uses,
+      result.references.map(each => each.form),
+      result.references,
+      Lexicon(known),
+      options.apostrophe,
+    )
   }
 
   claim if succeeds {
-    lists_what_is_abbreviated(result.glossary, result.references, known)
+    lists_what_is_abbreviated(result.glossary, result.references, Lexicon(known))
   }
 
   claim if succeeds { result.text == assembled(document, result.references) }
@@ -114,14 +124,14 @@ pub fn render_pieces(document: [Piece], known: [Term], options: Options = Option
   lexicon = Lexicon(known)
   mentions = outline.find_mentions(document, lexicon)
   candidates = known.map(term => terms.candidate(term, options.min_uses))
-  proof mentions_stand_for_uses(document, known, uses, mentions, candidates, options.min_uses)
+  proof mentions_stand_for_uses(document, lexicon, uses, mentions, candidates, options.min_uses)
   prove every n in 0..uses.size {
     plan.uses_served(mentions[n], mentions[n..]) == count_served(uses, n)
   } by {
     counts_agree(mentions[n], mentions[n..], uses[n], uses[n..])
   }
 
-  inner_counts = inner_uses.count(document, mentions, candidates, lexicon.links)
+  inner_counts = inner_uses.count(document, mentions, candidates, lexicon)
   forms = clashes.final_forms(mentions, inner_counts, candidates)
 
   // These three steps show rule 4 of the forms alone, before any wording is involved.
@@ -131,7 +141,9 @@ pub fn render_pieces(document: [Piece], known: [Term], options: Options = Option
   }
 
   prove every n in 0..uses.size {
-    if forms[n] == :explained { is_worth_explaining(uses, n, known, options.min_uses) }
+    if forms[n] == :explained {
+      is_worth_explaining(uses, n, known, options.min_uses) or is_in_a_long_form(uses[n], lexicon)
+    }
   }
 
   prove every n in 0..uses.size {
@@ -148,21 +160,41 @@ pub fn render_pieces(document: [Piece], known: [Term], options: Options = Option
     }
   }
 
+  (text, references) = write_document(document, lexicon, mentions, forms, options.apostrophe)
+  prove every n, written in references { written.form == forms[n] }
+  Rendered { text, glossary: glossary.list_entries(mentions, forms, lexicon), references }
+}
+
+// Returns the finished text, and what each reference became.
+fn write_document(
+  document: [Piece],
+  lexicon: Lexicon,
+  mentions: [Mention],
+  forms: [Form],
+  apostrophe: Str,
+) -> (Text, List<Written>) {
+  spec uses = reading.list_uses(document, document.size)
+
+  proved require mistakes.has_no_mistake(document, lexicon)
+  proved require outline.are_mentions_of(mentions, uses, lexicon) and forms.size == mentions.size
+  claim answers_each_reference(uses, result.1) and result.1.map(each => each.form) == forms
+  claim words_each_reference(document, uses, forms, result.1, lexicon, apostrophe)
+  claim result.0 == assembled(document, result.1)
+
   enclosed = parentheses.find_enclosed(document)
-  explanations = if lexicon.links.terms.is_empty() {
-    none
-  } else {
-    plan.Explanations(mentions, forms)
-  }
+
+  // Only inner references look explanations up, so other documents don't pay for listing them.
+  has_links = not lexicon.links.terms.is_empty()
+  explanations = if has_links { Explanations(mentions, forms) } else { Explanations([], []) }
 
   var text = "", references = List<Written>()
   for at, piece in document {
     invariant references.size == reading.list_uses(document, at).size
     invariant references.size <= uses.size
-    invariant words_each_reference(document, uses, references, known, options.apostrophe)
+    invariant words_each_reference(document, uses, forms, references, lexicon, apostrophe)
     invariant text == assembled(document[..at], references)
-    invariant every n, written in references {
-      written.key == uses[n].reference.key and written.form == forms[n]
+    invariant every done, written in references {
+      written.key == uses[done].reference.key and written.form == forms[done]
     }
 
     proof reading.earlier_uses_come_first(document, at + 1, document.size)
@@ -170,18 +202,21 @@ pub fn render_pieces(document: [Piece], known: [Term], options: Options = Option
     match piece {
       :text(words) | :verbatim(words) => text.add(words)
       :reference(reference) => {
-        count = references.size
-        form = forms[count]
-        mention = mentions[count]
-        term = known[mention.term]
-        var built: terms.Phrase? = none
-        if form != :short and explanations is some(earlier) and terms.has_tags(term) {
-          built = phrases.build(lexicon, mention.term, reference, inner => {
-            earlier.serve(plan.Mention { ..mention, term: inner }, count)
-          })
-        }
-
-        words = terms.write(term, reference, form, enclosed[at], options.apostrophe, built)
+        n = references.size
+        form = forms[n]
+        setting = Setting { place: mentions[n].place, count: n, explanations }
+        words = phrases.write(
+          lexicon,
+          mentions[n].term,
+          reference,
+          form,
+          enclosed[at],
+          apostrophe,
+          setting,
+        )
+        proof wording_keeps_rules(
+          words, document, lexicon, uses, mentions, forms, apostrophe, setting,
+        )
         text.add(words)
         references.push(Written { key: reference.key, form, text: words })
       }
@@ -189,5 +224,5 @@ pub fn render_pieces(document: [Piece], known: [Term], options: Options = Option
     }
   }
 
-  Rendered { text, glossary: glossary.list_entries(mentions, forms, lexicon), references }
+  (text, references)
 }

@@ -41,7 +41,7 @@ pub spec fn mention_can_lose_to(a: Mention, b: Mention, candidates: [Candidate])
 // Returns the form in which each mention is written. The arguments are those of `choose_forms`.
 pub fn final_forms(mentions: [Mention], inner_uses: [Size], candidates: [Candidate]) -> List<Form> {
   require inner_uses.size == mentions.size
-  require every mention in mentions { mention.term < candidates.size }
+  proved require every mention in mentions { mention.term < candidates.size }
   claim result.size == mentions.size
 
   // Settling a clash never leaves an abbreviation without its explanation.
@@ -110,7 +110,7 @@ fn rank_contenders(mentions: [Mention], inner_uses: [Size], draft: [Form]) -> Li
       if draft[done] != :long { uses.has(contender_of(mentions[done])) }
     }
 
-    invariant every _, count in uses { count > 0 }
+    invariant every _, count in uses { 0 < count <= at * (1 << 57) }
     invariant every contender, _ in uses {
       any done in 0..at {
         draft[done] != :long and contender_of(mentions[done]) == contender

@@ -5,28 +5,25 @@ import ./lexicon { Lexicon }
 import ./looks
 import ./phrases
 import ./plan { Form, Mention }
-import ./terms { Term }
 
 // `long` is fully spelled out.
 pub data Entry { key: Text, short: Text, long: Text }
 
 // Lists the terms that are abbreviated somewhere, in alphabetical order of their short forms.
 pub fn list_entries(mentions: [Mention], forms: [Form], lexicon: Lexicon) -> List<Entry> {
-  spec terms = lexicon.terms
-
   require forms.size == mentions.size
-  require every mention in mentions { mention.term < lexicon.terms.size }
+  proved require every mention in mentions { mention.term < lexicon.terms.size }
 
   // Every abbreviation that's used is listed, and nothing else is, and nothing is listed twice.
   claim every at in 0..mentions.size {
     if forms[at] != :long {
-      any entry in result { is_entry_for(entry, terms[mentions[at].term]) }
+      any entry in result { is_entry_for(entry, lexicon, mentions[at].term) }
     }
   }
 
   claim every entry in result {
     any at in 0..mentions.size {
-      forms[at] != :long and is_entry_for(entry, terms[mentions[at].term])
+      forms[at] != :long and is_entry_for(entry, lexicon, mentions[at].term)
     }
   }
 
@@ -36,20 +33,44 @@ pub fn list_entries(mentions: [Mention], forms: [Form], lexicon: Lexicon) -> Lis
 
   var abbreviated = Set<Size>()
   for at, mention in mentions {
+    invariant every done in 0..at {
+      if forms[done] != :long { abbreviated.has(mentions[done].term) }
+    }
+
+    invariant every term in abbreviated {
+      any done in 0..at { forms[done] != :long and mentions[done].term == term }
+    }
+
     if forms[at] != :long { abbreviated.add(mention.term) }
   }
 
   var entries = Set<Entry>()
-  for at in abbreviated { entries.add(entry_for(lexicon, at)) }
+  for at in abbreviated {
+    invariant every done in abbreviated {
+      _rest.has(done) or any entry in entries { is_entry_for(entry, lexicon, done) }
+    }
+
+    invariant every entry in entries {
+      any done in abbreviated { is_entry_for(entry, lexicon, done) }
+    }
+
+    entries.add(entry_for(lexicon, at))
+  }
 
   entries.keys().sorted_by(entry => (alphabetical(entry.short), alphabetical(entry.long)))
 }
 
-pub spec fn is_entry_for(entry: Entry, term: Term) -> Bool {
-  entry.key == term.key and entry.short == term.short and entry.long == term.long
+pub spec fn is_entry_for(entry: Entry, lexicon: Lexicon, at: Size) -> Bool {
+  lexicon.terms.get(at) is some(term)
+    and entry.key == term.key
+    and entry.short == term.short
+    and phrases.is_spelled_out(entry.long, lexicon, at)
 }
 
 fn entry_for(lexicon: Lexicon, at: Size) -> Entry {
+  require at < lexicon.terms.size
+  claim is_entry_for(result, lexicon, at)
+
   term = lexicon.terms[at]
   Entry { key: term.key, short: term.short, long: phrases.spelled_out(lexicon, at) }
 }

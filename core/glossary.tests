@@ -1,4 +1,5 @@
 import ./plan { Place }
+import ./terms { Term }
 
 fn entries_for(terms: [Term], uses: [(Size, Form)]) -> List<Entry> {
   place = Place { outer_part: 0, part: 0, aside: none }

@@ -5,8 +5,8 @@ import ./links { Links }
 import ./long_forms { Inner }
 import ./mistakes
 import ./terms {
-  Term, gives_articles, has_blank, has_padded_wording, has_stray_space, has_tags, is_incomplete,
-  plural_of_long,
+  Reference, Term, can_write, gives_articles, has_blank, has_padded_wording, has_stray_space,
+  has_tags, is_incomplete, plural_of_long,
 }
 
 pub type Lexicon {
@@ -17,23 +17,41 @@ pub type Lexicon {
   claim mistakes.are_valid_terms(@terms)
   claim every term in @terms { @positions.has(term.key) }
   claim every key, at in @positions { is_first_with_key(@terms, at, key) }
+  claim @links.are_for(@terms)
+  claim every at, term in @terms {
+    if has_tags(term) { @links.terms.has(at) }
+  }
+  claim @links.terms.is_empty() or any term in @terms { has_tags(term) }
 
 pub fn Lexicon.new(terms: [Term]) -> Lexicon {
   claim if succeeds { mistakes.are_valid_terms(terms) }
-  claim if fails error { mistakes.is_mistake_in_term(error, terms) }
+  claim if fails error { mistakes.is_mistake_in_terms(error, terms) }
   claim if succeeds { identical(result.terms, terms) }
 
   positions = index_by_key(terms)
   Lexicon { terms, links: Links(terms, positions), positions }
 }
 
+// Whether the term at `at` has all that the reference asks for, whichever form is written.
+pub spec fn Lexicon.can_write(self, at: Size, reference: Reference) -> Bool {
+  if at >= @terms.size { return false }
+  if not has_tags(@terms[at]) { return can_write(@terms[at], reference) }
+  @links.long_form(Inner { term: at, is_plural: reference.is_plural }) is not none
+    and (not reference.has_article
+      or (@links.takes_article(Inner { term: at }) and not reference.is_plural))
+}
+
 pub fn Lexicon.has_plural(self, at: Size) -> Bool {
+  require at < @terms.size
+
   if not has_tags(@terms[at]) { return plural_of_long(@terms[at]) is not none }
   @links.long_form(Inner { term: at, is_plural: true }) is not none
 }
 
 // Returns the key of a term whose articles the one at `at` needs, and which doesn't give both.
 pub fn Lexicon.lacks_articles(self, at: Size) -> Text? {
+  require at < @terms.size
+
   if not gives_articles(@terms[at]) { return @terms[at].key }
   if not has_tags(@terms[at]) { return none }
   @links.long_form(Inner { term: at })?.lacks_articles

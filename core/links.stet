@@ -1,8 +1,8 @@
 // Follows the references from one long form to another.
 
 import ./errors { Error, Problem }
-import ./long_forms { Given, Inner, Segment, max_references, references_in }
-import ./terms { Term, gives_articles, has_tags }
+import ./long_forms { Given, Inner, Segment, max_references, references_in, refers_to }
+import ./terms { Term, gives_articles, has_both_articles, has_tags }
 
 pub data LongForm {
   segments: List<Segment>,
@@ -16,24 +16,142 @@ pub data Linked { singular: LongForm, plural: LongForm?, rank: Size }
 
 // The terms that have tags and those that they refer to, by position and in order of rank.
 pub type Links { pub readonly terms: Map<Size, Linked> }
+  claim every _, linked in @terms { linked.rank < @terms.size }
+  // Rule 12: ranks fall along every reference, so none can lead back to its own term.
+  claim every _, linked in @terms {
+    refers_below(linked.singular.segments, linked.rank, @terms)
+      and if linked.plural is some(plural) { refers_below(plural.segments, linked.rank, @terms) }
+  }
+
+// Whether each reference is to a form that exists, of a term whose rank is lower.
+spec fn refers_below(segments: [Segment], rank: Int, terms: Map<Size, Linked>) -> Bool {
+  every segment in segments {
+    if segment is :inner(inner) {
+      terms.get(inner.term) is some(linked)
+        and linked.rank < rank
+        and (not inner.is_plural or linked.plural is not none)
+    }
+  }
+}
 
 pub fn Links.long_form(self, inner: Inner) -> read LongForm? {
   linked = try @terms.get(inner.term)
   if inner.is_plural { linked.plural } else { linked.singular }
 }
 
+pub spec fn Links.rank_of(self, term: Size) -> Int { @terms.get(term)?.rank else 0 }
+
+// The least number that's above the rank of each term that these refer to.
+pub spec fn Links.height(self, segments: [Segment]) -> Int {
+  claim result >= 0
+  claim every segment in segments {
+    if segment is :inner(inner) { @rank_of(inner.term) < result }
+  }
+
+  claim result == 0 or any segment in segments {
+    segment is :inner(inner) and result == @rank_of(inner.term) + 1
+  }
+
+  last = segments.last() else return 0
+  earlier = @height(segments[..segments.size - 1])
+  if last is :inner(inner) { max(earlier, @rank_of(inner.term) + 1) } else { earlier }
+}
+
+pub spec fn Links.segments_of(self, inner: Inner) -> [Segment] {
+  claim @height(result) <= @rank_of(inner.term)
+
+  if @long_form(inner) is some(long_form) { long_form.segments } else { [] }
+}
+
+// Whether some long form or long plural refers to the term.
+pub spec fn Links.refer_to(self, term: Size) -> Bool {
+  any outer: Inner {
+    @long_form(outer) is some(long_form)
+      and any segment in long_form.segments { segment is :inner(inner) and inner.term == term }
+  }
+}
+
+pub spec fn Links.takes_article(self, inner: Inner) -> Bool {
+  @long_form(inner) is some(long_form) and long_form.lacks_articles is none
+}
+
+// Whether `lacks_articles` is right for this long form of the term.
+spec fn Links.knows_articles(self, long_form: LongForm, term: Term, terms: [Term]) -> Bool {
+  can_take_one = has_both_articles(term)
+    and if long_form.segments.first() is some(:inner(first)) {
+      @takes_article(Inner { term: first.term }) and @takes_article(first)
+    }
+
+  (long_form.lacks_articles is none) == can_take_one
+    and if long_form.lacks_articles is some(key) {
+      any other in terms { other.key == key and not has_both_articles(other) }
+    }
+}
+
+pub spec fn Links.are_for(self, terms: [Term]) -> Bool {
+  every at, linked in @terms {
+    at < terms.size
+      and @knows_articles(linked.singular, terms[at], terms)
+      and if linked.plural is some(plural) { @knows_articles(plural, terms[at], terms) }
+  }
+}
+
 // A term that's waiting for those that it refers to.
 data Visit { term: Size, given: Given }
 
+spec fn Visit.is_for(self, terms: [Term]) -> Bool {
+  @term < terms.size and every inner: Inner {
+    if refers_to(@given, inner) { has_tags(terms[@term]) and inner.term < terms.size }
+  }
+}
+
 // This is a depth-first search that keeps its own stack, since a chain of terms can be any length.
 pub fn Links.new(terms: [Term], positions: Map<Text, Size>) -> Links {
+  proved require every _, at in positions { at < terms.size }
+  claim if fails error {
+    error.at is :term(at) and at < terms.size and has_tags(terms[at])
+  }
+
+  claim if succeeds { result.are_for(terms) }
+  claim if succeeds {
+    every at, term in terms {
+      if has_tags(term) { result.terms.has(at) }
+    }
+  }
+
+  claim if succeeds {
+    result.terms.is_empty() or any term in terms { has_tags(term) }
+  }
+
   var links = Links { terms: Map() }, is_seen = List.filled(terms.size, false)
   for first, term in terms {
+    invariant is_seen.size == terms.size and links.are_for(terms)
+    invariant every at in 0..terms.size { is_seen[at] == links.terms.has(at) }
+    invariant every done in 0..first {
+      if has_tags(terms[done]) { is_seen[done] }
+    }
+
+    invariant links.terms.is_empty() or any each in terms { has_tags(each) }
+
     if is_seen[first] or not has_tags(term) { continue }
 
     is_seen[first] = true
     var path: List<Visit> = [visit(first, terms, positions)]
     while path.pop() is some(last) {
+      invariant is_seen.size == terms.size and links.are_for(terms)
+      invariant every done in 0..=first {
+        if has_tags(terms[done]) { is_seen[done] }
+      }
+
+      invariant every each in path { each.is_for(terms) and not links.terms.has(each.term) }
+      invariant every a in 0..path.size {
+        every b in 0..a { path[a].term != path[b].term }
+      }
+
+      invariant every at in 0..terms.size {
+        is_seen[at] == (links.terms.has(at) or any each in path { each.term == at })
+      }
+
       decreases 2 * is_seen.count(each => not each) + path.size
 
       if links.first_unlinked(last.given) is some(next) {
@@ -55,6 +173,10 @@ pub fn Links.new(terms: [Term], positions: Map<Text, Size>) -> Links {
 }
 
 fn visit(term: Size, terms: [Term], positions: Map<Text, Size>) -> Visit {
+  proved require term < terms.size and every _, at in positions { at < terms.size }
+  claim if fails error { error.at == :term(term) and has_tags(terms[term]) }
+  claim if succeeds { result.term == term and result.is_for(terms) }
+
   given = long_forms.parse(terms[term], positions) catch problem {
     fail Error { at: :term(term), problem }
   }
@@ -63,6 +185,10 @@ fn visit(term: Size, terms: [Term], positions: Map<Text, Size>) -> Visit {
 }
 
 fn Links.first_unlinked(self, given: Given) -> Size? {
+  claim if result is some(term) {
+    not @terms.has(term) and any inner: Inner { refers_to(given, inner) and inner.term == term }
+  }
+
   var references = references_in(given.singular)
   if given.plural is some(plural) { references.append(references_in(plural)) }
   references.first_where(inner => not @terms.has(inner.term))?.term
@@ -70,16 +196,26 @@ fn Links.first_unlinked(self, given: Given) -> Size? {
 
 // Adds a term, once all those that it refers to have been added.
 fn Links.add(edit self, visit: Visit, terms: [Term]) fails Problem {
+  proved require visit.is_for(terms) and @are_for(terms) and not @terms.has(visit.term)
+  claim if fails { has_tags(terms[visit.term]) }
+  claim if succeeds { @are_for(terms) }
+  claim if succeeds {
+    every at: Size { @terms.has(at) == (at == visit.term or (old @terms).has(at)) }
+  }
+
   term = terms[visit.term]
   @check(visit.given.singular, term.key, terms)
-  if visit.given.plural is some(plural) { @check(plural, term.key, terms) }
 
-  plural = visit.given.plural else @regular_plural(visit.given.singular)
-  @terms[visit.term] = Linked {
-    singular: @complete(visit.given.singular, term),
-    plural: plural.map(segments => @complete(segments, term)),
-    rank: @terms.size,
+  var plural: LongForm? = none
+  if visit.given.plural is some(segments) {
+    @check(segments, term.key, terms)
+    plural = @complete(segments, term)
+  } else if @regular_plural(visit.given.singular) is some(segments) {
+    plural = @complete(segments, term)
   }
+
+  singular = @complete(visit.given.singular, term)
+  @terms[visit.term] = Linked { singular, plural, rank: @terms.size }
 }
 
 fn Links.complete(self, take segments: List<Segment>, term: Term) -> LongForm {
@@ -96,6 +232,15 @@ fn Links.complete(self, take segments: List<Segment>, term: Term) -> LongForm {
 }
 
 fn Links.check(self, segments: [Segment], key: Str, terms: [Term]) fails Problem {
+  proved require every inner: Inner {
+    if segments.has(:inner(inner)) { inner.term < terms.size }
+  }
+
+  claim if succeeds { refers_below(segments, @terms.size, @terms) }
+  claim if fails {
+    any inner: Inner { segments.has(:inner(inner)) }
+  }
+
   if @first_missing_plural(segments) is some(inner) {
     fail :needs_long_plural(terms[inner.term].key)
   }
@@ -109,13 +254,27 @@ fn Links.regular_plural(self, singular: [Segment]) -> List<Segment>? {
 }
 
 fn Links.first_missing_plural(self, segments: [Segment]) -> Inner? {
+  claim if result is some(inner) {
+    segments.has(:inner(inner))
+  } else {
+    refers_below(segments, @terms.size, @terms)
+  }
+
   references_in(segments).first_where(inner => @long_form(inner) is none)
 }
 
 // Whether spelling this out takes too many references, at all depths together.
 fn Links.takes_too_many(self, segments: [Segment]) -> Bool {
+  proved require refers_below(segments, @terms.size, @terms)
+  claim if result {
+    any inner: Inner { segments.has(:inner(inner)) }
+  }
+
   var found = references_in(segments)
   for next in 0..=max_references {
+    invariant every each in found { @long_form(each) is not none }
+    invariant found.is_empty() or any inner: Inner { segments.has(:inner(inner)) }
+
     inner = found.get(next) else return false
     long_form = @long_form(inner) else panic("its references were checked")
     found.append(references_in(long_form.segments))

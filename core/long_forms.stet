@@ -4,7 +4,7 @@ import unicode
 import ./english
 import ./errors { Problem }
 import ./markup
-import ./terms { Reference, Term }
+import ./terms { Reference, Term, has_tags }
 
 // The most references that a long form may take to spell out, at all depths together.
 pub const max_references = 100
@@ -18,13 +18,35 @@ pub type Segment = words(Text) | inner(Inner)
 // The long forms that a term gives.
 pub data Given { singular: List<Segment>, plural: List<Segment>? }
 
+pub spec fn refers_to(given: Given, inner: Inner) -> Bool {
+  given.singular.has(:inner(inner)) or (given.plural is some(plural) and plural.has(:inner(inner)))
+}
+
+spec fn is_listed(inner: Inner, positions: Map<Text, Size>) -> Bool {
+  any _, at in positions { at == inner.term }
+}
+
 pub fn parse(term: Term, positions: Map<Text, Size>) -> Given fails Problem {
+  claim if not has_tags(term) { succeeds }
+  claim if succeeds {
+    every inner: Inner {
+      if refers_to(result, inner) { has_tags(term) and is_listed(inner, positions) }
+    }
+  }
+
   singular = parse_one(term.long, term.key, positions)
   plural = term.long_plural else return Given { singular, plural: none }
   Given { singular, plural: parse_one(plural, term.key, positions) }
 }
 
 fn parse_one(long: Str, key: Str, positions: Map<Text, Size>) -> List<Segment> fails Problem {
+  claim if not long.contains("[[") { succeeds and result == [:words(long)] }
+  claim if succeeds {
+    every segment in result {
+      if segment is :inner(inner) { is_listed(inner, positions) }
+    }
+  }
+
   if not long.contains("[[") { return [:words(long)] }
 
   parsed = markup.parse(long) catch error { fail error.problem }
@@ -63,6 +85,8 @@ fn resolve(reference: Reference, positions: Map<Text, Size>) -> Inner fails Prob
 }
 
 pub fn references_in(segments: [Segment]) -> List<Inner> {
+  claim every inner: Inner { result.has(inner) == segments.has(:inner(inner)) }
+
   segments.filter_map(segment => if segment is :inner(inner) { inner } else { none })
 }
 

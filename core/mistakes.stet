@@ -1,10 +1,9 @@
 // What counts as a mistake in a document or its terms. Only claims use this module.
 
 import ./errors { Error }
+import ./lexicon { Lexicon }
 import ./pieces { Piece, can_end, regions_around }
-import ./terms {
-  Term, can_write, has_both_articles, has_padded_wording, is_incomplete, plural_of_long,
-}
+import ./terms { Reference, Term, has_both_articles, has_padded_wording, has_tags, is_incomplete }
 
 pub spec fn are_valid_terms(terms: [Term]) -> Bool {
   every a in terms {
@@ -14,20 +13,18 @@ pub spec fn are_valid_terms(terms: [Term]) -> Bool {
   }
 }
 
-pub spec fn is_valid_piece(pieces: [Piece], at: Int, terms: [Term]) -> Bool {
+pub spec fn is_valid_piece(pieces: [Piece], at: Int, lexicon: Lexicon) -> Bool {
   0 <= at < pieces.size and match pieces[at] {
-    :reference(reference) => any term in terms {
-      term.key == reference.key and can_write(term, reference)
-    }
+    :reference(reference) =>
+      lexicon.positions.get(reference.key) is some(term) and lexicon.can_write(term, reference)
     :end(region) => can_end(pieces, at, region)
     :text(_) | :verbatim(_) | :begin(_) => true
   }
 }
 
-pub spec fn has_no_mistake(pieces: [Piece], terms: [Term]) -> Bool {
-  are_valid_terms(terms)
-    and regions_around(pieces, pieces.size).size == 0
-    and every at in 0..pieces.size { is_valid_piece(pieces, at, terms) }
+pub spec fn has_no_mistake(pieces: [Piece], lexicon: Lexicon) -> Bool {
+  regions_around(pieces, pieces.size).size == 0
+    and every at in 0..pieces.size { is_valid_piece(pieces, at, lexicon) }
 }
 
 // Whether the error is at one of the terms, which really has that problem.
@@ -42,16 +39,26 @@ pub spec fn is_mistake_in_term(error: Error, terms: [Term]) -> Bool {
   }
 }
 
+// Once every term's own fields are right, only one that has tags can be at fault.
+pub spec fn is_mistake_in_terms(error: Error, terms: [Term]) -> Bool {
+  if not are_valid_terms(terms) { return is_mistake_in_term(error, terms) }
+  error.at is :term(at) and at < terms.size and has_tags(terms[at])
+}
+
 // Whether the error is at one of the pieces, which really has that problem.
-pub spec fn is_mistake_in_piece(error: Error, pieces: [Piece], terms: [Term]) -> Bool {
+pub spec fn is_mistake_in_piece(error: Error, pieces: [Piece], lexicon: Lexicon) -> Bool {
+  terms = lexicon.terms
   error.at is :piece(at) and at < pieces.size and match (pieces[at], error.problem) {
     (:reference(reference), :unknown_term(key)) => reference.key == key
       and every term in terms { term.key != key }
     (:reference(reference), :needs_long_plural(key)) => reference.key == key
       and reference.is_plural
-      and any term in terms { term.key == key and plural_of_long(term) is none }
-    (:reference(reference), :needs_articles(key)) => reference.key == key
-      and reference.has_article
+      and lexicon.positions.get(key) is some(term)
+      and not lexicon.can_write(term, Reference { key, is_plural: true })
+    (:reference(reference), :needs_articles(key)) => reference.has_article
+      and lexicon.positions.get(reference.key) is some(named)
+      and not lexicon.can_write(named, Reference { key, has_article: true })
+      and (reference.key == key or has_tags(terms[named]))
       and any term in terms { term.key == key and not has_both_articles(term) }
     (:reference(reference), :article_on_plural) => reference.has_article and reference.is_plural
     (:begin(region), :never_ended(named)) =>

@@ -6,7 +6,7 @@ import ./mistakes
 import ./pieces { Piece, Region, regions_around }
 import ./plan { Mention, Place, unmarked_part }
 import ./reading { Use, counts_for, is_use_in, list_uses, parts_among }
-import ./terms { Reference, Term, can_write }
+import ./terms { Reference }
 
 // A region that has begun and hasn't ended. `began_at` is the position of its first piece.
 data OpenRegion { region: Region, began_at: Size, place: Place }
@@ -23,34 +23,32 @@ spec fn is_place_inside(place: Place, regions: [Int], parts: [Int]) -> Bool {
     and if place.aside is some(aside) { regions.last() == aside - 1 }
 }
 
-pub spec fn is_mention_of(mention: Mention, use: Use, terms: [Term]) -> Bool {
-  is_first_with_key(terms, mention.term, use.reference.key)
-    and can_write(terms[mention.term], use.reference)
+pub spec fn is_mention_of(mention: Mention, use: Use, lexicon: Lexicon) -> Bool {
+  is_first_with_key(lexicon.terms, mention.term, use.reference.key)
+    and lexicon.can_write(mention.term, use.reference)
     and is_place_inside(mention.place, use.regions, use.parts)
 }
 
-pub spec fn are_mentions_of(mentions: [Mention], uses: [Use], terms: [Term]) -> Bool {
+pub spec fn are_mentions_of(mentions: [Mention], uses: [Use], lexicon: Lexicon) -> Bool {
   mentions.size == uses.size
-    and every n in 0..uses.size { is_mention_of(mentions[n], uses[n], terms) }
+    and every n in 0..uses.size { is_mention_of(mentions[n], uses[n], lexicon) }
 }
 
 // Returns a mention for each reference, in order.
 pub fn find_mentions(pieces: [Piece], lexicon: Lexicon) -> List<Mention> {
-  spec terms = lexicon.terms
-
-  claim succeeds == mistakes.has_no_mistake(pieces, terms)
-  claim if fails error { mistakes.is_mistake_in_piece(error, pieces, terms) }
+  claim succeeds == mistakes.has_no_mistake(pieces, lexicon)
+  claim if fails error { mistakes.is_mistake_in_piece(error, pieces, lexicon) }
   claim if succeeds {
-    every mention in result { mention.term < terms.size }
+    every mention in result { mention.term < lexicon.terms.size }
   }
 
   claim if succeeds {
-    are_mentions_of(result, list_uses(pieces, pieces.size), terms)
+    are_mentions_of(result, list_uses(pieces, pieces.size), lexicon)
   }
 
   var mentions = List<Mention>(), open = List<OpenRegion>()
   for at, piece in pieces {
-    invariant every done in 0..at { mistakes.is_valid_piece(pieces, done, terms) }
+    invariant every done in 0..at { mistakes.is_valid_piece(pieces, done, lexicon) }
     invariant open.size == regions_around(pieces, at).size
     invariant every depth, each in open {
       each.began_at == regions_around(pieces, at)[depth]
@@ -62,7 +60,7 @@ pub fn find_mentions(pieces: [Piece], lexicon: Lexicon) -> List<Mention> {
       is_place_inside(each.place, regions, parts_among(pieces, regions))
     }
 
-    invariant are_mentions_of(mentions, list_uses(pieces, at), terms)
+    invariant are_mentions_of(mentions, list_uses(pieces, at), lexicon)
 
     place = open.last()?.place else unmarked
     prove is_place_inside(
@@ -109,6 +107,8 @@ fn enter(outside: Place, region: Region, number: Size) -> Place {
 // This doesn't depend on the form that the reference ends up in, so a section that's accepted in
 // one document is accepted in any other.
 fn check_wording(reference: Reference, lexicon: Lexicon, position: Size, at: Size) {
+  require position < lexicon.terms.size
+
   if reference.is_plural and not lexicon.has_plural(position) {
     fail Error { at: :piece(at), problem: :needs_long_plural(reference.key) }
   }
@@ -125,18 +125,19 @@ fn check_wording(reference: Reference, lexicon: Lexicon, position: Size, at: Siz
 // Comparing the numbers in two mentions is as good as comparing all the regions around them.
 pub proof fn numbers_tell_regions_apart(
   pieces: [Piece],
-  terms: [Term],
+  lexicon: Lexicon,
   a: Mention,
   b: Mention,
   a_use: Use,
   b_use: Use,
 ) {
   require is_use_in(a_use, pieces), is_use_in(b_use, pieces)
-  require is_mention_of(a, a_use, terms), is_mention_of(b, b_use, terms)
+  require is_mention_of(a, a_use, lexicon), is_mention_of(b, b_use, lexicon)
   claim (a.term == b.term) == (a_use.reference.key == b_use.reference.key)
   claim (a.place.outer_part == b.place.outer_part) == (a_use.parts.first() == b_use.parts.first())
   claim (b.place.outer_part == unmarked_part) == (b_use.parts.size == 0)
   claim plan.serves(a, b) == counts_for(a_use, b_use)
+  claim plan.serves(a, Mention { ..b, term: a.term }) == reading.reaches(a_use, b_use)
 
   // For each of the two, the innermost region decides all those around it.
   reading.regions_keep_their_surroundings(pieces, a_use.at)

@@ -1,41 +1,176 @@
-// Puts together the long form of a term that has tags.
+// Writes a reference, putting its long form together if the term has tags.
 
 import ./lexicon { Lexicon }
+import ./links { Links }
 import ./long_forms { Inner, Segment }
+import ./plan { Explanations, Form, Mention, Place }
 import ./terms { Phrase, Reference }
 
-// The long form of the term at `at`, as the reference asks for it. `is_short` says of each term
-// whether an earlier explanation of it counts there.
-pub fn build(
+// Where a long form is written: in the place of one of the document's references, with `count` of
+// the others before it.
+pub data Setting { place: Place, count: Size, explanations: read Explanations }
+
+// Without a setting, everything is spelled out.
+fn is_short(term: Size, setting: Setting?) -> Bool {
+  setting is some(here) and here.explanations.serve(Mention { term, place: here.place }, here.count)
+}
+
+pub spec fn short_terms(lexicon: Lexicon, setting: Setting?) -> [Int] {
+  opaque
+
+  claim every term: Size {
+    result.has(term) == (term < lexicon.terms.size and is_short(term, setting))
+  }
+
+  claim if setting is none { result == [] }
+
+  range_list(0, lexicon.terms.size)
+    .filter(term => Size.of(term) is some(at) and is_short(at, setting))
+}
+
+// Rules 10 and 11: an inner reference is its term's short form if `short` lists that term, and
+// otherwise its long form. It's never both.
+pub spec fn words_for(lexicon: Lexicon, segments: [Segment], short: [Int]) -> [u8] {
+  decreases (lexicon.links.height(segments), segments.size)
+
+  last = segments.last() else return []
+  words_for(lexicon, segments[..segments.size - 1], short) + match last {
+    :words(words) => words.bytes
+    :inner(inner) if short.has(inner.term) and lexicon.terms.get(inner.term) is some(term) =>
+      terms.short_noun(term, inner.is_plural)
+    :inner(inner) => words_for(lexicon, lexicon.links.segments_of(inner), short)
+  }
+}
+
+// What goes in front of those words, if the reference asks for an article.
+pub spec fn article_of(lexicon: Lexicon, inner: Inner, short: [Int]) -> Text? {
+  decreases lexicon.links.rank_of(inner.term)
+
+  long_form = try lexicon.links.long_form(inner)
+  if short.has(inner.term) { return lexicon.terms[inner.term].short_article }
+  if long_form.segments.first() is some(:inner(first)) { return article_of(lexicon, first, short) }
+
+  lexicon.terms[inner.term].long_article
+}
+
+pub spec fn is_phrase_for(
+  text: [u8],
   lexicon: Lexicon,
   at: Size,
   reference: Reference,
-  is_short: pure fn(Size) -> Bool,
-) -> Phrase {
+  short: [Int],
+) -> Bool {
+  outer = Inner { term: at, is_plural: reference.is_plural }
+  words = words_for(lexicon, [:inner(outer)], short)
+  if not reference.has_article { return text == words }
+  article_of(lexicon, outer, short) is some(article) and text == article.bytes + [' '] + words
+}
+
+pub spec fn is_spelled_out(text: [u8], lexicon: Lexicon, at: Size) -> Bool {
+  at < lexicon.terms.size
+    and text
+      == if terms.has_tags(lexicon.terms[at]) {
+        words_for(lexicon, [:inner(Inner { term: at })], [])
+      } else {
+        lexicon.terms[at].long.bytes
+      }
+}
+
+// Whether `text` is what a reference to the term at `at` should become.
+pub spec fn is_wording(
+  text: [u8],
+  lexicon: Lexicon,
+  at: Size,
+  reference: Reference,
+  form: Form,
+  is_in_parentheses: Bool,
+  apostrophe: Str,
+  short: [Int],
+) -> Bool {
+  term = lexicon.terms.get(at) else return false
+  if form == :short or not terms.has_tags(term) {
+    return terms.is_wording(text, term, reference, form, is_in_parentheses, apostrophe, none)
+  }
+
+  any phrase: Phrase {
+    is_phrase_for(phrase.text, lexicon, at, reference, short)
+      and terms.is_wording(text, term, reference, form, is_in_parentheses, apostrophe, phrase)
+  }
+}
+
+// Writes a reference to the term at `at`.
+pub fn write(
+  lexicon: Lexicon,
+  at: Size,
+  reference: Reference,
+  form: Form,
+  is_in_parentheses: Bool,
+  apostrophe: Str,
+  setting: Setting,
+) -> Text {
+  proved require lexicon.can_write(at, reference)
+  require at < lexicon.terms.size
+  claim is_wording(
+    result,
+    lexicon,
+    at,
+    reference,
+    form,
+    is_in_parentheses,
+    apostrophe,
+    short_terms(lexicon, setting),
+  )
+
+  term = lexicon.terms[at]
+  if form == :short or not terms.has_tags(term) {
+    return terms.write(term, reference, form, is_in_parentheses, apostrophe)
+  }
+
+  phrase = build(lexicon, at, reference, setting)
+  terms.write(term, reference, form, is_in_parentheses, apostrophe, phrase)
+}
+
+// The long form of the term at `at`, as the reference asks for it.
+fn build(lexicon: Lexicon, at: Size, reference: Reference, setting: Setting) -> Phrase {
+  proved require lexicon.can_write(at, reference) and terms.has_tags(lexicon.terms[at])
+  claim is_phrase_for(result.text, lexicon, at, reference, short_terms(lexicon, setting))
+
   outer = Inner { term: at, is_plural: reference.is_plural }
   var phrase = Phrase { text: "" }
-  if reference.has_article { phrase.text = "{article_for(lexicon, outer, is_short)} " }
+  if reference.has_article { phrase.text = "{article_for(lexicon, outer, setting)} " }
   if reference.capitals != :as_written and terms.has_latin_letter(spelled_out(lexicon, at)) {
     phrase.symbols_from = phrase.text.size
   }
 
-  add_words(edit phrase, lexicon, outer, is_short)
+  add_words(edit phrase, lexicon, outer, setting)
   phrase
 }
 
 // The long form of the term at `at`, with no inner reference abbreviated.
 pub fn spelled_out(lexicon: Lexicon, at: Size) -> Text {
+  require at < lexicon.terms.size
+  claim is_spelled_out(result, lexicon, at)
+
   if not terms.has_tags(lexicon.terms[at]) { return lexicon.terms[at].long }
 
   var phrase = Phrase { text: "" }
-  add_words(edit phrase, lexicon, Inner { term: at }, _ => false)
+  add_words(edit phrase, lexicon, Inner { term: at }, none)
   phrase.text
 }
 
 // The article is that of the term whose own words come first.
-fn article_for(lexicon: Lexicon, outer: Inner, is_short: pure fn(Size) -> Bool) -> Text {
+fn article_for(lexicon: Lexicon, outer: Inner, setting: Setting) -> Text {
+  spec short = short_terms(lexicon, setting)
+
+  proved require lexicon.links.takes_article(outer)
+  claim article_of(lexicon, outer, short) == result
+
   var first = outer
-  while not is_short(first.term) {
+  while not is_short(first.term, setting) {
+    invariant lexicon.links.takes_article(first)
+    invariant article_of(lexicon, first, short) == article_of(lexicon, outer, short)
+    decreases lexicon.links.rank_of(first.term)
+
     long_form = lexicon.links.long_form(first) else panic("the reference was checked")
     some(:inner(inner)) = long_form.segments.first() else {
       return lexicon.terms[first.term].long_article else panic("the reference was checked")
@@ -47,19 +182,68 @@ fn article_for(lexicon: Lexicon, outer: Inner, is_short: pure fn(Size) -> Bool) 
   lexicon.terms[first.term].short_article else panic("the reference was checked")
 }
 
-fn add_words(edit phrase: Phrase, lexicon: Lexicon, outer: Inner, is_short: pure fn(Size) -> Bool) {
+// How many segments these come to if nothing in them is short, counting themselves.
+spec fn steps_for(links: Links, segments: [Segment]) -> Int {
+  claim result >= 0
+  decreases (links.height(segments), segments.size)
+
+  last = segments.last() else return 0
+  inside = if last is :inner(inner) { steps_for(links, links.segments_of(inner)) } else { 0 }
+  steps_for(links, segments[..segments.size - 1]) + 1 + inside
+}
+
+// The words of a stack of segments, from the top down.
+spec fn words_left(lexicon: Lexicon, pending: [Segment], short: [Int]) -> [u8] {
+  top = pending.last() else return []
+  words_for(lexicon, [top], short) + words_left(lexicon, pending[..pending.size - 1], short)
+}
+
+proof fn stacking_keeps_the_order(
+  lexicon: Lexicon,
+  pending: [Segment],
+  added: [Segment],
+  short: [Int],
+) {
+  claim words_left(lexicon, pending + added.reversed(), short)
+    == words_for(lexicon, added, short) + words_left(lexicon, pending, short)
+  claim steps_for(lexicon.links, pending + added.reversed())
+    == steps_for(lexicon.links, pending) + steps_for(lexicon.links, added)
+  decreases added.size
+
+  if added.last() is some(last) {
+    stacking_keeps_the_order(lexicon, pending + [last], added[..added.size - 1], short)
+    prove pending + added.reversed() == pending + [last] + added[..added.size - 1].reversed()
+  }
+}
+
+fn add_words(edit phrase: Phrase, lexicon: Lexicon, outer: Inner, setting: Setting?) {
+  spec short = short_terms(lexicon, setting)
+
+  proved require lexicon.links.long_form(outer) is not none
+  claim phrase.text == (old phrase.text).bytes + words_for(lexicon, [:inner(outer)], short)
+
   // What's left to write, with the next segment last.
   var pending: List<Segment> = [:inner(outer)]
   while pending.pop() is some(segment) {
+    invariant every each in pending {
+      if each is :inner(inner) { lexicon.links.long_form(inner) is not none }
+    }
+
+    invariant phrase.text.bytes + words_left(lexicon, pending, short)
+      == (old phrase.text).bytes + words_for(lexicon, [:inner(outer)], short)
+    decreases steps_for(lexicon.links, pending)
+
     match segment {
       :words(words) => phrase.text.add(words)
-      :inner(inner) if is_short(inner.term) => {
+      :inner(inner) if is_short(inner.term, setting) => {
         phrase.is_in_short_form.grow_to(phrase.text.size, false)
         phrase.text.add(terms.short_form(lexicon.terms[inner.term], inner.is_plural))
         phrase.is_in_short_form.grow_to(phrase.text.size, true)
       }
       :inner(inner) => {
         long_form = lexicon.links.long_form(inner) else panic("the reference was checked")
+        prove long_form.segments == lexicon.links.segments_of(inner)
+        proof stacking_keeps_the_order(lexicon, pending, lexicon.links.segments_of(inner), short)
         pending.append(long_form.segments.reversed())
       }
     }

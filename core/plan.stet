@@ -58,7 +58,7 @@ pub fn choose_forms(
   candidates: [Candidate],
 ) -> List<Form> {
   require inner_uses.size == mentions.size
-  require every mention in mentions { mention.term < candidates.size }
+  proved require every mention in mentions { mention.term < candidates.size }
   claim result.size == mentions.size
 
   // An abbreviation stands alone only after an explanation in the same part, and that explanation
@@ -130,11 +130,32 @@ pub fn count_use(edit ahead: Map<Mention, Int>, mention: Mention) {
 // The position of each explanation among some mentions.
 pub type Explanations { positions: Map<Mention, Size> }
 
+pub spec fn Explanations.are_in(self, mentions: [Mention], forms: [Form]) -> Bool {
+  has_all = every at, mention in mentions {
+    if forms.get(at) == :explained { @positions.get(mention) is some(first) and first <= at }
+  }
+
+  has_all and every mention, at in @positions {
+    mentions.get(at) == mention and forms.get(at) == :explained
+  }
+}
+
 pub fn Explanations.new(mentions: [Mention], forms: [Form]) -> Explanations {
   require forms.size == mentions.size
+  claim result.are_in(mentions, forms)
 
   var positions = Map<Mention, Size>()
   for at, mention in mentions {
+    invariant every done in 0..at {
+      if forms[done] == :explained {
+        positions.get(mentions[done]) is some(first) and first <= done
+      }
+    }
+
+    invariant every known, first in positions {
+      first < at and mentions[first] == known and forms[first] == :explained
+    }
+
     if forms[at] == :explained { _ = positions.get_or_insert(mention, at) }
   }
 

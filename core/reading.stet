@@ -34,12 +34,16 @@ pub spec fn list_uses(pieces: [Piece], count: Int) -> [Use] {
     + [Use { reference, at, regions: regions_around(pieces, at), parts: parts_around(pieces, at) }]
 }
 
-// Whether an explanation at `earlier` counts for `later`: it's of the same term and in the same
-// part, and it's in that part's main text or in the very same heading or footnote.
-pub spec fn counts_for(earlier: Use, later: Use) -> Bool {
-  earlier.reference.key == later.reference.key
-    and earlier.parts == later.parts
+// Whether someone who reads `later` has also read `earlier`: it's in the same part, and it's in
+// that part's main text or in the very same heading or footnote.
+pub spec fn reaches(earlier: Use, later: Use) -> Bool {
+  earlier.parts == later.parts
     and (earlier.regions.last() == earlier.parts.last() or earlier.regions == later.regions)
+}
+
+// Whether an explanation at `earlier` counts for `later`.
+pub spec fn counts_for(earlier: Use, later: Use) -> Bool {
+  earlier.reference.key == later.reference.key and reaches(earlier, later)
 }
 
 // The regions around a region are the same wherever in it you look from.

@@ -67,16 +67,23 @@ spec fn is_worth_explaining(uses: [Use], n: Int, known: [Term], min_uses: Int) -
   }
 }
 
-// Rule 4.
+// Whether some long form refers to the same term.
+spec fn is_in_a_long_form(use: Use, lexicon: Lexicon) -> Bool {
+  lexicon.positions.get(use.reference.key) is some(term) and lexicon.links.refer_to(term)
+}
+
+// Rule 4. Inner references can make a term worth explaining too, and their count is only tested.
 spec fn abbreviates_frequent_terms(
   uses: [Use],
   written: [Written],
-  known: [Term],
+  lexicon: Lexicon,
   min_uses: Int,
 ) -> Bool {
+  known = lexicon.terms
   written.size == uses.size and every n in 0..uses.size {
     match written[n].form {
-      :explained => is_worth_explaining(uses, n, known, min_uses)
+      :explained =>
+        is_worth_explaining(uses, n, known, min_uses) or is_in_a_long_form(uses[n], lexicon)
       :long => if is_worth_explaining(uses, n, known, min_uses) {
         any other in 0..uses.size {
           written[other].form != :long and can_lose_to(uses[n], uses[other], known)
@@ -87,31 +94,70 @@ spec fn abbreviates_frequent_terms(
   }
 }
 
-// Rule 5, and that the words are those of the form that's reported.
+// Whether an earlier explanation of `term` counts inside the nth reference's long form.
+spec fn is_explained_for_inner(
+  uses: [Use],
+  forms: [Form],
+  n: Int,
+  lexicon: Lexicon,
+  term: Int,
+) -> Bool {
+  0 <= n < uses.size and n <= forms.size and any earlier in 0..n {
+    forms[earlier] == :explained
+      and lexicon.positions.get(uses[earlier].reference.key) is some(explained)
+      and explained == term
+      and reading.reaches(uses[earlier], uses[n])
+  }
+}
+
+// Rule 10: just these terms are short there.
+spec fn explained_terms(uses: [Use], forms: [Form], n: Int, lexicon: Lexicon) -> [Int] {
+  range_list(0, lexicon.terms.size)
+    .filter(term => is_explained_for_inner(uses, forms, n, lexicon, term))
+}
+
+// Rules 5, 10 and 11, and that the words are those of the form that's reported.
+spec fn words_reference(
+  text: [u8],
+  document: [Piece],
+  uses: [Use],
+  forms: [Form],
+  n: Int,
+  lexicon: Lexicon,
+  apostrophe: Str,
+) -> Bool {
+  opaque
+
+  0 <= n < uses.size
+    and n < forms.size
+    and lexicon.positions.get(uses[n].reference.key) is some(at)
+    and phrases.is_wording(
+      text,
+      lexicon,
+      at,
+      uses[n].reference,
+      forms[n],
+      parentheses.is_enclosed(document, uses[n].at),
+      apostrophe,
+      explained_terms(uses, forms, n, lexicon),
+    )
+}
+
 spec fn words_each_reference(
   document: [Piece],
   uses: [Use],
+  forms: [Form],
   written: [Written],
-  known: [Term],
+  lexicon: Lexicon,
   apostrophe: Str,
 ) -> Bool {
-  written.size <= uses.size and every n, each in written {
-    any term in known {
-      term.key == each.key
-        and terms.is_wording(
-          each.text,
-          term,
-          uses[n].reference,
-          each.form,
-          parentheses.is_enclosed(document, uses[n].at),
-          apostrophe,
-        )
-    }
+  every n, each in written {
+    words_reference(each.text, document, uses, forms, n, lexicon, apostrophe)
   }
 }
 
 // Rule 6.
-spec fn lists_what_is_abbreviated(entries: [Entry], written: [Written], known: [Term]) -> Bool {
+spec fn lists_what_is_abbreviated(entries: [Entry], written: [Written], lexicon: Lexicon) -> Bool {
   has_all = every each in written {
     if each.form != :long {
       any entry in entries { entry.key == each.key }
@@ -123,7 +169,7 @@ spec fn lists_what_is_abbreviated(entries: [Entry], written: [Written], known: [
   }
 
   has_right_words = every entry in entries {
-    any term in known { glossary.is_entry_for(entry, term) }
+    lexicon.positions.get(entry.key) is some(term) and glossary.is_entry_for(entry, lexicon, term)
   }
 
   has_no_repeats = every a in 0..entries.size {
@@ -148,25 +194,31 @@ spec fn assembled(document: [Piece], written: [Written]) -> [u8] {
 // What the plan sees in two mentions is true of their references.
 proof fn mentions_stand_for_uses(
   document: [Piece],
-  known: [Term],
+  lexicon: Lexicon,
   uses: [Use],
   mentions: [plan.Mention],
   candidates: [plan.Candidate],
   min_uses: Int,
 ) {
-  require mistakes.are_valid_terms(known)
   require every use in uses { reading.is_use_in(use, document) }
-  require outline.are_mentions_of(mentions, uses, known)
-  require candidates.size == known.size
-  require every at in 0..known.size { terms.is_candidate_for(candidates[at], known[at], min_uses) }
+  require outline.are_mentions_of(mentions, uses, lexicon)
+  require candidates.size == lexicon.terms.size
+  require every at, term in lexicon.terms { terms.is_candidate_for(candidates[at], term, min_uses) }
   claim every a in 0..uses.size {
     every b in 0..uses.size {
       plan.serves(mentions[a], mentions[b]) == counts_for(uses[a], uses[b])
         and clashes.mention_can_lose_to(mentions[a], mentions[b], candidates)
-          == can_lose_to(uses[a], uses[b], known)
+          == can_lose_to(uses[a], uses[b], lexicon.terms)
     }
   } by {
-    outline.numbers_tell_regions_apart(document, known, mentions[a], mentions[b], uses[a], uses[b])
+    outline.numbers_tell_regions_apart(
+      document,
+      lexicon,
+      mentions[a],
+      mentions[b],
+      uses[a],
+      uses[b],
+    )
   }
 }
 
@@ -181,5 +233,79 @@ proof fn counts_agree(first: plan.Mention, mentions: [plan.Mention], first_use: 
   last = uses.size - 1
   if last >= 0 {
     counts_agree(first, mentions[..last], first_use, uses[..last])
+  }
+}
+
+// Looking an inner reference up among the explanations gives the answer that rule 10 asks for.
+proof fn lookups_find_explained_terms(
+  document: [Piece],
+  lexicon: Lexicon,
+  uses: [Use],
+  mentions: [Mention],
+  forms: [Form],
+  setting: Setting,
+) {
+  spec n = setting.count
+
+  require n < uses.size, forms.size == uses.size
+  require every use in uses { reading.is_use_in(use, document) }
+  require outline.are_mentions_of(mentions, uses, lexicon)
+  require setting.place == mentions[n].place, setting.explanations.are_in(mentions, forms)
+
+  claim phrases.short_terms(lexicon, setting) == explained_terms(uses, forms, n, lexicon)
+
+  prove every earlier in 0..n {
+    plan.serves(mentions[earlier], Mention { ..mentions[n], term: mentions[earlier].term })
+      == reading.reaches(uses[earlier], uses[n])
+  } by {
+    outline.numbers_tell_regions_apart(
+      document,
+      lexicon,
+      mentions[earlier],
+      mentions[n],
+      uses[earlier],
+      uses[n],
+    )
+  }
+
+  prove every term: Size {
+    setting.explanations.serve(Mention { term, place: setting.place }, n)
+      == is_explained_for_inner(uses, forms, n, lexicon, term)
+  }
+}
+
+proof fn wording_keeps_rules(
+  text: [u8],
+  document: [Piece],
+  lexicon: Lexicon,
+  uses: [Use],
+  mentions: [Mention],
+  forms: [Form],
+  apostrophe: Str,
+  setting: Setting,
+) {
+  spec n = setting.count
+
+  require n < uses.size, forms.size == uses.size
+  require every use in uses { reading.is_use_in(use, document) }
+  require outline.are_mentions_of(mentions, uses, lexicon)
+  require setting.place == mentions[n].place
+  require lexicon.links.terms.is_empty() or setting.explanations.are_in(mentions, forms)
+  require phrases.is_wording(
+    text,
+    lexicon,
+    mentions[n].term,
+    uses[n].reference,
+    forms[n],
+    parentheses.is_enclosed(document, uses[n].at),
+    apostrophe,
+    phrases.short_terms(lexicon, setting),
+  )
+
+  claim words_reference(text, document, uses, forms, n, lexicon, apostrophe)
+
+  prove lexicon.positions.get(uses[n].reference.key) == mentions[n].term
+  if terms.has_tags(lexicon.terms[mentions[n].term]) {
+    lookups_find_explained_terms(document, lexicon, uses, mentions, forms, setting)
   }
 }

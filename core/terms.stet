@@ -72,7 +72,7 @@ pub spec fn has_both_articles(term: Term) -> Bool {
   term.short_article is not none and term.long_article is not none
 }
 
-// Whether the term has all that the reference asks for, whichever form is written.
+// Whether a term without tags has all that the reference asks for, whichever form is written.
 pub spec fn can_write(term: Term, reference: Reference) -> Bool {
   (not reference.is_plural or plural_of_long(term) is not none)
     and (not reference.has_article or (has_both_articles(term) and not reference.is_plural))
@@ -161,9 +161,13 @@ spec fn possessive_ending(noun: [u8], is_plural: Bool, apostrophe: [u8], s: u8) 
   if is_plural and noun.last() == 's' { apostrophe } else { apostrophe + [s] }
 }
 
-spec fn short_wording(term: Term, reference: Reference, apostrophe: Str) -> [u8] {
+pub spec fn short_noun(term: Term, is_plural: Bool) -> [u8] {
   plural = if term.short_plural is some(own) { own.bytes } else { term.short.bytes + ['s'] }
-  noun = if reference.is_plural { plural } else { term.short.bytes }
+  if is_plural { plural } else { term.short.bytes }
+}
+
+spec fn short_wording(term: Term, reference: Reference, apostrophe: Str) -> [u8] {
+  noun = short_noun(term, reference.is_plural)
   if not reference.is_possessive { return noun }
   noun + possessive_ending(noun, reference.is_plural, apostrophe, 's')
 }
@@ -183,11 +187,11 @@ spec fn long_phrase(term: Term, reference: Reference) -> [u8] {
   }
 }
 
-spec fn long_ending(term: Term, reference: Reference, apostrophe: Str) -> [u8] {
+spec fn long_ending(phrase: [u8], term: Term, reference: Reference, apostrophe: Str) -> [u8] {
   if not reference.is_possessive { return [] }
   is_plural = reference.is_plural or term.long_plural == term.long
   s: u8 = if reference.capitals == :upper { 'S' } else { 's' }
-  possessive_ending(long_phrase(term, reference), is_plural, apostrophe, s)
+  possessive_ending(phrase, is_plural, apostrophe, s)
 }
 
 // Whether `text` is `phrase` with these capitals, and then `rest` just as it is.
@@ -196,16 +200,17 @@ spec fn is_capitalized(
   phrase: [u8],
   capitals: Capitals,
   symbols_from: Int?,
+  fixed: [Bool],
   rest: [u8],
 ) -> Bool {
   if capitals == :as_written { return text == phrase + rest }
   any words: Text {
     words.bytes == phrase
-      and text == english.with_capitals(words, capitals, symbols_from).bytes + rest
+      and text == english.with_capitals(words, capitals, symbols_from, fixed).bytes + rest
   }
 }
 
-// Whether `text` is what the reference should become.
+// Whether `text` is what the reference should become. `built` is as for `write`.
 pub spec fn is_wording(
   text: [u8],
   term: Term,
@@ -213,21 +218,31 @@ pub spec fn is_wording(
   form: Form,
   is_in_parentheses: Bool,
   apostrophe: Str,
+  built: Phrase?,
 ) -> Bool {
+  opaque
+
   short = short_wording(term, reference, apostrophe)
-  long = long_phrase(term, reference)
-  ending = long_ending(term, reference, apostrophe)
-  symbols_from = start_of_symbols(term, reference)
+  long = if built is some(phrase) { phrase.text.bytes } else { long_phrase(term, reference) }
+  symbols_from = if built is some(phrase) {
+    phrase.symbols_from
+  } else {
+    start_of_symbols(term, reference)
+  }
+
+  fixed: [Bool] = if built is some(phrase) { phrase.is_in_short_form } else { [] }
+  ending = long_ending(long, term, reference, apostrophe)
   match form {
-    :long => is_capitalized(text, long, reference.capitals, symbols_from, ending)
+    :long => is_capitalized(text, long, reference.capitals, symbols_from, fixed, ending)
     :short if reference.has_article and term.short_article is some(article) =>
-      is_capitalized(text, article, reference.capitals, none, [' '] + short)
+      is_capitalized(text, article, reference.capitals, none, [], [' '] + short)
     :short => text == short
     :explained if is_in_parentheses or short.has('(') => is_capitalized(
       text,
       long,
       reference.capitals,
       symbols_from,
+      fixed,
       ending + " [".bytes + short + [']'],
     )
     :explained => is_capitalized(
@@ -235,6 +250,7 @@ pub spec fn is_wording(
       long,
       reference.capitals,
       symbols_from,
+      fixed,
       ending + " (".bytes + short + [')'],
     )
   }
@@ -250,14 +266,15 @@ pub fn write(
   apostrophe: Str,
   take built: Phrase? = none,
 ) -> Text {
-  proved require can_write(term, reference)
-  claim is_wording(result, term, reference, form, is_in_parentheses, apostrophe)
+  proved require not reference.has_article or has_both_articles(term)
+  proved require form == :short or built is not none or can_write(term, reference)
+  claim is_wording(result, term, reference, form, is_in_parentheses, apostrophe, old built)
 
   match form {
     :long => write_long(built else plain_phrase(term, reference), term, reference, apostrophe)
     :short if reference.has_article => {
       article = term.short_article else panic("the reference was checked")
-      "{english.with_capitals(article, reference.capitals)} {write_short(term, reference, apostrophe)}"
+      after_article(article, reference.capitals, write_short(term, reference, apostrophe))
     }
     :short => write_short(term, reference, apostrophe)
     :explained => {
@@ -265,6 +282,12 @@ pub fn write(
       explanation(long, write_short(term, reference, apostrophe), is_in_parentheses)
     }
   }
+}
+
+fn after_article(article: Text, capitals: Capitals, short: Str) -> Text {
+  claim is_capitalized(result, article, capitals, none, [], [' '] + short.bytes)
+
+  "{english.with_capitals(article, capitals)} {short}"
 }
 
 // Square brackets stand in for parentheses that would nest, as the Chicago and APA styles ask.
@@ -275,6 +298,7 @@ fn explanation(long: Str, short: Str, is_in_parentheses: Bool) -> Text {
 fn plain_phrase(term: Term, reference: Reference) -> Phrase {
   proved require can_write(term, reference)
   claim result.text == long_phrase(term, reference)
+  claim result.symbols_from == start_of_symbols(term, reference) and result.is_in_short_form == []
 
   var text = term.long
   if reference.is_plural {
@@ -290,6 +314,15 @@ fn plain_phrase(term: Term, reference: Reference) -> Phrase {
 }
 
 fn write_long(phrase: Phrase, term: Term, reference: Reference, apostrophe: Str) -> Text {
+  claim is_capitalized(
+    result,
+    phrase.text,
+    reference.capitals,
+    phrase.symbols_from,
+    phrase.is_in_short_form,
+    long_ending(phrase.text, term, reference, apostrophe),
+  )
+
   capitals = reference.capitals
   written =
     english.with_capitals(phrase.text, capitals, phrase.symbols_from, phrase.is_in_short_form)
@@ -310,6 +343,8 @@ fn start_of_symbols(term: Term, reference: Reference) -> Int? {
 pub fn has_latin_letter(long: Str) -> Bool { long.bytes.any(byte => byte.is_letter()) }
 
 pub fn short_form(term: Term, is_plural: Bool) -> Text {
+  claim result == short_noun(term, is_plural)
+
   if is_plural { plural_of_short(term) } else { term.short }
 }
 
