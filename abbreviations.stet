@@ -119,6 +119,15 @@ pub fn render_pieces(document: [Piece], known: [Term], options: Options = Option
     lists_what_is_abbreviated(result.glossary, result.references, Lexicon(known))
   }
 
+  claim if succeeds {
+    covers_inner_abbreviations(
+      uses,
+      result.references.map(each => each.form),
+      result.glossary,
+      Lexicon(known),
+    )
+  }
+
   claim if succeeds { result.text == assembled(document, result.references) }
 
   lexicon = Lexicon(known)
@@ -162,7 +171,9 @@ pub fn render_pieces(document: [Piece], known: [Term], options: Options = Option
 
   (text, references) = write_document(document, lexicon, mentions, forms, options.apostrophe)
   prove every n, written in references { written.form == forms[n] }
-  Rendered { text, glossary: glossary.list_entries(mentions, forms, lexicon), references }
+  entries = glossary.list_entries(mentions, forms, lexicon)
+  proof explanations_cover_inner_abbreviations(uses, references, forms, entries, lexicon)
+  Rendered { text, glossary: entries, references }
 }
 
 // Returns the finished text, and what each reference became.

@@ -179,6 +179,48 @@ spec fn lists_what_is_abbreviated(entries: [Entry], written: [Written], lexicon:
   has_all and has_no_others and has_right_words and has_no_repeats
 }
 
+// Whether the short form of `term` is written for the nth reference, or could be inside it.
+spec fn may_abbreviate(uses: [Use], forms: [Form], n: Int, lexicon: Lexicon, term: Int) -> Bool {
+  0 <= n < uses.size
+    and n < forms.size
+    and (is_explained_for_inner(uses, forms, n, lexicon, term)
+      or (forms[n] != :long
+        and lexicon.positions.get(uses[n].reference.key) is some(own)
+        and own == term))
+}
+
+// Rule 10: rules 3, 6 and 8 hold for the abbreviations inside long forms as well.
+spec fn covers_inner_abbreviations(
+  uses: [Use],
+  forms: [Form],
+  entries: [Entry],
+  lexicon: Lexicon,
+) -> Bool {
+  are_listed = every n in 0..uses.size {
+    every at, term in lexicon.terms {
+      if may_abbreviate(uses, forms, n, lexicon, at) {
+        any entry in entries { entry.key == term.key }
+      }
+    }
+  }
+
+  have_one_meaning = every a in 0..uses.size {
+    every b in 0..uses.size {
+      every a_at, a_term in lexicon.terms {
+        every b_at, b_term in lexicon.terms {
+          if (uses[a].parts.first() == uses[b].parts.first() or uses[b].parts.size == 0)
+              and may_abbreviate(uses, forms, a, lexicon, a_at)
+              and may_abbreviate(uses, forms, b, lexicon, b_at) {
+            a_term.key == b_term.key or not terms.share_a_short_form(a_term, b_term)
+          }
+        }
+      }
+    }
+  }
+
+  are_listed and have_one_meaning
+}
+
 // Rule 7: the author's words and the references' wordings, in order, and nothing else.
 spec fn assembled(document: [Piece], written: [Written]) -> [u8] {
   piece = document.last() else return []
@@ -307,5 +349,32 @@ proof fn wording_keeps_rules(
   prove lexicon.positions.get(uses[n].reference.key) == mentions[n].term
   if terms.has_tags(lexicon.terms[mentions[n].term]) {
     lookups_find_explained_terms(document, lexicon, uses, mentions, forms, setting)
+  }
+}
+
+// An inner abbreviation has a direct explanation in its part, and the other rules cover that.
+proof fn explanations_cover_inner_abbreviations(
+  uses: [Use],
+  written: [Written],
+  forms: [Form],
+  entries: [Entry],
+  lexicon: Lexicon,
+) {
+  require answers_each_reference(uses, written), forms == written.map(each => each.form)
+  require gives_short_forms_one_meaning(uses, written, lexicon.terms)
+  require keeps_unmarked_meanings(uses, written, lexicon.terms)
+  require lists_what_is_abbreviated(entries, written, lexicon)
+  claim covers_inner_abbreviations(uses, forms, entries, lexicon)
+
+  prove every n in 0..uses.size {
+    every at, term in lexicon.terms {
+      if may_abbreviate(uses, forms, n, lexicon, at) {
+        any direct in 0..uses.size {
+          written[direct].form != :long
+            and uses[direct].reference.key == term.key
+            and uses[direct].parts == uses[n].parts
+        }
+      }
+    }
   }
 }
