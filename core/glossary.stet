@@ -12,7 +12,10 @@ pub data Entry { key: Text, short: Text, long: Text }
 // Lists the terms that are abbreviated somewhere, in alphabetical order of their short forms.
 pub fn list_entries(mentions: [Mention], forms: [Form], lexicon: Lexicon) -> List<Entry> {
   require forms.size == mentions.size
-  proved require every mention in mentions { mention.term < lexicon.terms.size }
+  proved require every mention in mentions {
+    lexicon.terms.get(mention.term) is some(term)
+      and lexicon.positions.get(term.key) == mention.term
+  }
 
   // Every abbreviation that's used is listed, and nothing else is, and nothing is listed twice.
   claim every at in 0..mentions.size {
@@ -44,20 +47,8 @@ pub fn list_entries(mentions: [Mention], forms: [Form], lexicon: Lexicon) -> Lis
     if forms[at] != :long { abbreviated.add(mention.term) }
   }
 
-  var entries = Set<Entry>()
-  for at in abbreviated {
-    invariant every done in abbreviated {
-      _rest.has(done) or any entry in entries { is_entry_for(entry, lexicon, done) }
-    }
-
-    invariant every entry in entries {
-      any done in abbreviated { is_entry_for(entry, lexicon, done) }
-    }
-
-    entries.add(entry_for(lexicon, at))
-  }
-
-  entries.keys().sorted_by(entry => (alphabetical(entry.short), alphabetical(entry.long)))
+  entries = abbreviated.keys().map(at => entry_for(lexicon, at))
+  entries.sorted_by(entry => (alphabetical(entry.short), alphabetical(entry.long)))
 }
 
 pub spec fn is_entry_for(entry: Entry, lexicon: Lexicon, at: Size) -> Bool {

@@ -41,10 +41,18 @@ pub spec fn Lexicon.can_write(self, at: Size, reference: Reference) -> Bool {
       or (@links.takes_article(Inner { term: at }) and not reference.is_plural))
 }
 
+// Most lists have no tags at all, and this saves searching their long forms at each reference.
+pub fn Lexicon.has_tags(self, at: Size) -> Bool {
+  require at < @terms.size
+  claim result == has_tags(@terms[at])
+
+  not @links.terms.is_empty() and has_tags(@terms[at])
+}
+
 pub fn Lexicon.has_plural(self, at: Size) -> Bool {
   require at < @terms.size
 
-  if not has_tags(@terms[at]) { return plural_of_long(@terms[at]) is not none }
+  if not @has_tags(at) { return plural_of_long(@terms[at]) is not none }
   @links.long_form(Inner { term: at, is_plural: true }) is not none
 }
 
@@ -53,7 +61,7 @@ pub fn Lexicon.lacks_articles(self, at: Size) -> Text? {
   require at < @terms.size
 
   if not gives_articles(@terms[at]) { return @terms[at].key }
-  if not has_tags(@terms[at]) { return none }
+  if not @has_tags(at) { return none }
   @links.long_form(Inner { term: at })?.lacks_articles
 }
 

@@ -123,7 +123,10 @@ pub fn Links.new(terms: [Term], positions: Map<Text, Size>) -> Links {
     result.terms.is_empty() or any term in terms { has_tags(term) }
   }
 
-  var links = Links { terms: Map() }, is_seen = List.filled(terms.size, false)
+  var links = Links { terms: Map() }
+  if not terms.any(has_tags) { return links }
+
+  var is_seen = List.filled(terms.size, false)
   for first, term in terms {
     invariant is_seen.size == terms.size and links.are_for(terms)
     invariant every at in 0..terms.size { is_seen[at] == links.terms.has(at) }

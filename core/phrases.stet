@@ -122,7 +122,7 @@ pub fn write(
   )
 
   term = lexicon.terms[at]
-  if form == :short or not terms.has_tags(term) {
+  if form == :short or not lexicon.has_tags(at) {
     return terms.write(term, reference, form, is_in_parentheses, apostrophe)
   }
 
@@ -151,7 +151,7 @@ pub fn spelled_out(lexicon: Lexicon, at: Size) -> Text {
   require at < lexicon.terms.size
   claim is_spelled_out(result, lexicon, at)
 
-  if not terms.has_tags(lexicon.terms[at]) { return lexicon.terms[at].long }
+  if not lexicon.has_tags(at) { return lexicon.terms[at].long }
 
   var phrase = Phrase { text: "" }
   add_words(edit phrase, lexicon, Inner { term: at }, none)
