@@ -55,16 +55,32 @@ Everything but the tags is copied as it is, so the text can be Markdown, HTML, L
 - If two terms would use one short form in a part, the one that would be abbreviated more often keeps it, and the other is spelled out. For this, a marked part includes all the parts inside it.
 - The unmarked text, with its headings and footnotes, settles its short forms first, and a term that it abbreviates keeps its short form in the whole document. Any other term with that short form is spelled out in every marked part, however often it's used there, and doesn't compete. Two outermost marked parts may still differ over a short form that the unmarked text doesn't use.
 
+## Terms built on other terms
+A term's `long` and `long_plural` may hold references, as in "messenger [[rna]]", whether the document comes as tags or as pieces. Such an *inner* reference may ask for `plural`, and nothing else. Its term may have inner references too, and may be listed later. Verbatim marks work there, so a chemical name can have "[[". Short forms and articles are plain text.
+
+| The document | Its text |
+|-|-|
+| `[[mrna]] is a kind of [[rna]]` | messenger ribonucleic acid is a kind of ribonucleic acid |
+| `[[rna]] includes [[mrna plural]]` | ribonucleic acid (RNA) includes messenger RNAs |
+
+- An inner reference appears wherever its outer term is spelled out or explained, in the same part, heading or footnote. It's short if an earlier explanation of its term counts there, and otherwise it's spelled out. It's never explained.
+- The later inner references that appear are among those that an explanation serves, for `min_uses` and when terms compete. They're counted once, as if no two terms shared a short form, so one that appears only because its outer term lost a short form adds to no count.
+- Capitals treat the written long form as one phrase, but an inner short form keeps its own case. A possessive follows the whole phrase.
+- A long form that ends in a reference, and has no `long_plural`, passes the plural to that reference. The check for prepositions takes a reference as one word, so "[[pos]] terminal" has a plural, but "people living with [[hiv]]" needs a `long_plural`.
+- A long form that begins with a reference takes its article: "an RNA polymerase", but "a ribonucleic acid polymerase". Both terms have to give their articles.
+- The glossary gives each long form fully spelled out. `references` lists only the document's own references, each with its whole wording.
+- A term is refused, even if nothing refers to it, if its `long` or `long_plural` has an unknown key, a broken tag, any other mark or request, or asks for a plural that a term lacks. So is one that leads back to itself, or that takes more than 100 references to spell out, at all depths together.
+
 ## Limits
 - Nested parts share short forms, but no explanations, in either direction: "PC" has one meaning in a chapter and its boxes, and each explains it for itself. One heading's or footnote's explanation doesn't count for another, since a reader may skip either.
-- Only references count. An abbreviation that's typed as plain text, in the document or in a long form such as "messenger RNA", isn't noticed, so it can come before its explanation or have another meaning.
+- Only references count. An abbreviation that's typed as plain text, in the document or in a long form such as "messenger RNA" in place of "messenger [[rna]]", isn't noticed, so it can come before its explanation or have another meaning.
 - White space is what Unicode says it is, and a zero-width space or a byte order mark isn't. So a wording may begin or end with one, even with a space just inside it.
 - Latin and Cyrillic letters differ, so "PC" doesn't clash with "РС". Nor does a short form "CA's" clash with the possessive of "CA".
 - A term's own parentheses may nest, as in "(poly(vinyl chloride) [PVC])", and so may yours.
 - Your parentheses pair up at any distance in a region. So the ")" of a list's "a)" can end a remark early, or pair with a lone "(" pages before, unless it's verbatim. Full-width parentheses don't count.
 - Markup in a wording is treated as plain words: `upper` turns `&amp;` into `&AMP;`, and `capital` does nothing to `<i>in vitro</i>`.
 - A regular plural is guessed unless the term gives its own, so without a `long_plural` you get "epoches" and "attorney generals".
-- If a long form has any letter from A to Z, none of its Greek letters ever changes case. So "γδ T cell" becomes "γδ T CELL", but a Greek phrase with one Latin letter in it gets no Greek capitals either. In any other long form, only a Greek letter with no other beside it keeps its case, so `capital` turns a bare "γδ" into "Γδ".
+- If a long form, fully spelled out, has any letter from A to Z, none of its Greek letters ever changes case. So "γδ T cell" becomes "γδ T CELL", but a Greek phrase with one Latin letter in it gets no Greek capitals either. In any other long form, only a Greek letter with no other beside it keeps its case, so `capital` turns a bare "γδ" into "Γδ".
 - In the glossary, letters such as "Ø" and "Ł" sort after "Z".
 
 ## Calls
@@ -79,22 +95,27 @@ Everything but the tags is copied as it is, so the text can be Markdown, HTML, L
 
 ## What's proved
 These hold for every document, list of terms and options that `render_pieces` is given. `render` is proved to give the same result for the pieces that it reads from its tags. core/rules.stet and core/mistakes.stet have the exact statements.
-- A reference is short exactly when an earlier one in the same part explained its term, either in the main text or in the very same heading or footnote. So a reader who skips any region never loses an explanation that they need.
+- One of the document's own references is short exactly when an earlier one in the same part explained its term, either in the main text or in the very same heading or footnote. So a reader who skips any region never loses an explanation that they need.
+- An inner reference is written in its short form exactly when such an explanation counts at its outer reference, and otherwise in its long form. It's never explained. A term that's short there is in the glossary, and the next rule covers it too.
 - Two terms with the same short form are never both abbreviated in one part, or anywhere in the document if the unmarked text abbreviates one of them. That covers singulars, plurals and a term's own `short_plural`, however their accents are encoded.
 - Two spellings made of printable ASCII characters, without spaces, count as the same only if they're equal, so "CD4+" never loses its abbreviation to "CD4". Which other spellings count as the same is only tested.
-- A term is explained just where the first two rules of "How forms are chosen" say, unless a term with the same short form is abbreviated in the same outermost part or in the unmarked text.
+- A term is explained just where the first two rules of "How forms are chosen" say, unless a term with the same short form is abbreviated in the same outermost part or in the unmarked text. For a term that a long form refers to, just half of that is proved: the document's own references are enough to get it explained. What inner references add to its count is only tested.
 - An explanation takes square brackets exactly when it's inside a pair of the author's parentheses that opens and closes in one region, or its short form has a "(".
-- Each reference is worded in the form that's reported for it, with the possessive, article and short plural that it asks for. Capitals are applied to its long form and article, and to nothing else but a possessive's "s".
-- The glossary has an entry for each abbreviated term, once, with that term's words, and no others.
+- Each reference is worded in the form that's reported for it, with the possessive, article and short plural that it asks for. Capitals are applied to its long form and article, and to nothing else but a possessive's "s". A long form that begins with a reference takes the article of the form that's written first.
+- The glossary has an entry for each abbreviated term, once, with that term's words, fully spelled out, and no others.
 - The text is the author's pieces, byte for byte, and the references' wordings, in order, with nothing added.
-- A document is refused exactly when a term has a blank field or a wording that begins or ends with white space, a key is given to terms that differ, a reference names no term, asks for an article on a plural or needs a plural or articles that its term lacks, or the regions don't nest. The error from `render_pieces` names a term or piece that really has that problem.
+- If no long form has "[[", a document is refused exactly when a term has a blank field or a wording that begins or ends with white space, a key is given to terms that differ, a reference names no term, asks for an article on a plural or needs a plural or articles that its term lacks, or the regions don't nest. The error from `render_pieces` names a term or piece that really has that problem.
+- If some have, all of those mistakes are still refused, and the only other refusals are at a term that has tags. Among terms that are accepted, no reference that was read from a long form leads back to its own term.
 
 No call panics or loops forever, including `render` on any text, though one can still run out of memory. To rely on that, write `claim never panics` in your function that calls the package. A `must not panic` line in your own file is still refused, because that check doesn't use all of a package's claims. A `min_uses` below 1 breaks its type, and so panics in your own code, before the call. Check a number from outside with `MinUses.of(n)`.
 
 ## What's only tested
 - Reading tags into pieces, with the mistakes in tags, and the line that an error is at.
-- A long form's plural, whether it has one, and what capitals do to its words.
+- Reading long forms into words and inner references. The proofs about terms that have tags, and about the words of those they refer to, start from what was read.
+- Which terms with tags are refused and with what problem, including the limit of 100 and that a loop is reported at a term that's on it.
+- How many inner references an explanation serves.
+- A long form's plural, whether it has one, and what capitals do to its words, including that they leave an inner short form alone.
 - Which other spellings look the same, such as "PC" with and without a soft hyphen, and which of two terms in one part wins a short form.
 - The glossary's order, and `glossary_text()`.
 
-Random documents with every kind of piece, request and parenthesis are compared with a slow model, both as pieces and as tags, and then have mistakes planted in them. Simpler ones have their finished text read back to check the rules. test/large.stet renders documents of up to a million references, which takes about a second and 500 MB.
+Random documents with every kind of piece, request and parenthesis are compared with a slow model, both as pieces and as tags, and then have mistakes planted in them. Simpler ones have their finished text read back to check the rules. Terms that refer to one another get both checks, and random webs of them have to be refused just for a loop or for too many references. test/large.stet renders documents of up to a million references, which takes about a second and 500 MB. A million that each take 100 inner references need about 7 seconds and up to 1.2 GB.

@@ -39,6 +39,13 @@ test "an inner reference is spelled out until its term has been explained" {
   expect text_of("[[rna]], [[rna]], [[trna]]") == "ribonucleic acid (RNA), RNA, transfer RNA"
 }
 
+test "the examples in README.md" {
+  expect text_of("[[mrna]] is a kind of [[rna]]")
+    == "messenger ribonucleic acid is a kind of ribonucleic acid"
+  expect text_of("[[rna]] includes [[mrna plural]]")
+    == "ribonucleic acid (RNA) includes messenger RNAs"
+}
+
 test "there's no inner reference where the outer term is short" {
   markup = "[[mrna]], [[rna]], [[mrna]]"
   expect text_of(markup) == "messenger ribonucleic acid (mRNA), ribonucleic acid, mRNA"
