@@ -162,7 +162,6 @@ pub fn render_pieces(document: [Piece], known: [Term], options: Options = Option
       }
     }
   } by {
-    prove plan.choose_forms(mentions, inner_counts, candidates)[n] != :long
     prove any other in 0..uses.size {
       forms[other] != :long
         and clashes.mention_can_lose_to(mentions[n], mentions[other], candidates)

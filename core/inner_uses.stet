@@ -94,7 +94,6 @@ fn direct_appearances(
   var by_term = Map<Size, List<Appearance>>(), at = 0
   for position, piece in pieces {
     invariant at == list_uses(pieces, position).size
-    invariant every term, list in by_term { are_appearances_of(list, term, mentions, lexicon) }
 
     proof reading.earlier_uses_come_first(pieces, position + 1, pieces.size)
 

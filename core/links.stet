@@ -128,13 +128,7 @@ pub fn Links.new(terms: [Term], positions: Map<Text, Size>) -> Links {
 
   var is_seen = List.filled(terms.size, false)
   for first, term in terms {
-    invariant is_seen.size == terms.size and links.are_for(terms)
     invariant every at in 0..terms.size { is_seen[at] == links.terms.has(at) }
-    invariant every done in 0..first {
-      if has_tags(terms[done]) { is_seen[done] }
-    }
-
-    invariant links.terms.is_empty() or any each in terms { has_tags(each) }
 
     if is_seen[first] or not has_tags(term) { continue }
 

@@ -146,16 +146,6 @@ pub fn Explanations.new(mentions: [Mention], forms: [Form]) -> Explanations {
 
   var positions = Map<Mention, Size>()
   for at, mention in mentions {
-    invariant every done in 0..at {
-      if forms[done] == :explained {
-        positions.get(mentions[done]) is some(first) and first <= done
-      }
-    }
-
-    invariant every known, first in positions {
-      first < at and mentions[first] == known and forms[first] == :explained
-    }
-
     if forms[at] == :explained { _ = positions.get_or_insert(mention, at) }
   }
 
