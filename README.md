@@ -99,13 +99,13 @@ These hold for every document, list of terms and options that `render_pieces` is
 - An inner reference is written in its short form exactly when such an explanation counts at its outer reference, and otherwise in its long form. It's never explained. A term that's short there is in the glossary, and the next rule covers it too.
 - Two terms with the same short form are never both abbreviated in one part, or anywhere in the document if the unmarked text abbreviates one of them. That covers singulars, plurals and a term's own `short_plural`, however their accents are encoded.
 - Two spellings made of printable ASCII characters, without spaces, count as the same only if they're equal, so "CD4+" never loses its abbreviation to "CD4". Which other spellings count as the same is only tested.
-- A term is explained just where the first two rules of "How forms are chosen" say, unless a term with the same short form is abbreviated in the same outermost part or in the unmarked text. For a term that a long form refers to, just half of that is proved: the document's own references are enough to get it explained. What inner references add to its count is only tested.
+- A term is explained just where the first two rules of "How forms are chosen" say, unless a term with the same short form is abbreviated in the same outermost part or in the unmarked text. For a term that a long form refers to, just half of that is proved: it's explained if the document's own references are enough. What inner references add to its count is only tested.
 - An explanation takes square brackets exactly when it's inside a pair of the author's parentheses that opens and closes in one region, or its short form has a "(".
 - Each reference is worded in the form that's reported for it, with the possessive, article and short plural that it asks for. Capitals are applied to its long form and article, and to nothing else but a possessive's "s". A long form that begins with a reference takes the article of the form that's written first.
 - The glossary has an entry for each abbreviated term, once, with that term's words, fully spelled out, and no others.
 - The text is the author's pieces, byte for byte, and the references' wordings, in order, with nothing added.
 - If no long form has "[[", a document is refused exactly when a term has a blank field or a wording that begins or ends with white space, a key is given to terms that differ, a reference names no term, asks for an article on a plural or needs a plural or articles that its term lacks, or the regions don't nest. The error from `render_pieces` names a term or piece that really has that problem.
-- If some have, all of those mistakes are still refused, and the only other refusals are at a term that has tags. Among terms that are accepted, no reference that was read from a long form leads back to its own term.
+- If some have, all of those mistakes are still refused, and the only other refusals are of a term that has tags, or of an article on one whose long form begins with a term that can't take it. Among terms that are accepted, no reference that was read from a long form leads back to its own term.
 
 No call panics or loops forever, including `render` on any text, though one can still run out of memory. To rely on that, write `claim never panics` in your function that calls the package. A `must not panic` line in your own file is still refused, because that check doesn't use all of a package's claims. A `min_uses` below 1 breaks its type, and so panics in your own code, before the call. Check a number from outside with `MinUses.of(n)`.
 
