@@ -106,6 +106,15 @@ test "inner references count when terms compete, if an explanation serves them" 
   expect glossary_keys("[[aide]], [[aide]], [[trna]], [[rna]], [[mrna]]", [aide]) == ["aide"]
 }
 
+test "each inner reference counts once, however many direct ones come before it" {
+  direct = each(1, 2, 3)
+  inner = each(1, 2, 3)
+  rest = "[[rna]]".repeat(direct) + "[[x]]".repeat(inner)
+  added = [aide, Term { ..term("x", "[[rna]] x"), min_uses: 9 }]
+  expect glossary_keys("[[aide]]".repeat(direct + inner) + rest, added) == ["aide"]
+  expect glossary_keys(rest + "[[aide]]".repeat(direct + inner), added) == ["rna"]
+}
+
 test "an inner reference that only a lost short form brings out isn't counted" {
   modified = Term { key: "mod", short: "mRNA", long: "modified [[rna]]" }
   expect text_of("[[mrna]], [[mrna]], [[mod]], [[rna]], [[mod]]", [modified])
