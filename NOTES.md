@@ -1,12 +1,10 @@
 # Notes
 
 ## Open questions about the spec
-- **Does "people living with [[hiv]]" pass its plural on?** We say no: the check for prepositions comes first, so a plural is refused until the term has a `long_plural`, and "people living with HIVs" is never guessed.
-- **Is it a loop if it only closes by way of long plurals?** We say yes, even if spelling out would end, as when the plural of `a` has `[[b]]` and the plural of `b` has `[[a]]`. Each term's count would depend on the other's.
-- **Is "reformed [[un]]" its own plural, as "United Nations" is?** Only if it has a `long_plural` that's typed just like its `long`. Otherwise its possessive is "reformed United Nations's".
+- **Which brackets does a `short_first` explanation take if one of its halves has parentheses?** We go by the half that's inside them, as it's written there. Rule 5 rules out "PVC (poly(vinyl chloride))", so that's "PVC [poly(vinyl chloride)]". Nothing nests in "f(x) (function of x)", so that keeps its round ones.
 
 ## Rules that must always hold
-1. I never meet an abbreviation before it has been explained in the part that I'm reading.
+1. I never meet an abbreviation before it has been explained in the part that I'm reading. The short form that begins a `short_first` explanation is part of that explanation.
 2. I can skip every heading and footnote, and the main text still explains its abbreviations.
 3. A short form never stands for two terms in one part.
 4. A term that's used often enough is abbreviated, unless one that really has the same short form keeps it. A rarer one is spelled out.
@@ -18,6 +16,7 @@
 10. An abbreviation that a long form refers to is like any other: it never comes before its explanation, never has a second meaning, and is in the glossary.
 11. An explanation is never inside another term's long form.
 12. A term that leads back to itself is reported, and never hangs my program.
+13. `short_first` never changes which references are explained, short or spelled out, or what the glossary has.
 
 ## Other rules
 - When two terms tie for a short form, the one that would be explained first keeps it.
@@ -25,14 +24,16 @@
 - A short form that has two meanings in separate parts gets two glossary entries. Two keys whose wordings look the same get two entries, but one line of `glossary_text()`.
 - The glossary is sorted by short form and then long form, ignoring case and accents.
 - A plural or a possessive applies to both halves of an explanation: "certificate authority's (CA's)".
-- A short form's plural adds "s", and a long form's gives its last word a regular English ending. If a common preposition follows the long form's first word, in any case, a plural reference is refused until the term has a `long_plural`. That goes for "point of sale" and "proof-of-concept", but not "point-of-sale terminal", "plug-in" or "in vitro test".
-- A possessive adds "'s", or just "'" to a plural that ends in "s". A long form that equals its `long_plural`, such as "United Nations", counts as a plural.
+- A term with `short_first` is explained as "LED (light-emitting diode)". An article is the short form's, and is refused just where it would be without the setting. `capital` goes to the article alone. `title` and `upper` go to the article, and to the long form as if it stood by itself.
+- A short form's plural adds "s", and a long form's gives its last word a regular English ending. If a common preposition follows the long form's first word, in any case, a plural reference is refused until the term has a `long_plural`. That goes for "point of sale" and "proof-of-concept", but not "point-of-sale terminal", "plug-in" or "in vitro test". That check comes before a plural is passed on to an inner reference, so "people living with [[hiv]]" needs its own `long_plural`.
+- A possessive adds "'s", or just "'" to a plural that ends in "s". A long form that equals its `long_plural`, such as "United Nations", counts as a plural. The two have to be typed alike, and an inner reference doesn't pass that on, so without its own `long_plural`, "reformed [[un]]" gives "reformed United Nations's".
 - `capital` and `title` leave alone a word that already has a capital, such as "pH". `title` leaves minor words such as "of" in lower case, unless they're first or last. A word ends at any space or dash.
 - Whether a long form has a letter from A to Z, and so keeps the case of its Greek letters, goes by the `long` of the term that the document refers to, fully spelled out, and holds for its plural too. An article isn't part of it either way. A micro sign counts as a Greek letter.
 - An article counts as the reference's first word for capitals. It's refused on a plural, and for a term that doesn't give both articles. A term whose long form begins with a reference still needs its own two, and the error names the term that lacks them. That inner reference may be a plural.
-- Only a matched pair of parentheses in one region counts, and it covers any regions inside it. A short form that has parentheses is explained in square brackets.
+- Only a matched pair of parentheses in one region counts, and it covers any regions inside it. An explanation also takes square brackets if the half that goes inside them has parentheses.
 - A term may be listed twice if both copies are identical. A blank key or wording is refused, and is reported before any stray space in that term. A key may begin or end with white space, since it's never printed.
 - A long form that's blank, or begins or ends with white space, once its verbatim marks are taken out, is refused too. Like any mistake in a long form's tags, that's reported after the mistakes that can be seen without reading them, in any term.
+- A loop that closes only by way of long plurals is refused, even if spelling out would end, as when the plural of `a` has `[[b]]` and the plural of `b` has `[[a]]`.
 - The limit of 100 references is on `long` and on `long_plural`, each by itself. A plural that's worked out is only counted where another long form asks for it.
 - A plural that's passed on to a term that has none is reported under the key that asked for it. A regular ending goes by the words after the long form's last reference.
 - Any tag may have spaces inside its brackets, so `[[ /verbatim ]]` ends verbatim text too.
