@@ -205,6 +205,14 @@ test "a possessive follows the whole phrase" {
     == "ribonucleic acid (RNA) RNA, MESSENGER RNA'S, transfer RNAs'"
 }
 
+test "a long form is its own plural only if its own long plural says so" {
+  un = Term { ..term("un", "United Nations"), long_plural: "United Nations" }
+  reformed = term("x", "reformed [[un]]")
+  expect text_of("[[x possessive]]", [un, reformed]) == "reformed United Nations's"
+  expect text_of("[[x possessive]]", [un, Term { ..reformed, long_plural: reformed.long }])
+    == "reformed United Nations'"
+}
+
 // Each of its articles says whose it is, and which form it's for.
 fn with_articles(key: Str, long: Str) -> Term {
   Term { ..term(key, long), short_article: "short_{key}", long_article: "long_{key}" }
