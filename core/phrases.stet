@@ -126,7 +126,7 @@ pub fn write(
     return terms.write(term, reference, form, is_in_parentheses, apostrophe)
   }
 
-  phrase = build(lexicon, at, reference, setting)
+  phrase = build(lexicon, at, terms.for_long_form(term, reference, form), setting)
   terms.write(term, reference, form, is_in_parentheses, apostrophe, phrase)
 }
 

@@ -23,7 +23,7 @@ pub type MinUses = Int where it >= 1
 // What the plan needs to know about a term.
 pub data Candidate { short: Text, short_plural: Text, min_uses: MinUses }
 
-// `explained` is the long form followed by the short one.
+// `explained` is both forms, with the second in brackets.
 pub type Form = long | explained | short
 
 // The same mention, moved to the main text of its part.

@@ -22,6 +22,8 @@ pub data Term {
   long_article: Text? = none,
   // Replaces the document's `min_uses` for this term. With 1, even a single use is explained.
   min_uses: MinUses? = none,
+  // Explains the term as "LED (light-emitting diode)", and not the other way round.
+  short_first: Bool = false,
 }
 
 pub data Reference {
@@ -257,7 +259,7 @@ pub spec fn is_wording(
 }
 
 // Writes a reference to the term, which has to have the plural or the articles that it asks for.
-// If the term has tags, `built` is what its long form comes to there.
+// If the term has tags, `built` is what its long form comes to there, as `for_long_form` asks.
 pub fn write(
   term: Term,
   reference: Reference,
@@ -272,16 +274,41 @@ pub fn write(
 
   match form {
     :long => write_long(built else plain_phrase(term, reference), term, reference, apostrophe)
-    :short if reference.has_article => {
-      article = term.short_article else panic("the reference was checked")
-      after_article(article, reference.capitals, write_short(term, reference, apostrophe))
-    }
-    :short => write_short(term, reference, apostrophe)
+    :short => write_short_with_article(term, reference, apostrophe)
     :explained => {
-      long = write_long(built else plain_phrase(term, reference), term, reference, apostrophe)
-      explanation(long, write_short(term, reference, apostrophe), is_in_parentheses)
+      asked = for_long_form(term, reference, form)
+      long = write_long(built else plain_phrase(term, asked), term, asked, apostrophe)
+      if term.short_first {
+        explanation(write_short_with_article(term, reference, apostrophe), long, is_in_parentheses)
+      } else {
+        explanation(long, write_short(term, reference, apostrophe), is_in_parentheses)
+      }
     }
   }
+}
+
+// What the reference asks of the long form. One that follows its short form has no article, and
+// doesn't begin the sentence.
+pub fn for_long_form(term: Term, reference: Reference, form: Form) -> Reference {
+  if form != :explained or not term.short_first { return reference }
+
+  capitals: Capitals = if reference.capitals == :sentence {
+    :as_written
+  } else {
+    reference.capitals
+  }
+
+  Reference { ..reference, has_article: false, capitals }
+}
+
+fn write_short_with_article(term: Term, reference: Reference, apostrophe: Str) -> Text {
+  proved require not reference.has_article or has_both_articles(term)
+
+  short = write_short(term, reference, apostrophe)
+  if not reference.has_article { return short }
+
+  article = term.short_article else panic("the reference was checked")
+  after_article(article, reference.capitals, short)
 }
 
 fn after_article(article: Text, capitals: Capitals, short: Str) -> Text {
@@ -291,8 +318,8 @@ fn after_article(article: Text, capitals: Capitals, short: Str) -> Text {
 }
 
 // Square brackets stand in for parentheses that would nest, as the Chicago and APA styles ask.
-fn explanation(long: Str, short: Str, is_in_parentheses: Bool) -> Text {
-  if is_in_parentheses or short.has('(') { "{long} [{short}]" } else { "{long} ({short})" }
+fn explanation(first: Str, second: Str, is_in_parentheses: Bool) -> Text {
+  if is_in_parentheses or second.has('(') { "{first} [{second}]" } else { "{first} ({second})" }
 }
 
 fn plain_phrase(term: Term, reference: Reference) -> Phrase {
