@@ -1,7 +1,7 @@
 // Generates terms that refer to one another in any way. The package has to refuse the right ones,
 // and for the others its text is read back as a person would.
 
-import abbreviations { Options, Region, Term, render }
+import abbreviations { Options, Region, Term, Written, render }
 import random
 
 const term_count = 6
@@ -188,5 +188,27 @@ test "an inner abbreviation is explained first, means its own term and is in the
 
     expect rendered.glossary.all(entry => reading.explanations.any(each => each.term == entry.key))
     check_meanings(reading.seen, markup, graph)
+  }
+}
+
+test "`short_first` changes nothing but the wording of its own term's explanations" (seed: u32) {
+  var rng = random.new(seed)
+  for _ in 0..5 {
+    graph = random_graph(edit rng, 2, false)
+    terms = terms_for(graph, List.filled_by(term_count, _ => "S{rng.below(9)}"))
+    changed = terms.map(term => Term { ..term, short_first: rng.below(2) == 0 })
+    markup = random_markup(edit rng, 0)
+    options = Options { min_uses: 1 + rng.below(4) }
+    before = render(markup, terms, options)
+    after = render(markup, changed, options)
+
+    expect after.glossary == before.glossary
+    expect after.references == before.references.map(written => {
+      is_set = changed.any(term => term.key == written.key and term.short_first)
+      if written.form != :explained or not is_set { return written }
+
+      (long, short) = written.text.trim_suffix(")").cut_text(" (")
+      Written { ..written, text: "{short else panic("it's an explanation")} ({long})" }
+    })
   }
 }

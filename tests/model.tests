@@ -163,6 +163,18 @@ const nested_samples: List<Sample> = [
     longs: "[[way]] [[wet plural]]",
     looks: ["Z", "Zs"],
   },
+  Sample {
+    term: Term { key: "zx", short: "z(x)", long: "zero crossing", min_uses: 1 },
+    shorts: "z(x)s",
+    longs: "zero crossings",
+    looks: ["z(x)", "z(x)s"],
+  },
+  Sample {
+    term: Term { key: "zz", short: "ZZ", long: "[[zx]] zoo", long_plural: "zoo(s)" },
+    shorts: "ZZs",
+    longs: "zoo(s)",
+    looks: ["ZZ", "ZZs"],
+  },
 ]
 
 const all_samples: List<Sample> = samples + nested_samples
@@ -431,7 +443,14 @@ fn with_capitals(words: [Word], capitals: Capitals) -> List<Text> {
   List.filled_by(words.size, at => if words[at].is_short { words[at].text } else { changed[at] })
 }
 
-fn Use.wording(self, form: Form, explained: [Text], is_enclosed: Bool, apostrophe: Str) -> Text {
+fn Use.wording(
+  self,
+  form: Form,
+  explained: [Text],
+  is_enclosed: Bool,
+  is_short_first: Bool,
+  apostrophe: Str,
+) -> Text {
   term = @sample.term
   is_plural = @reference.is_plural
   var short = if is_plural { @sample.shorts } else { term.short }
@@ -444,11 +463,11 @@ fn Use.wording(self, form: Form, explained: [Text], is_enclosed: Bool, apostroph
       + if is_bare { "" } else if @reference.capitals == :upper { "S" } else { "s" }
   }
 
-  if @reference.has_article {
-    if form == :short {
-      return "{capitalized(term.short_article else panic("it has one"), @reference.capitals)} {short}"
-    }
-
+  begins_short = form == :short or (form == :explained and is_short_first)
+  if @reference.has_article and begins_short {
+    short =
+      "{capitalized(term.short_article else panic("it has one"), @reference.capitals)} {short}"
+  } else if @reference.has_article {
     first = sample_for(words[0].key).term
     article = if words[0].is_short { first.short_article } else { first.long_article }
     words.insert(0, Word {
@@ -458,16 +477,21 @@ fn Use.wording(self, form: Form, explained: [Text], is_enclosed: Bool, apostroph
     })
   }
 
-  long = with_capitals(words, @reference.capitals).join(" ") + ending
+  is_left_alone = begins_short and @reference.capitals is not :title | :upper
+  capitals = if is_left_alone { Capitals.as_written } else { @reference.capitals }
+  long = with_capitals(words, capitals).join(" ") + ending
   match form {
     :long => long
     :short => short
-    :explained if is_enclosed or term.key == "fx" => "{long} [{short}]"
+    :explained if is_short_first and (is_enclosed or long.contains("(")) => "{short} [{long}]"
+    :explained if is_short_first => "{short} ({long})"
+    :explained if is_enclosed or term.key == "fx" or term.key == "zx" => "{long} [{short}]"
     :explained => "{long} ({short})"
   }
 }
 
-fn model(pieces: [Piece], options: Options) -> Rendered {
+// `short_first` has the keys of the terms with that setting.
+fn model(pieces: [Piece], short_first: [Text], options: Options) -> Rendered {
   uses = list_uses(pieces)
   forms = model_forms(uses, options.min_uses)
   var text = "", references = List<Written>()
@@ -480,6 +504,7 @@ fn model(pieces: [Piece], options: Options) -> Rendered {
         form,
         explained,
         is_in_parentheses(pieces, at),
+        short_first.has(reference.key),
         options.apostrophe,
       )
       text += wording
@@ -518,7 +543,7 @@ fn as_markup(edit rng: random.Rng, piece: Piece) -> Text {
   }
 }
 
-fn compare_with_model(seed: u32, choices: [Sample]) {
+fn compare_with_model(seed: u32, choices: [Sample], short_first: [Text] = []) {
   var rng = random.new(seed)
   for _ in 0..5 {
     pieces = random_document(edit rng, choices)
@@ -527,8 +552,9 @@ fn compare_with_model(seed: u32, choices: [Sample]) {
     // Neither the order of the terms nor an exact repeat should matter.
     var terms = choices.map(sample => sample.term) + [pick(edit rng, choices).term]
     rng.shuffle(edit terms)
+    for edit term in terms { term.short_first = short_first.has(term.key) }
 
-    expected = model(pieces, options)
+    expected = model(pieces, short_first, options)
     expect abbreviations.render_pieces(pieces, terms, options) == expected
     markup = pieces.map(piece => as_markup(edit rng, piece)).join("")
     expect abbreviations.render(markup, terms, options) == expected
@@ -544,6 +570,15 @@ test "so do terms whose long forms refer to one another" (seed: u32) {
 }
 
 test "and so does a mixture of the two kinds" (seed: u32) { compare_with_model(seed, all_samples) }
+
+test "and so they do when some of the terms put their short forms first" (
+  seed: u32,
+  setting_seed: u32,
+) {
+  var rng = random.new(setting_seed)
+  short_first = all_samples.map(sample => sample.term.key).filter(_ => rng.below(3) > 0)
+  for choices in [samples, nested_samples] { compare_with_model(seed, choices, short_first) }
+}
 
 const mistakes: List<(Text, abbreviations.Problem)> = [
   ("[[nobody]]", :unknown_term("nobody")),
