@@ -93,7 +93,7 @@ pub spec fn is_wording(
   }
 
   any phrase: Phrase {
-    is_phrase_for(phrase.text, lexicon, at, reference, short)
+    is_phrase_for(phrase.text, lexicon, at, terms.long_request(term, reference, form), short)
       and terms.is_wording(text, term, reference, form, is_in_parentheses, apostrophe, phrase)
   }
 }

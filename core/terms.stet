@@ -212,6 +212,50 @@ spec fn is_capitalized(
   }
 }
 
+// Whether `text` is the short form, with any article in front, and then `rest` just as it is.
+spec fn is_abbreviated(
+  text: [u8],
+  term: Term,
+  reference: Reference,
+  apostrophe: Str,
+  rest: [u8],
+) -> Bool {
+  short = short_wording(term, reference, apostrophe)
+  if reference.has_article and term.short_article is some(article) {
+    is_capitalized(text, article, reference.capitals, none, [], [' '] + short + rest)
+  } else {
+    text == short + rest
+  }
+}
+
+// Rule 5: the second half of an explanation, with the space before it.
+spec fn in_brackets(half: [u8], is_in_parentheses: Bool) -> [u8] {
+  if is_in_parentheses or half.has('(') {
+    " [".bytes + half + [']']
+  } else {
+    " (".bytes + half + [')']
+  }
+}
+
+// The requests that reach the long form. In brackets, those are just a plural, a possessive,
+// `title` and `upper`.
+pub spec fn long_request(term: Term, reference: Reference, form: Form) -> Reference {
+  if form == :explained and term.short_first {
+    Reference {
+      key: reference.key,
+      is_plural: reference.is_plural,
+      is_possessive: reference.is_possessive,
+      capitals: if reference.capitals is :title | :upper {
+        reference.capitals
+      } else {
+        :as_written
+      },
+    }
+  } else {
+    reference
+  }
+}
+
 // Whether `text` is what the reference should become. `built` is as for `write`.
 pub spec fn is_wording(
   text: [u8],
@@ -224,36 +268,36 @@ pub spec fn is_wording(
 ) -> Bool {
   opaque
 
-  short = short_wording(term, reference, apostrophe)
-  long = if built is some(phrase) { phrase.text.bytes } else { long_phrase(term, reference) }
+  asked = long_request(term, reference, form)
+  long = if built is some(phrase) { phrase.text.bytes } else { long_phrase(term, asked) }
   symbols_from = if built is some(phrase) {
     phrase.symbols_from
   } else {
-    start_of_symbols(term, reference)
+    start_of_symbols(term, asked)
   }
 
   fixed: [Bool] = if built is some(phrase) { phrase.is_in_short_form } else { [] }
-  ending = long_ending(long, term, reference, apostrophe)
+  ending = long_ending(long, term, asked, apostrophe)
   match form {
-    :long => is_capitalized(text, long, reference.capitals, symbols_from, fixed, ending)
-    :short if reference.has_article and term.short_article is some(article) =>
-      is_capitalized(text, article, reference.capitals, none, [], [' '] + short)
-    :short => text == short
-    :explained if is_in_parentheses or short.has('(') => is_capitalized(
-      text,
-      long,
-      reference.capitals,
-      symbols_from,
-      fixed,
-      ending + " [".bytes + short + [']'],
-    )
+    :long => is_capitalized(text, long, asked.capitals, symbols_from, fixed, ending)
+    :short => is_abbreviated(text, term, reference, apostrophe, [])
+    :explained if term.short_first => any second: Text {
+      is_capitalized(second, long, asked.capitals, symbols_from, fixed, ending)
+        and is_abbreviated(
+          text,
+          term,
+          reference,
+          apostrophe,
+          in_brackets(second, is_in_parentheses),
+        )
+    }
     :explained => is_capitalized(
       text,
       long,
-      reference.capitals,
+      asked.capitals,
       symbols_from,
       fixed,
-      ending + " (".bytes + short + [')'],
+      ending + in_brackets(short_wording(term, reference, apostrophe), is_in_parentheses),
     )
   }
 }
@@ -279,7 +323,7 @@ pub fn write(
       asked = for_long_form(term, reference, form)
       long = write_long(built else plain_phrase(term, asked), term, asked, apostrophe)
       if term.short_first {
-        explanation(write_short_with_article(term, reference, apostrophe), long, is_in_parentheses)
+        short_first_explanation(long, term, reference, is_in_parentheses, apostrophe)
       } else {
         explanation(long, write_short(term, reference, apostrophe), is_in_parentheses)
       }
@@ -290,6 +334,8 @@ pub fn write(
 // What the reference asks of the long form. One that follows its short form has no article, and
 // doesn't begin the sentence.
 pub fn for_long_form(term: Term, reference: Reference, form: Form) -> Reference {
+  claim result == long_request(term, reference, form)
+
   if form != :explained or not term.short_first { return reference }
 
   capitals: Capitals = if reference.capitals == :sentence {
@@ -301,8 +347,22 @@ pub fn for_long_form(term: Term, reference: Reference, form: Form) -> Reference 
   Reference { ..reference, has_article: false, capitals }
 }
 
+fn short_first_explanation(
+  long: Str,
+  term: Term,
+  reference: Reference,
+  is_in_parentheses: Bool,
+  apostrophe: Str,
+) -> Text {
+  proved require not reference.has_article or has_both_articles(term)
+  claim is_abbreviated(result, term, reference, apostrophe, in_brackets(long, is_in_parentheses))
+
+  explanation(write_short_with_article(term, reference, apostrophe), long, is_in_parentheses)
+}
+
 fn write_short_with_article(term: Term, reference: Reference, apostrophe: Str) -> Text {
   proved require not reference.has_article or has_both_articles(term)
+  claim is_abbreviated(result, term, reference, apostrophe, [])
 
   short = write_short(term, reference, apostrophe)
   if not reference.has_article { return short }
@@ -319,6 +379,11 @@ fn after_article(article: Text, capitals: Capitals, short: Str) -> Text {
 
 // Square brackets stand in for parentheses that would nest, as the Chicago and APA styles ask.
 fn explanation(first: Str, second: Str, is_in_parentheses: Bool) -> Text {
+  // Whichever half is second, no parenthesis opens inside those that are added.
+  claim if result.bytes.last() == ')' {
+    not is_in_parentheses and result.bytes[first.size..].count(byte => byte == '(') == 1
+  }
+
   if is_in_parentheses or second.has('(') { "{first} [{second}]" } else { "{first} ({second})" }
 }
 
