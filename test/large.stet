@@ -42,6 +42,20 @@ fn check_many_captions() {
   if not is_right { fail WrongAnswer { document: "many captions" } }
 }
 
+// Each of a million references is explained, short form first, since it has a footnote to itself.
+fn check_many_explanations() {
+  terms = [
+    Term { key: "pvc", short: "PVC", long: "poly(vinyl chloride)", min_uses: 1, short_first: true },
+    Term { key: "pipe", short: "PP", long: "[[pvc]] pipe", min_uses: 1, short_first: true },
+  ]
+
+  markup = "[[#footnote]][[pvc capital]], [[pipe plural title]]. [[/footnote]]".repeat(500_000)
+  expected = "PVC [poly(vinyl chloride)], PPs (PVC Pipes). ".repeat(500_000)
+  if abbreviations.render(markup, terms).text != expected {
+    fail WrongAnswer { document: "many explanations" }
+  }
+}
+
 fn check_deep_nesting() {
   depth = 200_000
   terms = [Term { key: "a", short: "A", long: "apple" }]
@@ -116,6 +130,7 @@ fn check_explosion() {
 fn main() {
   check_many_references()
   check_many_captions()
+  check_many_explanations()
   check_deep_nesting()
   check_deep_long_forms()
   check_long_chain()
