@@ -24,7 +24,6 @@
 - A short form that has two meanings in separate parts gets two glossary entries. Two keys whose wordings look the same get two entries, but one line of `glossary_text()`.
 - The glossary is sorted by short form and then long form, ignoring case and accents.
 - A plural or a possessive applies to both halves of an explanation: "certificate authority's (CA's)".
-- A term with `short_first` is explained as "LED (light-emitting diode)". An article is the short form's, and is refused just where it would be without the setting. `capital` goes to the article alone. `title` and `upper` go to the article, and to the long form as if it stood by itself.
 - A short form's plural adds "s", and a long form's gives its last word a regular English ending. If a common preposition follows the long form's first word, in any case, a plural reference is refused until the term has a `long_plural`. That goes for "point of sale" and "proof-of-concept", but not "point-of-sale terminal", "plug-in" or "in vitro test". That check comes before a plural is passed on to an inner reference, so "people living with [[hiv]]" needs its own `long_plural`.
 - A possessive adds "'s", or just "'" to a plural that ends in "s". A long form that equals its `long_plural`, such as "United Nations", counts as a plural. The two have to be typed alike, and an inner reference doesn't pass that on, so without its own `long_plural`, "reformed [[un]]" gives "reformed United Nations's".
 - `capital` and `title` leave alone a word that already has a capital, such as "pH". `title` leaves minor words such as "of" in lower case, unless they're first or last. A word ends at any space or dash.

@@ -55,6 +55,21 @@ Everything but the tags is copied as it is, so the text can be Markdown, HTML, L
 - If two terms would use one short form in a part, the one that would be abbreviated more often keeps it, and the other is spelled out. For this, a marked part includes all the parts inside it.
 - The unmarked text, with its headings and footnotes, settles its short forms first, and a term that it abbreviates keeps its short form in the whole document. Any other term with that short form is spelled out in every marked part, however often it's used there, and doesn't compete. Two outermost marked parts may still differ over a short form that the unmarked text doesn't use.
 
+## Short form first
+Some abbreviations are better known than their words. Give such a term `short_first: true`, and its explanation is its short form and then its long form in brackets. It's reported as explained, like any other.
+
+| The reference | Its explanation |
+|-|-|
+| `[[led]]` | LED (light-emitting diode) |
+| `[[led plural possessive]]` | LEDs' (light-emitting diodes') |
+| `[[led article capital]]` | An LED (light-emitting diode) |
+| `[[led article title]]` | An LED (Light-Emitting Diode) |
+
+- An article is the short form's, and the long form has none. It's refused just where it would be without the setting, so the term still needs both of its articles.
+- `capital` goes to the article, if there is one, and leaves the long form alone. `title` and `upper` apply to the article, and to the long form as if it stood by itself.
+- The brackets are square inside your parentheses, and around a long form that has a "(" as it's written there, inner references included: "PVC [poly(vinyl chloride)]".
+- The setting makes no difference where the term is only short or only spelled out, or is inside another term's long form. It never changes which references are explained, or the glossary.
+
 ## Terms built on other terms
 A term's `long` and `long_plural` may hold references, as in "messenger [[rna]]", whether the document comes as tags or as pieces. Such an *inner* reference may ask for `plural`, and nothing else. Its term may have inner references too, and may be listed later. Verbatim marks work there, so a chemical name can have "[[". Short forms and articles are plain text.
 
@@ -88,7 +103,7 @@ A term's `long` and `long_plural` may hold references, as in "messenger [[rna]]"
 |-|-|
 | `render(text, terms, options)` | Renders text with tags. `options` may be left out. |
 | `render_pieces(pieces, terms, options)` | The same for a list of `Piece`s, for a program that has its own parser: `:text`, `:verbatim`, `:reference`, `:begin` and `:end`. |
-| `Term` | `key`, `short` and `long`. Give `short_plural` or `long_plural` if a plural is irregular ("indices", "points of sale"), `short_article` and `long_article` if references ask for an article, and `min_uses` to replace the document's. A term is refused if a form, plural or article begins or ends with white space, even if nothing refers to it. |
+| `Term` | `key`, `short` and `long`. Give `short_plural` or `long_plural` if a plural is irregular ("indices", "points of sale"), `short_article` and `long_article` if references ask for an article, `min_uses` to replace the document's, and `short_first` to swap the halves of its explanation. A term is refused if a form, plural or article begins or ends with white space, even if nothing refers to it. |
 | `Options` | `min_uses`, and the `apostrophe` for possessives. |
 | `Rendered` | `text`; `glossary`, a sorted list of `key`, `short` and `long`; `glossary_text()`; and `references`, the form and wording that each one got. |
 | `Error` | What both calls fail with. It has the `problem` and the line, piece or term that it's `at`, and prints as `line 3: no term has the key "CA"`. |
@@ -100,8 +115,9 @@ These hold for every document, list of terms and options that `render_pieces` is
 - Two terms with the same short form are never both abbreviated in one part, or anywhere in the document if the unmarked text abbreviates one of them. That covers singulars, plurals and a term's own `short_plural`, however their accents are encoded.
 - Two spellings made of printable ASCII characters, without spaces, count as the same only if they're equal, so "CD4+" never loses its abbreviation to "CD4". Which other spellings count as the same is only tested.
 - A term is explained just where the first two rules of "How forms are chosen" say, unless a term with the same short form is abbreviated in the same outermost part or in the unmarked text. For a term that a long form refers to, just half of that is proved: it's explained if the document's own references are enough. What inner references add to its count is only tested.
-- An explanation takes square brackets exactly when it's inside a pair of the author's parentheses that opens and closes in one region, or its short form has a "(".
+- An explanation takes square brackets exactly when it's inside a pair of the author's parentheses that opens and closes in one region, or the half that goes in the brackets has a "(". That's the short form, or with `short_first` the long form as it's written there.
 - Each reference is worded in the form that's reported for it, with the possessive, article and short plural that it asks for. Capitals are applied to its long form and article, and to nothing else but a possessive's "s". A long form that begins with a reference takes the article of the form that's written first.
+- An explanation has its short form first exactly when its term has `short_first`. Any article is then the short form's, and the long form gets `title` and `upper`, but no article or `capital`.
 - The glossary has an entry for each abbreviated term, once, with that term's words, fully spelled out, and no others.
 - The text is the author's pieces, byte for byte, and the references' wordings, in order, with nothing added.
 - If no long form has "[[", a document is refused exactly when a term has a blank field or a wording that begins or ends with white space, a key is given to terms that differ, a reference names no term, asks for an article on a plural or needs a plural or articles that its term lacks, or the regions don't nest. The error from `render_pieces` names a term or piece that really has that problem.
@@ -114,8 +130,9 @@ No call panics or loops forever, including `render` on any text, though one can 
 - Reading long forms into words and inner references. The proofs about terms that have tags, and about the words of those they refer to, start from what was read.
 - Which terms with tags are refused and with what problem, including the limit of 100 and that a loop is reported at a term that's on it.
 - How many inner references an explanation serves.
+- That turning `short_first` on or off changes no reference's form and nothing in the glossary. The rules above are proved with either value, but no proof compares the two results.
 - A long form's plural, whether it has one, and what capitals do to its words, including that they leave an inner short form alone.
 - Which other spellings look the same, such as "PC" with and without a soft hyphen, and which of two terms in one part wins a short form.
 - The glossary's order, and `glossary_text()`.
 
-Random documents with every kind of piece, request and parenthesis are compared with a slow model, both as pieces and as tags, and then have mistakes planted in them. Simpler ones have their finished text read back to check the rules. Terms that refer to one another get both checks, and random webs of them have to be refused just for a loop or for too many references. test/large.stet renders documents of up to a million references, which takes about a second and 500 MB. A million that each take 100 inner references need about 7 seconds and up to 1.2 GB.
+Random documents with every kind of piece, request and parenthesis are compared with a slow model, both as pieces and as tags, and then have mistakes planted in them. Simpler ones have their finished text read back to check the rules. Terms that refer to one another get both checks, and random webs of them have to be refused just for a loop or for too many references. The model also checks documents in which some terms have `short_first`, and random webs are rendered with and without it. test/large.stet renders documents of up to a million references, which takes a second or two and 500 MB. A million that each take 100 inner references need about 7 seconds and up to 1.2 GB, or 30 to 40 seconds if each is explained in a footnote of its own.

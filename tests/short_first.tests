@@ -68,6 +68,16 @@ test "`title` and `upper` apply to the article and the long form" {
     == "An LED (Light-Emitting Diode) or LEDs: LED's (LIGHT-EMITTING DIODE'S), LED"
 }
 
+test "the examples in README.md" {
+  (reference, explanation) = each(
+    ("[[led]]", "LED (light-emitting diode)"),
+    ("[[led plural possessive]]", "LEDs' (light-emitting diodes')"),
+    ("[[led article capital]]", "An LED (light-emitting diode)"),
+    ("[[led article title]]", "An LED (Light-Emitting Diode)"),
+  )
+  expect text_of("{reference}, [[led]]") == "{explanation}, LED"
+}
+
 test "the long form takes its capitals as if it stood by itself" {
   expect text_of("[[x article title]]", [term("x", "ivt", "in vitro add-on")])
     == "An ivt (In Vitro Add-On)"
