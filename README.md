@@ -109,30 +109,44 @@ A term's `long` and `long_plural` may hold references, as in "messenger [[rna]]"
 | `Error` | What both calls fail with. It has the `problem` and the line, piece or term that it's `at`, and prints as `line 3: no term has the key "CA"`. |
 
 ## What's proved
-These hold for every document, list of terms and options that `render_pieces` is given. `render` is proved to give the same result for the pieces that it reads from its tags. core/rules.stet and core/mistakes.stet have the exact statements.
-- One of the document's own references is short exactly when an earlier one in the same part explained its term, either in the main text or in the very same heading or footnote. So a reader who skips any region never loses an explanation that they need.
-- An inner reference is written in its short form exactly when such an explanation counts at its outer reference, and otherwise in its long form. It's never explained. A term that's short there is in the glossary, and the next rule covers it too.
-- Two terms with the same short form are never both abbreviated in one part, or anywhere in the document if the unmarked text abbreviates one of them. That covers singulars, plurals and a term's own `short_plural`, however their accents are encoded.
-- Two spellings made of printable ASCII characters, without spaces, count as the same only if they're equal, so "CD4+" never loses its abbreviation to "CD4". Which other spellings count as the same is only tested.
-- A term is explained just where the first two rules of "How forms are chosen" say, unless a term with the same short form is abbreviated in the same outermost part or in the unmarked text. For a term that a long form refers to, just half of that is proved: it's explained if the document's own references are enough. What inner references add to its count is only tested.
-- An explanation takes square brackets exactly when it's inside a pair of the author's parentheses that opens and closes in one region, or the half that goes in the brackets has a "(". That's the short form, or with `short_first` the long form as it's written there.
-- Each reference is worded in the form that's reported for it, with the possessive, article and short plural that it asks for. Capitals are applied to its long form and article, and to nothing else but a possessive's "s". A long form that begins with a reference takes the article of the form that's written first.
-- An explanation has its short form first exactly when its term has `short_first`. Any article is then the short form's, and the long form gets `title` and `upper`, but no article or `capital`.
-- The glossary has an entry for each abbreviated term, once, with that term's words, fully spelled out, and no others.
+These rules hold for every document, list of terms and options that `render_pieces` is given. `render` gives the same result for the pieces that it reads from its tags. The rules rely on a few steps that are only tested, such as reading tags, and the next section lists those. core/rules.stet and core/mistakes.stet have the exact statements.
+
+**Forms**
+- A reference in the document is short exactly when its term was explained earlier in the same part, either in the main text or in the very same heading or footnote. So a reader who skips any region never loses an explanation that they need.
+- An inner reference is short by the same rule, and is otherwise spelled out. It's never explained.
+- A term is explained just where the first two rules of "How forms are chosen" say, unless another term with its short form is abbreviated in the same outermost part or in the unmarked text. If a long form refers to the term, only half of that is proved: it's explained when the document's own references are enough. That it's spelled out when it's too rare is only tested.
+- Two terms with the same short form are never both abbreviated in one part, even inside long forms. If the unmarked text abbreviates one, the other isn't abbreviated anywhere. That covers short plurals too, and accents however they're encoded.
+- Two spellings made of printable ASCII characters, without spaces, count as the same only if they're equal. So "CD4+" never loses its abbreviation to "CD4".
+
+**Wording**
 - The text is the author's pieces, byte for byte, and the references' wordings, in order, with nothing added.
-- If no long form has "[[", a document is refused exactly when a term has a blank field or a wording that begins or ends with white space, a key is given to terms that differ, a reference names no term, asks for an article on a plural or needs a plural or articles that its term lacks, or the regions don't nest. The error from `render_pieces` names a term or piece that really has that problem.
-- If some have, all of those mistakes are still refused, and the only other refusals are of a term that has tags, or of an article on one whose long form begins with a term that can't take it. Among terms that are accepted, no reference that was read from a long form leads back to its own term.
+- Each reference is written in the form that's reported for it, with the possessive, article and short plural that it asks for. A long form that begins with a reference takes that reference's article, to suit how it's written there.
+- Capitals never change the reference's own short form. They reach only its long form, its article and the "s" of the long form's possessive.
+- An explanation has its short form first exactly when its term has `short_first`. Any article is then the short form's, and the long form gets `title` and `upper`, but not `capital`.
+- An explanation takes square brackets exactly when the half that goes inside them has a "(", or it's inside a pair of the author's parentheses that opens and closes in one region.
+- The glossary lists each abbreviated term once, with its long form fully spelled out, and lists no others. That includes the terms that are short inside long forms.
+
+**Mistakes**
+- A document is refused if:
+  - a term has a blank field, or a wording that begins or ends with white space;
+  - a key is given to terms that differ;
+  - a reference names no term, asks for an article on a plural, or needs a plural or articles that its term lacks; or
+  - the regions don't nest.
+- If no `long` or `long_plural` has "[[", nothing else is refused, and the error from `render_pieces` names a term or piece that really has that problem.
+- Otherwise, just two more things can be refused: a term that has tags, and an article on a term whose long form begins with a term that can't take one.
+- No term that's accepted leads back to itself.
 
 No call panics or loops forever, including `render` on any text, though one can still run out of memory. To rely on that, write `claim never panics` in your function that calls the package. A `must not panic` line in your own file is still refused, because that check doesn't use all of a package's claims. A `min_uses` below 1 breaks its type, and so panics in your own code, before the call. Check a number from outside with `MinUses.of(n)`.
 
 ## What's only tested
-- Reading tags into pieces, with the mistakes in tags, and the line that an error is at.
-- Reading long forms into words and inner references. The proofs about terms that have tags, and about the words of those they refer to, start from what was read.
+- Reading tags into pieces, with the mistakes in tags. Which error `render` reports, and at what line.
+- Reading a long form that has tags, or that another refers to, into words and inner references. The rules above start from what was read.
 - Which terms with tags are refused and with what problem, including the limit of 100 and that a loop is reported at a term that's on it.
 - How many inner references an explanation serves.
-- That turning `short_first` on or off changes no reference's form and nothing in the glossary. The rules above are proved with either value, but no proof compares the two results.
-- A long form's plural, whether it has one, and what capitals do to its words, including that they leave an inner short form alone.
+- A long form's plural, even one that the term gives, and whether it has one.
+- What capitals do to a long form or an article, including that they keep all its words and leave an inner short form alone. Where a reference asks for capitals, the rules above are about the words before that step.
 - Which other spellings look the same, such as "PC" with and without a soft hyphen, and which of two terms in one part wins a short form.
+- That turning `short_first` on or off changes no reference's form and nothing in the glossary. The rules above are proved with either value, but no proof compares the two results.
 - The glossary's order, and `glossary_text()`.
 
 Random documents with every kind of piece, request and parenthesis are compared with a slow model, both as pieces and as tags, and then have mistakes planted in them. Simpler ones have their finished text read back to check the rules. Terms that refer to one another get both checks, and random webs of them have to be refused just for a loop or for too many references. The model also checks documents in which some terms have `short_first`, and random webs are rendered with and without it. test/large.stet renders documents of up to a million references, which takes a second or two and 500 MB. A million that each take 100 inner references need about 7 seconds and up to 1.2 GB, or 30 to 40 seconds if each is explained in a footnote of its own.
