@@ -122,7 +122,13 @@ pub fn has_tags(term: Term) -> Bool {
 // What a reader sees for the short form.
 spec fn singular_as_seen(term: Term) -> [u8] { looks.appearance(term.short) }
 
-spec fn plural_as_seen(term: Term) -> [u8] { looks.appearance(plural_of_short(term)) }
+// This mustn't call `plural_of_short`, which isn't known to return for the very largest text. A
+// program that imports the package couldn't then be proved.
+spec fn plural_as_seen(term: Term) -> [u8] {
+  if term.short_plural is some(own) { return looks.appearance(own) }
+  regular = term.short + "s"
+  if regular.size <= Size.max_items() { looks.appearance(regular) } else { regular.bytes }
+}
 
 pub spec fn share_a_short_form(a: Term, b: Term) -> Bool {
   singular_as_seen(a) == singular_as_seen(b)
