@@ -17,6 +17,7 @@
 11. An explanation is never inside another term's long form.
 12. A term that leads back to itself is reported, and never hangs my program.
 13. `short_first` never changes which references are explained, short or spelled out, or what the glossary has.
+14. A program that follows README.md can be proved and released.
 
 ## Other rules
 - When two terms tie for a short form, the one that would be explained first keeps it.

@@ -65,21 +65,38 @@ pub fn count(
     count_ahead(edit counts, term, appearances, mentions)
     if not has_tags(lexicon.terms[term]) { continue }
 
-    for outer in not_short(term, appearances, mentions, counts, candidates) {
-      invariant every key, list in waiting { are_appearances_of(list, key, mentions, lexicon) }
-
-      long_form = lexicon.links.long_form(Inner { term, is_plural: outer.is_plural })
-        else panic("the reference was checked")
-      for inner in references_in(long_form.segments) {
-        invariant every key, list in waiting { are_appearances_of(list, key, mentions, lexicon) }
-
-        appearance = Appearance { at: outer.at, is_plural: inner.is_plural, is_inner: true }
-        waiting.get_or_insert(inner.term, []).push(appearance)
-      }
-    }
+    outers = not_short(term, appearances, mentions, counts, candidates)
+    pass_inward(edit waiting, term, outers, mentions, lexicon)
   }
 
   counts
+}
+
+// Adds the inner references that appear where the term's long form is written.
+fn pass_inward(
+  edit waiting: Map<Size, List<Appearance>>,
+  term: Size,
+  outers: [Appearance],
+  mentions: [Mention],
+  lexicon: Lexicon,
+) {
+  proved require are_appearances_of(outers, term, mentions, lexicon)
+    and has_tags(lexicon.terms[term])
+  proved require every key, list in waiting { are_appearances_of(list, key, mentions, lexicon) }
+  claim every key, list in waiting { are_appearances_of(list, key, mentions, lexicon) }
+
+  for outer in outers {
+    invariant every key, list in waiting { are_appearances_of(list, key, mentions, lexicon) }
+
+    long_form = lexicon.links.long_form(Inner { term, is_plural: outer.is_plural })
+      else panic("the reference was checked")
+    for inner in references_in(long_form.segments) {
+      invariant every key, list in waiting { are_appearances_of(list, key, mentions, lexicon) }
+
+      appearance = Appearance { at: outer.at, is_plural: inner.is_plural, is_inner: true }
+      waiting.get_or_insert(inner.term, []).push(appearance)
+    }
+  }
 }
 
 // The document's own references to each linked term.
