@@ -371,3 +371,25 @@ test "a long form can't ask for a plural that a term lacks" {
     == Error { at: :term(3), problem: :needs_long_plural(key) }
   expect refusal("", [term("x", "[[{key}]] test")] + added) is none
 }
+
+const hiv: List<Term> = [
+  Term { key: "hiv", short: "HIV", long: "human immunodeficiency virus" },
+  Term { key: "one", short: "HIV-1", long: "[[hiv]]-1" },
+]
+
+test "an explanation doesn't just repeat its short form" {
+  markup = "[[hiv]], [[hiv]], [[one]], [[one]]"
+  expect text_of(markup, hiv)
+    == "human immunodeficiency virus (HIV), HIV, human immunodeficiency virus-1 (HIV-1), HIV-1"
+  expect glossary_keys(markup, hiv) == ["hiv", "one"]
+  expect text_of(markup, [hiv[0], Term { ..hiv[1], short_first: true }])
+    == "human immunodeficiency virus (HIV), HIV, HIV-1 (human immunodeficiency virus-1), HIV-1"
+}
+
+test "nor does a single use, whose inner references add to no count" {
+  expect text_of("[[hiv]], [[one]]", hiv)
+    == "human immunodeficiency virus, human immunodeficiency virus-1"
+  expect glossary_keys("[[hiv]], [[one]]", hiv) == []
+  expect text_of("[[hiv]], [[t]]", hiv + [Term { key: "t", short: "HT", long: "[[hiv]] test" }])
+    == "human immunodeficiency virus (HIV), HIV test"
+}
