@@ -212,3 +212,51 @@ test "`short_first` changes nothing but the wording of its own term's explanatio
     })
   }
 }
+
+// The words of term n's long form, with `inner` for each reference.
+fn hyphenated(n: Int, targets: [Int], inner: [Text]) -> Text {
+  targets.map(target => "{inner[target]}-").join("") + "word{n}"
+}
+
+// A reader can't tell any of these from a plain hyphen.
+const hyphens: List<Text> = ["-", "\u{2011}", "\u{ad}-"]
+
+test "a term that would only repeat its short form reads as if it had been typed out in full" (
+  seed: u32,
+) {
+  var rng = random.new(seed)
+  for _ in 0..5 {
+    graph = random_graph(edit rng, 2, false)
+    tags = List.filled_by(term_count, n => "[[{n}]]")
+    var shorts = List.filled_by(term_count, n => "S{n}"), longs = List.filled(term_count, Text())
+    var terms = List<Term>(), typed_out = List<Term>()
+    for n, node in reverse graph {
+      longs[n] = hyphenated(n, node.singular, longs)
+      var term = Term {
+        key: "{n}",
+        short: shorts[n],
+        long: hyphenated(n, node.singular, tags),
+        long_plural: hyphenated(n, node.plural, tags),
+        short_first: rng.below(2) == 0,
+      }
+
+      if rng.below(2) == 0 {
+        shorts[n] = hyphenated(n, node.singular, shorts)
+        term.short = shorts[n].replace("-", hyphens[rng.below(hyphens.size)])
+        typed_out.push(Term {
+          ..term,
+          long: longs[n],
+          long_plural: hyphenated(n, node.plural, longs),
+        })
+      } else {
+        typed_out.push(term)
+      }
+
+      terms.push(term)
+    }
+
+    markup = random_markup(edit rng, 0)
+    options = Options { min_uses: 1 + rng.below(4) }
+    expect render(markup, terms, options) == render(markup, typed_out, options)
+  }
+}

@@ -7,8 +7,9 @@ import abbreviations {
 import random
 
 // A term, with what a reader should see for it worked out by hand. `looks` has the singular and
-// plural short forms, with each accented letter as one character.
-data Sample { term: Term, shorts: Text, longs: Text, looks: List<Text> }
+// plural short forms, with each accented letter as one character. `echoes` says that the long form
+// looks like the short one if its inner references are short.
+data Sample { term: Term, shorts: Text, longs: Text, looks: List<Text>, echoes: Bool = false }
 
 // These are in the glossary's order.
 const samples: List<Sample> = [
@@ -150,6 +151,32 @@ const nested_samples: List<Sample> = [
     shorts: "Ws",
     longs: "wet [[van plural]]",
     looks: ["W", "Ws"],
+  },
+  Sample {
+    term: Term {
+      key: "wok",
+      short: "W\u{a0}wok",
+      long: "[[way]] wok",
+      long_plural: "[[tea]] [[urn]] woks",
+      short_article: "any",
+      long_article: "no",
+    },
+    shorts: "W\u{a0}woks",
+    longs: "[[tea]] [[urn]] woks",
+    looks: ["W wok", "W woks"],
+    echoes: true,
+  },
+  Sample {
+    term: Term {
+      key: "yard",
+      short: "Y",
+      long: "[[wok]] [[tea]] yard",
+      short_article: "his",
+      long_article: "her",
+    },
+    shorts: "Ys",
+    longs: "[[wok]] [[tea]] yards",
+    looks: ["Y", "Ys"],
   },
   Sample {
     term: Term {
@@ -314,7 +341,7 @@ fn Use.rules_out(self, other: Use) -> Bool {
 // A word of a long form, and the term whose own word or short form it is.
 data Word { text: Text, key: Text, is_short: Bool }
 
-// A long form as it's written in one place, and the keys of the inner references that appear in it.
+// A long form as it's written in one place, and the keys of the inner references that count in it.
 data Spelled { words: List<Word> = [], inner: List<Text> = [] }
 
 fn spell(sample: Sample, is_plural: Bool, explained: [Text]) -> Spelled {
@@ -329,16 +356,17 @@ fn spell(sample: Sample, is_plural: Bool, explained: [Text]) -> Spelled {
     key = tag.trim_suffix("+")
     inner = sample_for(key)
     spelled.inner.push(key)
-    if explained.has(key) {
+    if explained.has(key) and not sample.echoes {
       text = if tag.ends_with("+") { inner.shorts } else { inner.term.short }
       spelled.words.push(Word { text, key, is_short: true })
     } else {
-      deeper = spell(inner, tag.ends_with("+"), explained)
+      deeper = spell(inner, tag.ends_with("+"), if sample.echoes { [] } else { explained })
       spelled.words.append(deeper.words)
       spelled.inner.append(deeper.inner)
     }
   }
 
+  if sample.echoes { spelled.inner.clear() }
   spelled
 }
 
