@@ -18,6 +18,7 @@
 12. A term that leads back to itself is reported, and never hangs my program.
 13. `short_first` never changes which references are explained, short or spelled out, or what the glossary has.
 14. A program that follows README.md can be proved and released.
+15. A term whose long form would repeat its short form, with its own inner references short, is spelled out fully.
 
 ## Other rules
 - When two terms tie for a short form, the one that would be explained first keeps it.

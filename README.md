@@ -79,6 +79,7 @@ A term's `long` and `long_plural` may hold references, as in "messenger [[rna]]"
 | `[[rna]] includes [[mrna plural]]` | ribonucleic acid (RNA) includes messenger RNAs |
 
 - An inner reference appears wherever its outer term is spelled out or explained, in the same part, heading or footnote. It's short if an earlier explanation of its term counts there, and otherwise it's spelled out. It's never explained.
+- If a long form, with its own inner references written short, is the same as its term's short form, that term is spelled out fully wherever it's spelled out or explained, at every depth and in the plural too. So "[[hiv]]-1" gives "human immunodeficiency virus-1 (HIV-1)", and never "HIV-1 (HIV-1)". Those inner references add to no count. Only the singulars are compared, and by how they look, as when two terms share a short form.
 - The later inner references that appear are among those that an explanation serves, for `min_uses` and when terms compete. They're counted once, as if no two terms shared a short form, so one that appears only because its outer term lost a short form adds to no count.
 - Capitals treat the written long form as one phrase, but an inner short form keeps its own case. A possessive follows the whole phrase.
 - A long form that ends in a reference, and has no `long_plural`, passes the plural to that reference. The check for prepositions takes a reference as one word, so "[[pos]] terminal" has a plural, but "people living with [[hiv]]" needs a `long_plural`.
@@ -90,6 +91,7 @@ A term's `long` and `long_plural` may hold references, as in "messenger [[rna]]"
 - Nested parts share short forms, but no explanations, in either direction: "PC" has one meaning in a chapter and its boxes, and each explains it for itself. One heading's or footnote's explanation doesn't count for another, since a reader may skip either.
 - Only references count. An abbreviation that's typed as plain text, in the document or in a long form such as "messenger RNA" in place of "messenger [[rna]]", isn't noticed, so it can come before its explanation or have another meaning.
 - White space is what Unicode says it is, and a zero-width space or a byte order mark isn't. So a wording may begin or end with one, even with a space just inside it.
+- Only a long form's own references are tried short, to see if it would repeat its short form. If "HIV test" is "[[t]]", and `t` is "HT", "[[hiv]] test", you can still get "HIV test (HIV test)".
 - Latin and Cyrillic letters differ, so "PC" doesn't clash with "РС". Nor does a short form "CA's" clash with the possessive of "CA".
 - A term's own parentheses may nest, as in "(poly(vinyl chloride) [PVC])", and so may yours.
 - Your parentheses pair up at any distance in a region. So the ")" of a list's "a)" can end a remark early, or pair with a lone "(" pages before, unless it's verbatim. Full-width parentheses don't count.
@@ -113,7 +115,7 @@ These rules hold for every document, list of terms and options that `render_piec
 
 **Forms**
 - A reference in the document is short exactly when its term was explained earlier in the same part, either in the main text or in the very same heading or footnote. So a reader who skips any region never loses an explanation that they need.
-- An inner reference is short by the same rule, and is otherwise spelled out. It's never explained.
+- An inner reference is short by the same rule, unless it's inside a term that's spelled out fully, and is otherwise spelled out. It's never explained. Finding which terms are spelled out fully is only tested.
 - A term is explained just where the first two rules of "How forms are chosen" say, unless another term with its short form is abbreviated in the same outermost part or in the unmarked text. If a long form refers to the term, only half of that is proved: it's explained when the document's own references are enough. That it's spelled out when it's too rare is only tested.
 - Two terms with the same short form are never both abbreviated in one part, even inside long forms. If the unmarked text abbreviates one, the other isn't abbreviated anywhere. That covers short plurals too, and accents however they're encoded.
 - Two spellings made of printable ASCII characters, without spaces, count as the same only if they're equal. So "CD4+" never loses its abbreviation to "CD4".
@@ -143,7 +145,7 @@ No call panics or loops forever, including `render` on any text, though one can 
 - Reading tags into pieces, with the mistakes in tags. Which error `render` reports, and at what line.
 - Reading a long form that has tags, or that another refers to, into words and inner references. The rules above start from what was read.
 - Which terms with tags are refused and with what problem, including the limit of 100 and that a loop is reported at a term that's on it.
-- How many inner references an explanation serves.
+- How many inner references an explanation serves, and which terms are spelled out fully because they'd repeat their short forms.
 - A long form's plural, even one that the term gives, and whether it has one.
 - What capitals do to a long form or an article, including that they keep all its words and leave an inner short form alone. Where a reference asks for capitals, the rules above are about the words before that step.
 - Which other spellings look the same, such as "PC" with and without a soft hyphen, and which of two terms in one part wins a short form.

@@ -63,7 +63,7 @@ pub fn count(
     appearances.sort_by_int(each => each.at)
     prove are_appearances_of(appearances, term, mentions, lexicon)
     count_ahead(edit counts, term, appearances, mentions)
-    if not has_tags(lexicon.terms[term]) { continue }
+    if not has_tags(lexicon.terms[term]) or lexicon.links.is_written_in_full(term) { continue }
 
     outers = not_short(term, appearances, mentions, counts, candidates)
     pass_inward(edit waiting, term, outers, mentions, lexicon)

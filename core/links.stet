@@ -2,7 +2,8 @@
 
 import ./errors { Error, Problem }
 import ./long_forms { Given, Inner, Segment, max_references, references_in, refers_to }
-import ./terms { Term, gives_articles, has_both_articles, has_tags }
+import ./looks
+import ./terms { Term, gives_articles, has_both_articles, has_tags, short_form }
 
 pub data LongForm {
   segments: List<Segment>,
@@ -12,7 +13,7 @@ pub data LongForm {
 }
 
 // `plural` is none if the term has none. A term's rank is above that of any that it refers to.
-pub data Linked { singular: LongForm, plural: LongForm?, rank: Size }
+pub data Linked { singular: LongForm, plural: LongForm?, rank: Size, is_written_in_full: Bool }
 
 // The terms that have tags and those that they refer to, by position and in order of rank.
 pub type Links { pub readonly terms: Map<Size, Linked> }
@@ -37,6 +38,11 @@ spec fn refers_below(segments: [Segment], rank: Int, terms: Map<Size, Linked>) -
 pub fn Links.long_form(self, inner: Inner) -> read LongForm? {
   linked = try @terms.get(inner.term)
   if inner.is_plural { linked.plural } else { linked.singular }
+}
+
+// Whether nothing in the term's long form or long plural is ever short, at any depth.
+pub fn Links.is_written_in_full(self, term: Size) -> Bool {
+  @terms.get(term) is some(linked) and linked.is_written_in_full
 }
 
 pub spec fn Links.rank_of(self, term: Size) -> Int { @terms.get(term)?.rank else 0 }
@@ -212,7 +218,26 @@ fn Links.add(edit self, visit: Visit, terms: [Term]) fails Problem {
   }
 
   singular = @complete(visit.given.singular, term)
-  @terms[visit.term] = Linked { singular, plural, rank: @terms.size }
+  is_written_in_full = repeats_short_form(visit.given.singular, term, terms)
+  @terms[visit.term] = Linked { singular, plural, rank: @terms.size, is_written_in_full }
+}
+
+// Whether the long form looks like the term's short form once its own references are short, as
+// "[[hiv]]-1" looks like "HIV-1".
+fn repeats_short_form(singular: [Segment], term: Term, terms: [Term]) -> Bool {
+  proved require every inner: Inner {
+    if singular.has(:inner(inner)) { inner.term < terms.size }
+  }
+
+  var text = ""
+  for segment in singular {
+    match segment {
+      :words(words) => text.add(words)
+      :inner(inner) => text.add(short_form(terms[inner.term], inner.is_plural))
+    }
+  }
+
+  looks.as_seen(text) == looks.as_seen(term.short)
 }
 
 fn Links.complete(self, take segments: List<Segment>, term: Term) -> LongForm {

@@ -10,22 +10,24 @@ import ./terms { Phrase, Reference }
 // the others before it.
 pub data Setting { place: Place, count: Size, explanations: read Explanations }
 
-// Without a setting, everything is spelled out.
-fn is_short(term: Size, setting: Setting?) -> Bool {
-  setting is some(here) and here.explanations.serve(Mention { term, place: here.place }, here.count)
+fn is_short(term: Size, setting: Setting) -> Bool {
+  setting.explanations.serve(Mention { term, place: setting.place }, setting.count)
 }
 
-pub spec fn short_terms(lexicon: Lexicon, setting: Setting?) -> [Int] {
+pub spec fn short_terms(lexicon: Lexicon, setting: Setting) -> [Int] {
   opaque
 
   claim every term: Size {
     result.has(term) == (term < lexicon.terms.size and is_short(term, setting))
   }
 
-  claim if setting is none { result == [] }
-
   range_list(0, lexicon.terms.size)
     .filter(term => Size.of(term) is some(at) and is_short(at, setting))
+}
+
+// Which of those terms are short inside the long form of `term`.
+spec fn short_inside(lexicon: Lexicon, term: Size, short: [Int]) -> [Int] {
+  if lexicon.links.is_written_in_full(term) { [] } else { short }
 }
 
 // Rules 10 and 11: an inner reference is its term's short form if `short` lists that term, and
@@ -38,7 +40,8 @@ pub spec fn words_for(lexicon: Lexicon, segments: [Segment], short: [Int]) -> [u
     :words(words) => words.bytes
     :inner(inner) if short.has(inner.term) and lexicon.terms.get(inner.term) is some(term) =>
       terms.short_noun(term, inner.is_plural)
-    :inner(inner) => words_for(lexicon, lexicon.links.segments_of(inner), short)
+    :inner(inner) =>
+      words_for(lexicon, lexicon.links.segments_of(inner), short_inside(lexicon, inner.term, short))
   }
 }
 
@@ -48,7 +51,9 @@ pub spec fn article_of(lexicon: Lexicon, inner: Inner, short: [Int]) -> Text? {
 
   long_form = try lexicon.links.long_form(inner)
   if short.has(inner.term) { return lexicon.terms[inner.term].short_article }
-  if long_form.segments.first() is some(:inner(first)) { return article_of(lexicon, first, short) }
+  if long_form.segments.first() is some(:inner(first)) {
+    return article_of(lexicon, first, short_inside(lexicon, inner.term, short))
+  }
 
   lexicon.terms[inner.term].long_article
 }
@@ -152,10 +157,7 @@ pub fn spelled_out(lexicon: Lexicon, at: Size) -> Text {
   claim is_spelled_out(result, lexicon, at)
 
   if not lexicon.has_tags(at) { return lexicon.terms[at].long }
-
-  var phrase = Phrase { text: "" }
-  add_words(edit phrase, lexicon, Inner { term: at }, none)
-  phrase.text
+  in_full(lexicon, Inner { term: at })
 }
 
 // The article is that of the term whose own words come first.
@@ -165,10 +167,11 @@ fn article_for(lexicon: Lexicon, outer: Inner, setting: Setting) -> Text {
   proved require lexicon.links.takes_article(outer)
   claim article_of(lexicon, outer, short) == result
 
-  var first = outer
-  while not is_short(first.term, setting) {
+  var first = outer, is_in_full = false
+  while is_in_full or not is_short(first.term, setting) {
     invariant lexicon.links.takes_article(first)
-    invariant article_of(lexicon, first, short) == article_of(lexicon, outer, short)
+    invariant article_of(lexicon, first, if is_in_full { [] } else { short })
+      == article_of(lexicon, outer, short)
     decreases lexicon.links.rank_of(first.term)
 
     long_form = lexicon.links.long_form(first) else panic("the reference was checked")
@@ -176,6 +179,7 @@ fn article_for(lexicon: Lexicon, outer: Inner, setting: Setting) -> Text {
       return lexicon.terms[first.term].long_article else panic("the reference was checked")
     }
 
+    if lexicon.links.is_written_in_full(first.term) { is_in_full = true }
     first = inner
   }
 
@@ -216,7 +220,7 @@ proof fn stacking_keeps_the_order(
   }
 }
 
-fn add_words(edit phrase: Phrase, lexicon: Lexicon, outer: Inner, setting: Setting?) {
+fn add_words(edit phrase: Phrase, lexicon: Lexicon, outer: Inner, setting: Setting) {
   spec short = short_terms(lexicon, setting)
 
   proved require lexicon.links.long_form(outer) is not none
@@ -240,6 +244,8 @@ fn add_words(edit phrase: Phrase, lexicon: Lexicon, outer: Inner, setting: Setti
         phrase.text.add(terms.short_form(lexicon.terms[inner.term], inner.is_plural))
         phrase.is_in_short_form.grow_to(phrase.text.size, true)
       }
+      :inner(inner) if lexicon.links.is_written_in_full(inner.term) =>
+        phrase.text.add(in_full(lexicon, inner))
       :inner(inner) => {
         long_form = lexicon.links.long_form(inner) else panic("the reference was checked")
         prove long_form.segments == lexicon.links.segments_of(inner)
@@ -248,4 +254,34 @@ fn add_words(edit phrase: Phrase, lexicon: Lexicon, outer: Inner, setting: Setti
       }
     }
   }
+}
+
+// A long form with nothing short in it. `add_words` can't call itself for this, since an importer
+// couldn't claim that a recursion never panics.
+fn in_full(lexicon: Lexicon, outer: Inner) -> Text {
+  proved require lexicon.links.long_form(outer) is not none
+  claim result == words_for(lexicon, [:inner(outer)], [])
+
+  var text = "", pending: List<Segment> = [:inner(outer)]
+  while pending.pop() is some(segment) {
+    invariant every each in pending {
+      if each is :inner(inner) { lexicon.links.long_form(inner) is not none }
+    }
+
+    invariant text.bytes + words_left(lexicon, pending, [])
+      == words_for(lexicon, [:inner(outer)], [])
+    decreases steps_for(lexicon.links, pending)
+
+    match segment {
+      :words(words) => text.add(words)
+      :inner(inner) => {
+        long_form = lexicon.links.long_form(inner) else panic("the reference was checked")
+        prove long_form.segments == lexicon.links.segments_of(inner)
+        proof stacking_keeps_the_order(lexicon, pending, lexicon.links.segments_of(inner), [])
+        pending.append(long_form.segments.reversed())
+      }
+    }
+  }
+
+  text
 }

@@ -110,7 +110,7 @@ spec fn is_explained_for_inner(
   }
 }
 
-// Rule 10: just these terms are short there.
+// Rule 10: just these terms are short there, except inside a term that is written in full.
 spec fn explained_terms(uses: [Use], forms: [Form], n: Int, lexicon: Lexicon) -> [Int] {
   range_list(0, lexicon.terms.size)
     .filter(term => is_explained_for_inner(uses, forms, n, lexicon, term))

@@ -20,6 +20,15 @@ test text_for {
   "[[t title]]", "κύτταρο T"               => "κύτταρο T"
 }
 
+test "a long form can repeat its short form by way of a deeper reference" {
+  terms = [
+    Term { key: "hiv", short: "HIV", long: "virus" },
+    Term { key: "t", short: "HT", long: "[[hiv]] test" },
+    Term { key: "x", short: "HIV test", long: "[[t]]", min_uses: 1 },
+  ]
+  expect render("[[hiv]], [[x]]", terms).text == "virus (HIV), HIV test (HIV test)"
+}
+
 test "a letter with a stroke sorts after Z" {
   terms = ["Ø", "Ł", "Z"].map(short => Term { key: short, short, long: "term" })
   rendered = render("[[Ø]] [[Ł]] [[Z]]", terms, Options { min_uses: 1 })
