@@ -108,6 +108,7 @@ A term's `long` and `long_plural` may hold references, as in "messenger [[rna]]"
 | `Term` | `key`, `short` and `long`. Give `short_plural` or `long_plural` if a plural is irregular ("indices", "points of sale"), `short_article` and `long_article` if references ask for an article, `min_uses` to replace the document's, and `short_first` to swap the halves of its explanation. A term is refused if a form, plural or article begins or ends with white space, even if nothing refers to it. |
 | `Options` | `min_uses`, and the `apostrophe` for possessives. |
 | `Rendered` | `text`; `glossary`, a sorted list of `key`, `short` and `long`; `glossary_text()`; and `references`, the form and wording that each one got. |
+| `glossary_text()` | The glossary as plain text, with a line for each entry. A run of white space that has a tab or any kind of line break in it becomes one space. Every other character is printed as you gave it, control characters included. |
 | `Error` | What both calls fail with. It has the `problem` and the line, piece or term that it's `at`, and prints as `line 3: no term has the key "CA"`. |
 
 ## What's proved

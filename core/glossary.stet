@@ -80,11 +80,38 @@ fn alphabetical(text: Str) -> Text {
 pub fn format(entries: [Entry]) -> Text {
   // Two keys may stand for the same words, and a reader doesn't see the keys. Such entries needn't
   // be next to each other, since the order ignores case.
-  var printed = Set<(Text, Text)>(), rows = List<List<Text>>()
+  var printed = Set<(Text, Text)>(), rows = List<(Text, Text)>()
   for entry in entries {
     is_new = printed.add((looks.as_seen(entry.short), looks.as_seen(entry.long)))
-    if is_new { rows.push([entry.short, entry.long]) }
+    if is_new {
+      rows.push((on_one_line(entry.short), on_one_line(entry.long)))
+    }
   }
 
-  unicode.format_table(rows, [:left, :left])
+  // `unicode.format_table` would replace or drop some of the author's characters.
+  width = rows.map(row => unicode.display_width(row.0)).max() else 0
+  var text = ""
+  for (short, long) in rows { text.add("{unicode.pad_end(short, width)}  {long}\n") }
+  text
+}
+
+// Puts one space for each run of white space that has a tab or a line break in it.
+fn on_one_line(wording: Str) -> Text {
+  var line = "", gap = ""
+  for c in wording.chars {
+    if c.is_space() {
+      gap.push_char(c)
+    } else {
+      line.add(printed_gap(gap))
+      line.push_char(c)
+      gap.clear()
+    }
+  }
+
+  line + printed_gap(gap)
+}
+
+fn printed_gap(gap: Str) -> Str {
+  has_break = gap.chars.any(c => c is '\t'..='\r' | '\u{85}' | '\u{2028}' | '\u{2029}')
+  if has_break { " " } else { gap }
 }
