@@ -46,10 +46,14 @@ pub data Phrase {
   symbols_from: Int? = none,
 }
 
-spec fn is_blank(text: Str) -> Bool { unicode.trim(text).size == 0 }
+// Whether a reader would see nothing.
+spec fn is_blank(text: Str) -> Bool {
+  every c in text.chars { c.is_space() or unicode.is_default_ignorable(c) }
+}
 
+// A key is never printed, so it needn't be visible.
 pub spec fn is_incomplete(term: Term) -> Bool {
-  is_blank(term.key)
+  unicode.trim(term.key).size == 0
     or is_blank(term.short)
     or is_blank(term.long)
     or (term.short_plural is some(text) and is_blank(text))

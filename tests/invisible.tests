@@ -85,3 +85,37 @@ test "a wording or a key may still have an invisible character" {
     == "interface (\u{feff}API), \u{feff}API"
   expect render("[[\u{200b}]]", [Term { ..api, key: "\u{200b}" }]).text == "interface"
 }
+
+table Unseen      | text: Str {
+  space           | " "
+  no_break        | "\u{a0}"
+  line_feed       | "\n"
+  soft_hyphen     | "\u{ad}"
+  zero_width      | "\u{200b}"
+  direction       | "\u{2067}"
+  hangul_filler   | "\u{3164}"
+  selector        | "\u{fe0f}"
+  byte_order_mark | "\u{feff}"
+  language_tag    | "\u{e0001}"
+}
+
+test "any mixture of white space and invisible characters is blank, in any wording" (
+  unseen: List<Unseen>,
+) {
+  blank = unseen.map(each => each.text).join("")
+  verbatim = "[[#verbatim]]{blank}[[/verbatim]]"
+  terms = [
+    Term { ..api, short: blank },
+    Term { ..api, long: blank },
+    Term { ..api, long: verbatim },
+    Term { ..api, short_plural: blank },
+    Term { ..api, long_plural: blank },
+    Term { ..api, long_plural: verbatim },
+    Term { ..api, short_article: blank },
+    Term { ..api, long_article: blank },
+  ]
+
+  for term in terms {
+    expect render("", [term]) fails Error { at: :term(0), problem: :blank_term }
+  }
+}
