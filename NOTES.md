@@ -12,7 +12,7 @@
 6. The glossary lists every abbreviation in the text, once, and nothing else.
 7. My own words come out as I wrote them, and a mistake in a reference is reported, never guessed at.
 8. An abbreviation that my unmarked text uses never means anything else in the document.
-9. A wording that begins or ends with white space is reported, and never printed.
+9. A wording that begins or ends with white space, or has nothing but white space and invisible characters, is reported, and never printed.
 10. An abbreviation that a long form refers to is like any other: it never comes before its explanation, never has a second meaning, and is in the glossary.
 11. An explanation is never inside another term's long form.
 12. A term that leads back to itself is reported, and never hangs my program.
@@ -32,7 +32,7 @@
 - Whether a long form has a letter from A to Z, and so keeps the case of its Greek letters, goes by the `long` of the term that the document refers to, fully spelled out, and holds for its plural too. An article isn't part of it either way. A micro sign counts as a Greek letter.
 - An article counts as the reference's first word for capitals. It's refused on a plural, and for a term that doesn't give both articles. A term whose long form begins with a reference still needs its own two, and the error names the term that lacks them. That inner reference may be a plural.
 - Only a matched pair of parentheses in one region counts, and it covers any regions inside it. An explanation also takes square brackets if the half that goes inside them has parentheses.
-- A term may be listed twice if both copies are identical. A blank key or wording is refused, and is reported before any stray space in that term. A key may begin or end with white space, since it's never printed.
+- A term may be listed twice if both copies are identical. A blank key or wording is refused, and is reported before any stray space in that term. A key may begin or end with white space, or be invisible, since it's never printed.
 - A long form that's blank, or begins or ends with white space, once its verbatim marks are taken out, is refused too. Like any mistake in a long form's tags, that's reported after the mistakes that can be seen without reading them, in any term.
 - A loop that closes only by way of long plurals is refused, even if spelling out would end, as when the plural of `a` has `[[b]]` and the plural of `b` has `[[a]]`.
 - The limit of 100 references is on `long` and on `long_plural`, each by itself. A plural that's worked out is only counted where another long form asks for it.

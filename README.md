@@ -90,7 +90,7 @@ A term's `long` and `long_plural` may hold references, as in "messenger [[rna]]"
 ## Limits
 - Nested parts share short forms, but no explanations, in either direction: "PC" has one meaning in a chapter and its boxes, and each explains it for itself. One heading's or footnote's explanation doesn't count for another, since a reader may skip either.
 - Only references count. An abbreviation that's typed as plain text, in the document or in a long form such as "messenger RNA" in place of "messenger [[rna]]", isn't noticed, so it can come before its explanation or have another meaning.
-- White space is what Unicode says it is, and a zero-width space or a byte order mark isn't. So a wording may begin or end with one, even with a space just inside it.
+- White space is what Unicode says it is, and a zero-width space or a byte order mark isn't. So a wording may begin or end with one, even with a space just inside it. The invisible characters are those that Unicode calls default ignorable, which leaves out control characters and the blank braille pattern.
 - Only a long form's own references are tried short, to see if it would repeat its short form. If "HIV test" is "[[t]]", and `t` is "HT", "[[hiv]] test", you can still get "HIV test (HIV test)".
 - Latin and Cyrillic letters differ, so "PC" doesn't clash with "РС". Nor does a short form "CA's" clash with the possessive of "CA".
 - A term's own parentheses may nest, as in "(poly(vinyl chloride) [PVC])", and so may yours.
@@ -105,7 +105,7 @@ A term's `long` and `long_plural` may hold references, as in "messenger [[rna]]"
 |-|-|
 | `render(text, terms, options)` | Renders text with tags. `options` may be left out. |
 | `render_pieces(pieces, terms, options)` | The same for a list of `Piece`s, for a program that has its own parser: `:text`, `:verbatim`, `:reference`, `:begin` and `:end`. |
-| `Term` | `key`, `short` and `long`. Give `short_plural` or `long_plural` if a plural is irregular ("indices", "points of sale"), `short_article` and `long_article` if references ask for an article, `min_uses` to replace the document's, and `short_first` to swap the halves of its explanation. A term is refused if a form, plural or article begins or ends with white space, even if nothing refers to it. |
+| `Term` | `key`, `short` and `long`. Give `short_plural` or `long_plural` if a plural is irregular ("indices", "points of sale"), `short_article` and `long_article` if references ask for an article, `min_uses` to replace the document's, and `short_first` to swap the halves of its explanation. A term is refused if a form, plural or article begins or ends with white space, or has only white space and invisible characters, even if nothing refers to it. |
 | `Options` | `min_uses`, and the `apostrophe` for possessives. |
 | `Rendered` | `text`; `glossary`, a sorted list of `key`, `short` and `long`; `glossary_text()`; and `references`, the form and wording that each one got. |
 | `glossary_text()` | The glossary as plain text, with a line for each entry. A run of white space that has a tab or any kind of line break in it becomes one space. Every other character is printed as you gave it, control characters included. |
@@ -131,7 +131,7 @@ These rules hold for every document, list of terms and options that `render_piec
 
 **Mistakes**
 - A document is refused if:
-  - a term has a blank field, or a wording that begins or ends with white space;
+  - a term has a blank key, a wording with only white space and invisible characters, or one that begins or ends with white space;
   - a key is given to terms that differ;
   - a reference names no term, asks for an article on a plural, or needs a plural or articles that its term lacks; or
   - the regions don't nest.

@@ -4,7 +4,7 @@ import unicode
 import ./english
 import ./errors { Problem }
 import ./markup
-import ./terms { Reference, Term, has_tags }
+import ./terms { Reference, Term, has_tags, looks_blank }
 
 // The most references that a long form may take to spell out, at all depths together.
 pub const max_references = 100
@@ -66,7 +66,7 @@ fn parse_one(long: Str, key: Str, positions: Map<Text, Size>) -> List<Segment> f
 
   // Verbatim marks could hide these two mistakes from the check on the term's own fields.
   outline = with_references_as_words(segments)
-  if unicode.trim(outline).is_empty() { fail :blank_term }
+  if looks_blank(outline) { fail :blank_term }
   if unicode.trim(outline).size < outline.size { fail :stray_space(key) }
 
   // Refusing this early keeps the search through the other terms quick.

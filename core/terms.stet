@@ -87,8 +87,7 @@ pub spec fn can_write(term: Term, reference: Reference) -> Bool {
 pub fn has_blank(term: Term) -> Bool {
   claim result == is_incomplete(term)
 
-  fields: [Text?; 7] = [
-    term.key,
+  wordings: [Text?; 6] = [
     term.short,
     term.long,
     term.short_plural,
@@ -96,7 +95,14 @@ pub fn has_blank(term: Term) -> Bool {
     term.short_article,
     term.long_article,
   ]
-  fields.any(field => field is some(text) and unicode.trim(text).is_empty())
+  unicode.trim(term.key).is_empty()
+    or wordings.any(wording => wording is some(text) and looks_blank(text))
+}
+
+pub fn looks_blank(text: Str) -> Bool {
+  claim result == is_blank(text)
+
+  text.chars.all(c => c.is_space() or unicode.is_default_ignorable(c))
 }
 
 pub fn has_stray_space(term: Term) -> Bool {
