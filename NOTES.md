@@ -28,7 +28,9 @@
 - A plural or a possessive applies to both halves of an explanation: "certificate authority's (CA's)".
 - A short form's plural adds "s", and a long form's gives its last word a regular English ending. If a common preposition follows the long form's first word, in any case, a plural reference is refused until the term has a `long_plural`. That goes for "point of sale" and "proof-of-concept", but not "point-of-sale terminal", "plug-in" or "in vitro test". That check comes before a plural is passed on to an inner reference, so "people living with [[hiv]]" needs its own `long_plural`.
 - A possessive adds "'s", or just "'" to a plural that ends in "s". A long form that equals its `long_plural`, such as "United Nations", counts as a plural. The two have to be typed alike, and an inner reference doesn't pass that on, so without its own `long_plural`, "reformed [[un]]" gives "reformed United Nations's".
-- `capital` and `title` leave alone a word that already has a capital, such as "pH". `title` leaves minor words such as "of" in lower case, unless they're first or last. A word ends at any space or dash.
+- The ligatures that `capital` and `title` take apart are those with no capital of their own, such as "ﬁ". So "œ" becomes "Œ", and "ĳ" becomes "Ĳ".
+- A digit, for a word such as "p53", is 0 to 9 in any script, and not a superscript or a subscript. With `upper`, such a word's possessive still has a capital: "p53'S".
+- `title` leaves minor words such as "of" in lower case, unless they're first or last. A word ends at any space or dash.
 - Whether a long form has a letter from A to Z, and so keeps the case of its Greek letters, goes by the `long` of the term that the document refers to, fully spelled out, and holds for its plural too. An article isn't part of it either way. A micro sign counts as a Greek letter.
 - An article counts as the reference's first word for capitals. It's refused on a plural, and for a term that doesn't give both articles. A term whose long form begins with a reference still needs its own two, and the error names the term that lacks them. That inner reference may be a plural.
 - Only a matched pair of parentheses in one region counts, and it covers any regions inside it. An explanation also takes square brackets if the half that goes inside them has parentheses.

@@ -48,6 +48,11 @@ Everything but the tags is copied as it is, so the text can be Markdown, HTML, L
 | `[[#footnote]]…[[/footnote]]` | A footnote. Write it where its mark goes, since that's when it's read. |
 | `[[#verbatim]]…[[/verbatim]]` | Code or other text in which tags and parentheses mean nothing. Use it to write `[[`. |
 
+## Capitals
+- To find a word's first letter, `capital` and `title` pass over "(", "*", "_", quotation marks of any kind, "¿", "¡" and invisible characters. A ligature there becomes its letters, so "ﬁeld" gives "Field".
+- They leave alone a word that already has a capital, such as "microRNA". A capital after a "(" doesn't count for the letters before it, so "iron(III)" gives "Iron(III)".
+- A word whose first letter is lower case and is directly followed by a capital or a digit, such as "pH", "mRNA" or "p53", keeps its whole case, even with `upper`.
+
 ## How forms are chosen
 - A term is explained at the first reference where that would serve at least `min_uses` references, counting that one. The default is 2, so no abbreviation is introduced and then never used.
 - An explanation in the main text serves the rest of its part, headings and footnotes included. One in a heading or a footnote serves only the rest of that heading or footnote.
@@ -95,6 +100,7 @@ A term's `long` and `long_plural` may hold references, as in "messenger [[rna]]"
 - Latin and Cyrillic letters differ, so "PC" doesn't clash with "РС". Nor does a short form "CA's" clash with the possessive of "CA".
 - A term's own parentheses may nest, as in "(poly(vinyl chloride) [PVC])", and so may yours.
 - Your parentheses pair up at any distance in a region. So the ")" of a list's "a)" can end a remark early, or pair with a lone "(" pages before, unless it's verbatim. Full-width parentheses don't count.
+- The rules for capitals are simple, and will sometimes be wrong: "'t Hooft" becomes "'T Hooft", and `upper` leaves "b2b" as it is. A quotation mark with a space after it is a word by itself, so `capital` does nothing to "« big data »".
 - Markup in a wording is treated as plain words: `upper` turns `&amp;` into `&AMP;`, and `capital` does nothing to `<i>in vitro</i>`.
 - A regular plural is guessed unless the term gives its own, so without a `long_plural` you get "epoches" and "attorney generals".
 - If a long form, fully spelled out, has any letter from A to Z, none of its Greek letters ever changes case. So "γδ T cell" becomes "γδ T CELL", but a Greek phrase with one Latin letter in it gets no Greek capitals either. In any other long form, only a Greek letter with no other beside it keeps its case, so `capital` turns a bare "γδ" into "Γδ".

@@ -101,8 +101,8 @@ fn word_with_capitals(
     :sentence if is_first => with_initial(word, fixed, keeps_greek)
     :title if is_first or is_last or not minor_words.has(word) =>
       with_initial(word, fixed, keeps_greek)
-    :upper => in_upper_case(word, fixed, keeps_greek)
-    :as_written | :sentence | :title => word
+    :upper if not keeps_its_case(word) => in_upper_case(word, fixed, keeps_greek)
+    :as_written | :sentence | :title | :upper => word
   }
 }
 
@@ -139,15 +139,55 @@ fn is_greek_at(letters: [Str], at: Int) -> Bool {
 // Unicode doesn't count the micro sign as Greek, but its capital is.
 fn is_greek(c: Char) -> Bool { unicode.script(c) == :greek or c == '\u{b5}' }
 
-// A word that has a capital somewhere already, such as "pH" or "iOS", is spelled that way on
-// purpose.
 fn with_initial(word: Str, fixed: [Bool], keeps_greek: Bool) -> Text {
-  if word.chars.any(letter => unicode.is_upper(letter)) { return word }
-
-  (opening, rest) = unicode.split_prefix_where(word, c => c is '(' | '"' | '“' | '‘' | '*' | '_')
-  if fixed.get(opening.size) == true { return word }
+  // A word that has a capital already, such as "microRNA", is spelled that way on purpose. One
+  // after a "(", as in "iron(III)", says nothing about the letters before that.
+  (opening, rest) = split_at_first_letter(word)
+  if rest.cut('(').0.chars.any(letter => unicode.is_upper(letter)) { return word }
+  if keeps_its_case(word) or fixed.get(opening.size) == true { return word }
   if is_greek_symbol(unicode.graphemes(rest).list(), 0, keeps_greek) { return word }
 
   initial = rest.chars.first() else return word
-  "{opening}{unicode.title_char(initial)}{rest[initial.utf8_size()..]}"
+  "{opening}{as_capital(initial)}{rest[initial.utf8_size()..]}"
+}
+
+// Whether the word begins as "pH" and "p53" do.
+fn keeps_its_case(word: Str) -> Bool {
+  var letters = unicode.graphemes(split_at_first_letter(word).1)
+  first = letters.next()?.chars.first() else return false
+  second = letters.next()?.chars.first() else return false
+  unicode.is_lower(first) and (unicode.is_upper(second) or unicode.is_digit(second))
+}
+
+fn split_at_first_letter(word: Str) -> (Str, Str) {
+  unicode.split_prefix_where(word, c => {
+    c is '(' | '*' | '_' | '¿' | '¡' or is_quotation_mark(c) or unicode.is_default_ignorable(c)
+  })
+}
+
+fn is_quotation_mark(c: Char) -> Bool {
+  match c {
+    '"' | '\'' | '«' | '»' | '‹' | '›' => true
+    // Curly ones, high and low.
+    '\u{2018}'..='\u{201f}' | '\u{2e42}' => true
+    // East Asian ones.
+    '\u{300c}'..='\u{300f}' | '\u{301d}'..='\u{301f}' => true
+    '\u{fe41}'..='\u{fe44}' | '\u{ff02}' | '\u{ff07}' | '\u{ff62}' | '\u{ff63}' => true
+    // Ornaments.
+    '\u{275b}'..='\u{2760}' | '\u{276e}' | '\u{276f}' | '\u{1f676}'..='\u{1f678}' => true
+    else => false
+  }
+}
+
+// A ligature such as "ﬁ" is taken apart, since it has no capital of its own.
+fn as_capital(initial: Char) -> Text {
+  is_ligature = initial is '\u{fb00}'..='\u{fb06}' | '\u{fb13}'..='\u{fb17}' | '\u{587}'
+  if not is_ligature { return "{unicode.title_char(initial)}" }
+
+  var letters = ""
+  for c in unicode.nfkd("{initial}").chars {
+    letters.push_char(if letters.is_empty() { unicode.title_char(c) } else { c })
+  }
+
+  letters
 }

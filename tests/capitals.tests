@@ -57,6 +57,7 @@ table Opening     | text: Str {
   straight        | "'"
   low             | "„"
   guillemet       | "»"
+  ornament        | "\u{275d}"
   question        | "¿"
   exclamation     | "¡"
   soft_hyphen     | "\u{ad}"

@@ -12,6 +12,9 @@ test text_for {
   "(see a) [[t]], [[t]])", "time"          => "(see a) time (T), T)"
   "(\n\n[[t]], [[t]]\n\na)", "time"        => "(\n\ntime [T], T\n\na)"
   "（[[t]], [[t]]）", "time"               => "（time (T), T）"
+  "[[t capital]]", "'t Hooft"              => "'T Hooft"
+  "[[t upper]]", "b2b sales"               => "b2b SALES"
+  "[[t capital]]", "« big data »"          => "« big data »"
   "[[t upper]]", "rock &amp; roll"         => "ROCK &AMP; ROLL"
   "[[t capital]]", "<i>in vitro</i>"       => "<i>in vitro</i>"
   "[[t plural]]", "epoch"                  => "epoches"
