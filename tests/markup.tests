@@ -65,6 +65,21 @@ test "a mark on a line of its own leaves no blank line" {
   expect text_of("[[ca]]\nb") == "certificate authority\nb"
 }
 
+test "nor does one that's indented, or has spaces or other marks beside it" {
+  table_rows = "| a |\n  [[#standalone]]\n| b |\n[[/standalone]] \t\r\n| c |\n"
+    + "[[#standalone]][[#heading]]\nd\n[[/heading]] [[/standalone]]\n"
+  expect text_of(table_rows + "e") == "| a |\n| b |\n| c |\nd\ne"
+  expect text_of(table_rows + "[[nope]]") fails Error {
+    at: :line(9),
+    problem: :unknown_term("nope"),
+  }
+}
+
+test "a line stays if it has words, or the whole of some verbatim text" {
+  expect text_of("a\n [[#footnote]]b[[/footnote]] \n[[#verbatim]] [[/verbatim]]\nc")
+    == "a\n b \n \nc"
+}
+
 test "a mistake is reported with its line" {
   expect text_of("\n[[ca") fails Error { at: :line(2), problem: :unclosed_tag }
   expect text_of("[[ca]\n[[qos]]") fails Error { at: :line(1), problem: :unclosed_tag }
