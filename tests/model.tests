@@ -571,6 +571,37 @@ fn as_markup(edit rng: random.Rng, piece: Piece) -> Text {
   }
 }
 
+// The text that the same pieces give as tags, where a line of marks goes with them. In the sketch,
+// "<" and ">" are verbatim marks, and "#" is any other.
+fn text_from_tags(pieces: [Piece], references: [Written]) -> Text {
+  var sketch = "", rest = references
+  for piece in pieces {
+    match piece {
+      :text(words) => sketch += words
+      :verbatim(words) => sketch += "<{words}>"
+      :begin(_) | :end(_) => sketch += "#"
+      :reference(_) => {
+        sketch += rest[0].text
+        rest = rest[1..]
+      }
+    }
+  }
+
+  var text = ""
+  for line in sketch.replace("\n", "\n|").split('|') {
+    content = line.strip_suffix("\r\n") else line.trim_suffix("\n")
+    marks = content.replace(" ", "").replace("\t", "")
+    goes = not marks.is_empty()
+      and marks.chars.all(c => c is '#' | '<' | '>')
+      and not marks.contains("<>")
+    if not goes {
+      text += line.replace("#", "").replace("<", "").replace(">", "")
+    }
+  }
+
+  text
+}
+
 fn compare_with_model(seed: u32, choices: [Sample], short_first: [Text] = []) {
   var rng = random.new(seed)
   for _ in 0..5 {
@@ -585,7 +616,8 @@ fn compare_with_model(seed: u32, choices: [Sample], short_first: [Text] = []) {
     expected = model(pieces, short_first, options)
     expect abbreviations.render_pieces(pieces, terms, options) == expected
     markup = pieces.map(piece => as_markup(edit rng, piece)).join("")
-    expect abbreviations.render(markup, terms, options) == expected
+    expect abbreviations.render(markup, terms, options)
+      == Rendered { ..expected, text: text_from_tags(pieces, expected.references) }
   }
 }
 
@@ -606,6 +638,53 @@ test "and so they do when some of the terms put their short forms first" (
   var rng = random.new(setting_seed)
   short_first = all_samples.map(sample => sample.term.key).filter(_ => rng.below(3) > 0)
   for choices in [samples, nested_samples] { compare_with_model(seed, choices, short_first) }
+}
+
+const spacing: List<Text> = ["\n", "\n", "\n", "\r\n", " ", " ", "\t", "\r", "\u{a0}", "a"]
+
+fn random_spacing(edit rng: random.Rng) -> Text {
+  List.filled_by(rng.below(4), _ => pick(edit rng, spacing)).join("")
+}
+
+// A document that's mostly marks and the white space around them.
+fn random_layout(edit rng: random.Rng) -> List<Piece> {
+  var pieces = List<Piece>(), open = List<Region>()
+  for _ in 0..rng.below(12) {
+    match rng.below(8) {
+      0..=1 => {
+        region = pick(edit rng, Region.all)
+        open.push(region)
+        pieces.push(:begin(region))
+      }
+      2 if open.last() is some(region) => {
+        pieces.push(:end(region))
+        _ = open.pop()
+      }
+      3 => pieces.push(
+        :verbatim(random_spacing(edit rng) + pick(edit rng, ["", "", "[[/heading]]"]))
+      )
+      4 if rng.below(3) == 0 => pieces.push(:reference(Reference { key: "ca" }))
+      else => pieces.push(:text(random_spacing(edit rng)))
+    }
+  }
+
+  for region in reverse open {
+    pieces.extend([Piece.end(region), :text(random_spacing(edit rng))])
+  }
+
+  pieces
+}
+
+test "a line of marks goes, every other is kept, and errors count them all" (seed: u32) {
+  var rng = random.new(seed)
+  terms = [sample_for("ca").term]
+  for _ in 0..20 {
+    pieces = random_layout(edit rng)
+    markup = pieces.map(piece => as_markup(edit rng, piece)).join("")
+    rendered = abbreviations.render(markup, terms)
+    expect rendered.text == text_from_tags(pieces, rendered.references)
+    expect refusal(markup + "[[nope]]", terms)?.at == :line(markup.count("\n") + 1)
+  }
 }
 
 const mistakes: List<(Text, abbreviations.Problem)> = [
