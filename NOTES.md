@@ -10,7 +10,7 @@
 4. A term that's used often enough is abbreviated, unless one that really has the same short form keeps it. A rarer one is spelled out.
 5. The parentheses that an explanation adds are never inside others, or around others.
 6. The glossary lists every abbreviation in the text, once, and nothing else.
-7. My own words come out as I wrote them, and a mistake in a reference is reported, never guessed at.
+7. My own words come out as I wrote them, except on a line of marks, and a mistake in a reference is reported, never guessed at.
 8. An abbreviation that my unmarked text uses never means anything else in the document.
 9. A wording that begins or ends with white space, or has nothing but white space and invisible characters, is reported, and never printed.
 10. An abbreviation that a long form refers to is like any other: it never comes before its explanation, never has a second meaning, and is in the glossary.
@@ -41,5 +41,5 @@
 - A plural that's passed on to a term that has none is reported under the key that asked for it. A regular ending goes by the words after the long form's last reference.
 - Any tag may have spaces inside its brackets, so `[[ /verbatim ]]` ends verbatim text too.
 - Keys are case-sensitive. In a tag, a key can't have spaces or double brackets, or start with `#`, `/` or `[`.
-- A mark such as `[[#standalone]]` that has a line to itself, without even a space, takes that line with it.
+- A line ends at LF or CR LF, but not inside a tag. The last line goes with its marks even if no line break ends it, and so does a line of verbatim marks in a long form.
 - In a run of opening brackets, the last two start the tag, so `[[[api]]](url)` makes a Markdown link.

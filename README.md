@@ -37,6 +37,8 @@ demo/main.stet is a longer example, which `stet run demo/main.stet` builds and r
 ## Tags
 Everything but the tags is copied as it is, so the text can be Markdown, HTML, LaTeX or plain. Nothing is escaped for you.
 
+The one exception is a line that has *marks*, the tags that begin with `#` or `/`, and otherwise only spaces and tabs. It goes with them, so it leaves no blank line, unless verbatim text both begins and ends on it. Errors still count lines as you wrote them.
+
 | Tag | Meaning |
 |-|-|
 | `[[key]]` | A reference. Any of the words below may follow the key. |
@@ -149,7 +151,7 @@ No call panics or loops forever, including `render` on any text, though one can 
 
 ## What's only tested
 - That a program which imports the package can be proved and released. test/importers.sh tries the first example above, and `claim never panics` around each of the two calls.
-- Reading tags into pieces, with the mistakes in tags. Which error `render` reports, and at what line.
+- Reading tags into pieces, with the lines of marks that go and the mistakes in tags. Which error `render` reports, and at what line.
 - Reading a long form that has tags, or that another refers to, into words and inner references. The rules above start from what was read.
 - Which terms with tags are refused and with what problem, including the limit of 100 and that a loop is reported at a term that's on it.
 - How many inner references an explanation serves, and which terms are spelled out fully because they'd repeat their short forms.

@@ -1,5 +1,6 @@
 // Reads text with tags such as [[api plural]] and [[#heading]] into pieces.
 
+import unicode
 import ./english { Capitals }
 import ./errors { Error, Problem }
 import ./pieces { Piece, Region }
@@ -8,10 +9,17 @@ import ./terms { Reference }
 // `lines` has the line on which each piece starts.
 pub data Parsed { pieces: List<Piece>, lines: List<Size> }
 
+const verbatim_begin = "#verbatim"
 const verbatim_end = "/verbatim"
+const spaces_and_tabs = ascii_set(" \t")
 
 // What's left of the markup. `line` is the line that it starts on.
-data Reader { rest: Str, line: Size = 1, is_at_line_start: Bool = true }
+data Reader {
+  rest: Str,
+  line: Size = 1,
+  is_at_line_start: Bool = true,
+  is_on_line_of_marks: Bool = false,
+}
 
 // Each line that's left takes a byte. Reading never raises this, so `line` can't overflow.
 spec fn Reader.last_line_at_most(self) -> Int { @line + @rest.size }
@@ -45,12 +53,12 @@ fn Reader.read_piece(edit self) -> Piece {
   claim if succeeds { @rest.size < old @rest.size }
 
   text_size = find_tag(@rest) else @rest.size
-  if text_size > 0 { return :text(@read(text_size)) }
+  if text_size > 0 { return :text(@read_words(text_size)) }
 
   line = @line
   tag = tag_at_start(@rest) else fail Error { at: :line(line), problem: :unclosed_tag }
   name = tag[2..tag.size - 2].trim()
-  if not name.starts_with("#") and not name.starts_with("/") {
+  if not is_mark(name) {
     _ = @read(tag.size)
     return :reference(parse_reference(name) catch problem {
       fail Error { at: :line(line), problem }
@@ -58,10 +66,10 @@ fn Reader.read_piece(edit self) -> Piece {
   }
 
   @skip_mark(tag.size)
-  if name == "#verbatim" {
+  if name == verbatim_begin {
     (start, end) = find_verbatim_end(@rest)
       else fail Error { at: :line(line), problem: :unclosed_verbatim }
-    words = @read(start)
+    words = @read_words(start)
     @skip_mark(end - start)
     return :verbatim(words)
   }
@@ -70,6 +78,8 @@ fn Reader.read_piece(edit self) -> Piece {
     else fail Error { at: :line(line), problem: :unknown_mark(name) }
   if name.starts_with("#") { :begin(region) } else { :end(region) }
 }
+
+fn is_mark(name: Str) -> Bool { name.starts_with("#") or name.starts_with("/") }
 
 // A tag starts at the last two of a run of brackets, so that [[[api]]](url) is a Markdown link.
 fn find_tag(text: Str) -> Size? {
@@ -148,16 +158,59 @@ fn Reader.read(edit self, size: Size) -> Text {
   text
 }
 
-// A mark that has a line to itself takes the line with it, and leaves no blank one in the text.
-fn Reader.skip_mark(edit self, size: Size) {
+// Reads the author's words up to a tag. If that's on a line of marks, its indent is left out.
+fn Reader.read_words(edit self, size: Size) -> Text {
   proved require @can_read(size)
   claim @last_line_at_most() <= (old self).last_line_at_most()
 
   began_line = @is_at_line_start
-  _ = @read(size)
-  if began_line and @rest.starts_with("\n") {
-    _ = @read(1)
-  } else if began_line and @rest.starts_with("\r\n") {
-    _ = @read(2)
+  var words = @read(size)
+  kept = unicode.split_suffix_where(words, c => c is ' ' | '\t').0
+  is_indent = kept.size < words.size and (kept.ends_with("\n") or (kept.is_empty() and began_line))
+  if is_indent and is_line_of_marks(@rest) {
+    @is_on_line_of_marks = true
+    words.truncate(kept.size)
   }
+
+  words
+}
+
+// A line of marks goes with them, and leaves no blank one in the text.
+fn Reader.skip_mark(edit self, size: Size) {
+  proved require @can_read(size)
+  claim @last_line_at_most() <= (old self).last_line_at_most()
+
+  if @is_at_line_start { @is_on_line_of_marks = is_line_of_marks(@rest) }
+  _ = @read(size)
+  if not @is_on_line_of_marks { return }
+
+  _ = @read(@rest.skip(0, spaces_and_tabs))
+  if line_break_size(@rest) is some(break_size) {
+    _ = @read(break_size)
+    @is_on_line_of_marks = false
+  }
+}
+
+// Whether the text starts with a mark, and has only marks, spaces and tabs up to the line's end.
+fn is_line_of_marks(text: Str) -> Bool {
+  var rest = text
+  while rest.starts_with("[[") {
+    decreases rest.size
+
+    tag = tag_at_start(rest) else return false
+    name = tag[2..tag.size - 2].trim()
+    if not is_mark(name) { return false }
+
+    rest = rest[rest.skip(tag.size, spaces_and_tabs)..]
+    if rest.is_empty() or line_break_size(rest) is not none { return true }
+
+    // What follows is either verbatim words or their end, and both of those keep the line.
+    if name == verbatim_begin { return false }
+  }
+
+  false
+}
+
+fn line_break_size(text: Str) -> Size? {
+  if text.starts_with("\n") { 1 } else if text.starts_with("\r\n") { 2 } else { none }
 }
