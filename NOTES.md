@@ -1,7 +1,8 @@
 # Notes
 
 ## Open questions about the spec
-- **Which brackets does a `short_first` explanation take if one of its halves has parentheses?** We go by the half that's inside them, as it's written there. Rule 5 rules out "PVC (poly(vinyl chloride))", so that's "PVC [poly(vinyl chloride)]". Nothing nests in "f(x) (function of x)", so that keeps its round ones.
+- **Does a line of marks go if one verbatim text ends on it and another begins?** We drop it, as in `[[/verbatim]] [[#verbatim]]`. Only a line that holds the whole of one verbatim text stays.
+- **Does `upper` find the first letter of a word such as "pH" as `capital` does?** We say yes, so "(pH)" and "'p53'" keep their case. A digit or a square bracket isn't passed over, so "5mM" and "[pH]" still become "5MM" and "[PH]".
 
 ## Rules that must always hold
 1. I never meet an abbreviation before it has been explained in the part that I'm reading. The short form that begins a `short_first` explanation is part of that explanation.
@@ -33,7 +34,8 @@
 - `title` leaves minor words such as "of" in lower case, unless they're first or last. A word ends at any space or dash.
 - Whether a long form has a letter from A to Z, and so keeps the case of its Greek letters, goes by the `long` of the term that the document refers to, fully spelled out, and holds for its plural too. An article isn't part of it either way. A micro sign counts as a Greek letter.
 - An article counts as the reference's first word for capitals. It's refused on a plural, and for a term that doesn't give both articles. A term whose long form begins with a reference still needs its own two, and the error names the term that lacks them. That inner reference may be a plural.
-- Only a matched pair of parentheses in one region counts, and it covers any regions inside it. An explanation also takes square brackets if the half that goes inside them has parentheses.
+- Only a matched pair of parentheses in one region counts, and it covers any regions inside it.
+- An explanation's brackets go by the half that's inside them, as it's written there, and are square if that has parentheses. So with `short_first` it's "PVC [poly(vinyl chloride)]", but "f(x) (function of x)".
 - A term may be listed twice if both copies are identical. A blank key or wording is refused, and is reported before any stray space in that term. A key may begin or end with white space, or be invisible, since it's never printed.
 - A long form that's blank, or begins or ends with white space, once its verbatim marks are taken out, is refused too. Like any mistake in a long form's tags, that's reported after the mistakes that can be seen without reading them, in any term.
 - A loop that closes only by way of long plurals is refused, even if spelling out would end, as when the plural of `a` has `[[b]]` and the plural of `b` has `[[a]]`.
