@@ -28,7 +28,7 @@ fn check_many_references() {
 
 // Every caption asks for a short form that the main text, at the very end, gives to another term.
 fn check_many_captions() {
-  terms = List.filled_by(term_count, n => Term { key: "t{n}", short: "T{n / 2}", long: "γδ x{n}" })
+  terms = List.filled_by(term_count, n => Term { key: "t{n}", short: "T{n / 2}", long: "γδ x {n}" })
   var captions = "", main_text = ""
   for n in 0..term_count by 2 {
     captions.add("[[#standalone]][[t{n + 1} upper]], [[t{n + 1}]]. [[/standalone]]")
@@ -38,7 +38,7 @@ fn check_many_captions() {
   rendered = abbreviations.render(captions.repeat(rounds) + main_text, terms)
   is_right = rendered.glossary.size == term_count / 2
     and rendered.references.count(written => written.form != :long) == term_count
-    and rendered.text.starts_with("γδ X1, γδ x1. γδ X3, γδ x3. ")
+    and rendered.text.starts_with("γδ X 1, γδ x 1. γδ X 3, γδ x 3. ")
   if not is_right { fail WrongAnswer { document: "many captions" } }
 }
 
