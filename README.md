@@ -161,4 +161,4 @@ No call panics or loops forever, including `render` on any text, though one can 
 - That turning `short_first` on or off changes no reference's form and nothing in the glossary. The rules above are proved with either value, but no proof compares the two results.
 - The glossary's order, and `glossary_text()`.
 
-Random documents with every kind of piece, request and parenthesis are compared with a slow model, both as pieces and as tags, and then have mistakes planted in them. Simpler ones have their finished text read back to check the rules. Terms that refer to one another get both checks, and random webs of them have to be refused just for a loop or for too many references. The model also checks documents in which some terms have `short_first`, and random webs are rendered with and without it. test/large.stet renders documents of up to a million references, which takes a second or two and 500 MB. A million that each take 100 inner references need about 7 seconds and up to 1.2 GB, or 30 to 40 seconds if each is explained in a footnote of its own.
+Random documents with every kind of piece, request and parenthesis are compared with a slow model, both as pieces and as tags, and then have mistakes planted in them. Simpler ones have their finished text read back to check the rules. Terms that refer to one another get both checks, and random webs of them have to be refused just for a loop or for too many references. The model also checks documents in which some terms have `short_first`, and random webs are rendered with and without it. Terms that would repeat their short forms are compared with copies that are typed out in full. Lines of marks, runs of white space in the printed list, and capitals on each kind of word are drawn at random too. test/large.stet renders documents of up to a million references, which takes a second or two and 500 MB. A million that each take 100 inner references need about 7 seconds and up to 1.2 GB, or 30 to 40 seconds if each is explained in a footnote of its own.

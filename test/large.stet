@@ -127,6 +127,36 @@ fn check_explosion() {
   fail WrongAnswer { document: "explosion" }
 }
 
+// Two of these lines have 200,000 marks each. The second stays, for the full stop at its very end.
+fn check_lines_of_marks() {
+  rows =
+    "| a |\n  [[#heading]] [[#verbatim]]\t\n| b |\n [[/verbatim]][[/heading]] \r\n".repeat(100_000)
+  marks = " [[#footnote]] [[/footnote]]".repeat(100_000)
+  expected = "| a |\n| b |\n".repeat(200_000) + " ".repeat(200_000) + "."
+  if abbreviations.render("{rows}{marks}\n{rows}{marks}.", []).text != expected {
+    fail WrongAnswer { document: "lines of marks" }
+  }
+}
+
+// Each of these terms is spelled out fully, and has a line break in its line of the list.
+fn check_large_glossary() {
+  size = 100_000
+  var terms = List.filled_by(size, n => Term {
+    key: "t{n}",
+    short: "HIV {n.zero_pad(5)}",
+    long: "[[hiv]]\n{n.zero_pad(5)}",
+    min_uses: 1,
+  })
+
+  terms.push(Term { key: "hiv", short: "HIV", long: "virus", min_uses: 1 })
+  markup = "[[hiv]] " + List.filled_by(size, n => "[[t{n} capital]] ").join("")
+  rendered = abbreviations.render(markup, terms)
+  lines = List.filled_by(size, n => "HIV {n.zero_pad(5)}  virus {n.zero_pad(5)}\n")
+  is_right = rendered.glossary_text() == "HIV        virus\n" + lines.join("")
+    and rendered.text.ends_with(" Virus\n99999 (HIV 99999) ")
+  if not is_right { fail WrongAnswer { document: "large glossary" } }
+}
+
 fn main() {
   check_many_references()
   check_many_captions()
@@ -135,4 +165,6 @@ fn main() {
   check_deep_long_forms()
   check_long_chain()
   check_explosion()
+  check_lines_of_marks()
+  check_large_glossary()
 }
