@@ -141,6 +141,7 @@ pub fn Links.new(terms: [Term], positions: Map<Text, Size>) -> Links {
     is_seen[first] = true
     var path: List<Visit> = [visit(first, terms, positions)]
     while path.pop() is some(last) {
+      // What has been linked so far is right for these terms.
       invariant is_seen.size == terms.size and links.are_for(terms)
       invariant every done in 0..=first {
         if has_tags(terms[done]) { is_seen[done] }
