@@ -150,7 +150,7 @@ These rules hold for every document, list of terms and options that `render_piec
 No call panics or loops forever, including `render` on any text, though one can still run out of memory. To rely on that, write `claim never panics` in your function that calls the package. A `must not panic` line in your own file is still refused, because that check doesn't use all of a package's claims. A `min_uses` below 1 breaks its type, and so panics in your own code, before the call. Check a number from outside with `MinUses.of(n)`.
 
 ## What's only tested
-- That a program which imports the package can be proved and released. test/importers.sh tries the first example above, and `claim never panics` around each of the two calls.
+- That a program which imports the package can be proved and released. test/importers.sh tries the first example above. slow/importers.sh also tries `claim never panics` around each of the two calls, so run it by hand after any change to the code or its claims.
 - Reading tags into pieces, with the lines of marks that go and the mistakes in tags. Which error `render` reports, and at what line.
 - Reading a long form that has tags, or that another refers to, into words and inner references. The rules above start from what was read.
 - Which terms with tags are refused and with what problem, including the limit of 100 and that a loop is reported at a term that's on it.

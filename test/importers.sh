@@ -2,6 +2,8 @@
 # Follows README.md in fresh projects, each of which has to be proved and released. An importer
 # proves some of the package's claims again, and can fail where the package's own proof passes.
 # Which claims those are depends on what it calls and claims, so each way has a project of its own.
+#
+# The gate only tries README.md's example. slow/importers.sh passes --all for the rest.
 set -eu
 
 package=$PWD
@@ -49,6 +51,7 @@ END
 }
 
 check readme "$(readme_block stet)" "$(readme_block text)"
+[ "${1:-}" = --all ] || exit 0
 
 explained="city agency (CA); CA  city agency"
 check text "$(never_panics render Str '"[[ca]]"')" "$explained"
