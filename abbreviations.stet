@@ -143,7 +143,7 @@ pub fn render_pieces(document: [Piece], known: [Term], options: Options = Option
   inner_counts = inner_uses.count(document, mentions, candidates, lexicon)
   forms = clashes.final_forms(mentions, inner_counts, candidates)
 
-  // These three steps show rule 4 of the forms alone, before any wording is involved.
+  // These three steps show rule 3 of the forms alone, before any wording is involved.
   prove every n in 0..uses.size {
     is_worth_explaining(uses, n, known, options.min_uses)
       == (count_served(uses, n) >= candidates[mentions[n].term].min_uses)

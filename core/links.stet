@@ -18,7 +18,7 @@ pub data Linked { singular: LongForm, plural: LongForm?, rank: Size, is_written_
 // The terms that have tags and those that they refer to, by position and in order of rank.
 pub type Links { pub readonly terms: Map<Size, Linked> }
   claim every _, linked in @terms { linked.rank < @terms.size }
-  // Rule 12: ranks fall along every reference, so none can lead back to its own term.
+  // Rule 7: ranks fall along every reference, so none can lead back to its own term.
   claim every _, linked in @terms {
     refers_below(linked.singular.segments, linked.rank, @terms)
       and if linked.plural is some(plural) { refers_below(plural.segments, linked.rank, @terms) }

@@ -30,7 +30,7 @@ spec fn short_inside(lexicon: Lexicon, term: Size, short: [Int]) -> [Int] {
   if lexicon.links.is_written_in_full(term) { [] } else { short }
 }
 
-// Rules 10 and 11: an inner reference is its term's short form if `short` lists that term, and
+// Rules 1 and 8: an inner reference is its term's short form if `short` lists that term, and
 // otherwise its long form. It's never both.
 pub spec fn words_for(lexicon: Lexicon, segments: [Segment], short: [Int]) -> [u8] {
   decreases (lexicon.links.height(segments), segments.size)

@@ -7,7 +7,7 @@ spec fn answers_each_reference(uses: [Use], written: [Written]) -> Bool {
   written.size == uses.size and every n in 0..uses.size { written[n].key == uses[n].reference.key }
 }
 
-// Rules 1 and 2.
+// Rule 1.
 spec fn explains_before_abbreviating(uses: [Use], written: [Written]) -> Bool {
   written.size == uses.size and every n in 0..uses.size {
     (written[n].form == :short) == any earlier in 0..n {
@@ -27,7 +27,7 @@ spec fn look_alike(a: Use, b: Use, known: [Term]) -> Bool {
   }
 }
 
-// Rule 3.
+// Rule 2, within a part.
 spec fn gives_short_forms_one_meaning(uses: [Use], written: [Written], known: [Term]) -> Bool {
   written.size == uses.size and every a in 0..uses.size {
     every b in 0..uses.size {
@@ -38,7 +38,7 @@ spec fn gives_short_forms_one_meaning(uses: [Use], written: [Written], known: [T
   }
 }
 
-// Rule 8.
+// Rule 2, for the short forms of the unmarked text.
 spec fn keeps_unmarked_meanings(uses: [Use], written: [Written], known: [Term]) -> Bool {
   written.size == uses.size and every n in 0..uses.size {
     if uses[n].parts.size == 0 and written[n].form != :long {
@@ -72,7 +72,7 @@ spec fn is_in_a_long_form(use: Use, lexicon: Lexicon) -> Bool {
   lexicon.positions.get(use.reference.key) is some(term) and lexicon.links.refer_to(term)
 }
 
-// Rule 4. Inner references can make a term worth explaining too, and their count is only tested.
+// Rule 3. Inner references can make a term worth explaining too, and their count is only tested.
 spec fn abbreviates_frequent_terms(
   uses: [Use],
   written: [Written],
@@ -110,13 +110,13 @@ spec fn is_explained_for_inner(
   }
 }
 
-// Rule 10: just these terms are short there, except inside a term that is written in full.
+// Rule 1: just these terms are short there, except inside a term that is written in full.
 spec fn explained_terms(uses: [Use], forms: [Form], n: Int, lexicon: Lexicon) -> [Int] {
   range_list(0, lexicon.terms.size)
     .filter(term => is_explained_for_inner(uses, forms, n, lexicon, term))
 }
 
-// Rules 5, 10 and 11, and that the words are those of the form that's reported.
+// Rules 1, 4 and 8, and that the words are those of the form that's reported.
 spec fn words_reference(
   text: [u8],
   document: [Piece],
@@ -156,7 +156,7 @@ spec fn words_each_reference(
   }
 }
 
-// Rule 6.
+// Rule 5.
 spec fn lists_what_is_abbreviated(entries: [Entry], written: [Written], lexicon: Lexicon) -> Bool {
   has_all = every each in written {
     if each.form != :long {
@@ -189,7 +189,7 @@ spec fn may_abbreviate(uses: [Use], forms: [Form], n: Int, lexicon: Lexicon, ter
         and own == term))
 }
 
-// Rule 10: rules 3, 6 and 8 hold for the abbreviations inside long forms as well.
+// Rules 2 and 5 hold for the abbreviations inside long forms as well.
 spec fn covers_inner_abbreviations(
   uses: [Use],
   forms: [Form],
@@ -221,7 +221,7 @@ spec fn covers_inner_abbreviations(
   are_listed and have_one_meaning
 }
 
-// Rule 7: the author's words and the references' wordings, in order, and nothing else.
+// Rule 6: the author's words and the references' wordings, in order, and nothing else.
 spec fn assembled(document: [Piece], written: [Written]) -> [u8] {
   piece = document.last() else return []
   earlier = document[..document.size - 1]
@@ -278,7 +278,7 @@ proof fn counts_agree(first: plan.Mention, mentions: [plan.Mention], first_use: 
   }
 }
 
-// Looking an inner reference up among the explanations gives the answer that rule 10 asks for.
+// Looking an inner reference up among the explanations gives the answer that rule 1 asks for.
 proof fn lookups_find_explained_terms(
   document: [Piece],
   lexicon: Lexicon,

@@ -244,7 +244,7 @@ spec fn is_abbreviated(
   }
 }
 
-// Rule 5: the second half of an explanation, with the space before it.
+// Rule 4: the second half of an explanation, with the space before it.
 spec fn in_brackets(half: [u8], is_in_parentheses: Bool) -> [u8] {
   if is_in_parentheses or half.has('(') {
     " [".bytes + half + [']']
