@@ -3,58 +3,30 @@
 import abbreviations {
   Entry, Error, Piece, Problem, Reference, Term, Written, render, render_pieces,
 }
-
-const rna = Term {
-  key: "rna",
-  short: "RNA",
-  long: "ribonucleic acid",
-  short_article: "an",
-  long_article: "a",
-}
-
-const terms: List<Term> = [
-  rna,
-  Term { key: "mrna", short: "mRNA", long: "messenger [[rna]]" },
-  Term { key: "trna", short: "tRNA", long: "transfer [[rna]]" },
-]
-
-// A term whose short form is its key in capitals.
-fn term(key: Str, long: Str) -> Term { Term { key, short: key.upper_ascii(), long } }
-
-// These helpers list the `added` terms after the three above.
-fn text_of(markup: Str, added: [Term] = []) -> Text { render(markup, terms + added).text }
-
-fn glossary_keys(markup: Str, added: [Term] = []) -> List<Text> {
-  render(markup, terms + added).glossary.map(entry => entry.key)
-}
-
-fn refusal(markup: Str, added: [Term]) -> Error? {
-  _ = render(markup, terms + added) catch error { return error }
-  none
-}
+import ./helpers { glossary_keys, refusal, rna, rnas, term, text_of }
 
 test "an inner reference is spelled out until its term has been explained" {
-  expect text_of("[[mrna capital]] is a kind of [[rna]]. [[mrna]] and [[rna]] decay.")
+  expect text_of("[[mrna capital]] is a kind of [[rna]]. [[mrna]] and [[rna]] decay.", rnas)
     == "Messenger ribonucleic acid (mRNA) is a kind of ribonucleic acid (RNA). mRNA and RNA decay."
-  expect text_of("[[rna]], [[rna]], [[trna]]") == "ribonucleic acid (RNA), RNA, transfer RNA"
+  expect text_of("[[rna]], [[rna]], [[trna]]", rnas) == "ribonucleic acid (RNA), RNA, transfer RNA"
 }
 
 test "the examples in README.md" {
-  expect text_of("[[mrna]] is a kind of [[rna]]")
+  expect text_of("[[mrna]] is a kind of [[rna]]", rnas)
     == "messenger ribonucleic acid is a kind of ribonucleic acid"
-  expect text_of("[[rna]] includes [[mrna plural]]")
+  expect text_of("[[rna]] includes [[mrna plural]]", rnas)
     == "ribonucleic acid (RNA) includes messenger RNAs"
 }
 
 test "there's no inner reference where the outer term is short" {
   markup = "[[mrna]], [[rna]], [[mrna]]"
-  expect text_of(markup) == "messenger ribonucleic acid (mRNA), ribonucleic acid, mRNA"
-  expect glossary_keys(markup) == ["mrna"]
+  expect text_of(markup, rnas) == "messenger ribonucleic acid (mRNA), ribonucleic acid, mRNA"
+  expect glossary_keys(markup, rnas) == ["mrna"]
 }
 
 test "an explanation serves the later inner references that appear" {
   markup = "[[rna capital]] includes [[mrna]] and [[trna plural]]; [[mrna]] is read."
-  rendered = render(markup, terms)
+  rendered = render(markup, rnas)
   expect rendered.text
     == "Ribonucleic acid (RNA) includes messenger RNA (mRNA) and transfer RNAs; mRNA is read."
   expect rendered.glossary == [
@@ -70,40 +42,42 @@ test "an explanation serves the later inner references that appear" {
 test "an inner reference is in its outer term's heading or part" {
   markup = "[[rna]]. [[#heading]][[trna title]][[/heading]]: "
     + "[[#standalone]]([[mrna plural]], [[mrna]])[[/standalone]]"
-  expect text_of(markup)
+  expect text_of(markup, rnas)
     == "ribonucleic acid (RNA). Transfer RNA: (messenger ribonucleic acids [mRNAs], mRNA)"
-  expect text_of("[[#footnote]][[rna]][[/footnote]], [[trna]]")
+  expect text_of("[[#footnote]][[rna]][[/footnote]], [[trna]]", rnas)
     == "ribonucleic acid, transfer ribonucleic acid"
 }
 
 test "the article suits what's written" {
   rnap = Term { ..rna, key: "rnap", short: "RNAP", long: "[[rna]] polymerase", min_uses: 9 }
-  expect text_of("[[rnap article capital]] makes [[rna]], which needs [[rnap article]].", [rnap])
-    == "A ribonucleic acid polymerase makes ribonucleic acid (RNA), which needs an RNA polymerase."
+  expect text_of(
+    "[[rnap article capital]] makes [[rna]], which needs [[rnap article]].",
+    rnas + [rnap],
+  ) == "A ribonucleic acid polymerase makes ribonucleic acid (RNA), which needs an RNA polymerase."
 }
 
 test "a term that's only ever spelled out isn't in the glossary" {
   vaccine = Term { key: "vac", short: "MV", long: "[[mrna]] vaccine", min_uses: 9 }
   markup = "[[vac title]]; [[mrna]]; [[vac upper]]"
-  expect text_of(markup, [vaccine])
+  expect text_of(markup, rnas + [vaccine])
     == "Messenger Ribonucleic Acid Vaccine; messenger ribonucleic acid (mRNA); mRNA VACCINE"
-  expect glossary_keys(markup, [vaccine]) == ["mrna"]
+  expect glossary_keys(markup, rnas + [vaccine]) == ["mrna"]
 }
 
 const aide = Term { key: "aide", short: "RNA", long: "registered nursing assistant" }
 
 test "an inner reference is spelled out if its term lost the short form" {
   markup = "[[rna]], [[aide]], [[aide]], [[aide]], [[trna]]"
-  expect text_of(markup, [aide])
+  expect text_of(markup, rnas + [aide])
     == "ribonucleic acid, registered nursing assistant (RNA), RNA, RNA, transfer ribonucleic acid"
-  expect glossary_keys(markup, [aide]) == ["aide"]
+  expect glossary_keys(markup, rnas + [aide]) == ["aide"]
 }
 
 test "inner references count when terms compete, if an explanation serves them" {
-  expect text_of("[[aide]], [[aide]], [[rna]], [[trna]], [[mrna]]", [aide])
+  expect text_of("[[aide]], [[aide]], [[rna]], [[trna]], [[mrna]]", rnas + [aide])
     == "registered nursing assistant, registered nursing assistant, "
       + "ribonucleic acid (RNA), transfer RNA, messenger RNA"
-  expect glossary_keys("[[aide]], [[aide]], [[trna]], [[rna]], [[mrna]]", [aide]) == ["aide"]
+  expect glossary_keys("[[aide]], [[aide]], [[trna]], [[rna]], [[mrna]]", rnas + [aide]) == ["aide"]
 }
 
 test "each inner reference counts once, however many direct ones come before it" {
@@ -111,33 +85,33 @@ test "each inner reference counts once, however many direct ones come before it"
   inner = each(1, 2, 3)
   rest = "[[rna]]".repeat(direct) + "[[x]]".repeat(inner)
   added = [aide, Term { ..term("x", "[[rna]] x"), min_uses: 9 }]
-  expect glossary_keys("[[aide]]".repeat(direct + inner) + rest, added) == ["aide"]
-  expect glossary_keys(rest + "[[aide]]".repeat(direct + inner), added) == ["rna"]
+  expect glossary_keys("[[aide]]".repeat(direct + inner) + rest, rnas + added) == ["aide"]
+  expect glossary_keys(rest + "[[aide]]".repeat(direct + inner), rnas + added) == ["rna"]
 }
 
 test "an inner reference that only a lost short form brings out isn't counted" {
   modified = Term { key: "mod", short: "mRNA", long: "modified [[rna]]" }
-  expect text_of("[[mrna]], [[mrna]], [[mod]], [[rna]], [[mod]]", [modified])
+  expect text_of("[[mrna]], [[mrna]], [[mod]], [[rna]], [[mod]]", rnas + [modified])
     == "messenger ribonucleic acid (mRNA), mRNA, modified ribonucleic acid, ribonucleic acid, "
       + "modified ribonucleic acid"
-  expect text_of("[[mrna]], [[mrna]], [[mod]], [[rna]], [[rna]], [[mod]]", [modified])
+  expect text_of("[[mrna]], [[mrna]], [[mod]], [[rna]], [[rna]], [[mod]]", rnas + [modified])
     .ends_with("modified ribonucleic acid, ribonucleic acid (RNA), RNA, modified RNA")
 }
 
 test "pieces get inner references too, and report only their own" {
   pieces = ["rna", "rna", "trna"].map(key => Piece.reference(Reference { key }))
-  expect render_pieces(pieces, terms).references[2..]
+  expect render_pieces(pieces, rnas).references[2..]
     == [Written { key: "trna", form: :long, text: "transfer RNA" }]
 }
 
 test "capitals cover the whole phrase, except an inner short form" {
   vaccine = Term { key: "vac", short: "MV", long: "[[mrna]] vaccine", min_uses: 9 }
-  expect text_of("[[mrna]] [[mrna]]; [[vac capital]]; [[vac title]]", [vaccine])
+  expect text_of("[[mrna]] [[mrna]]; [[vac capital]]; [[vac title]]", rnas + [vaccine])
     == "messenger ribonucleic acid (mRNA) mRNA; mRNA vaccine; mRNA Vaccine"
 
   freedom = Term { key: "df", short: "df", long: "degree of freedom", min_uses: 1 }
   added = [freedom, Term { ..term("x", "[[df]] for [[df]]"), min_uses: 9 }]
-  expect text_of("[[x title]]; [[x capital]]; [[df]]; [[x title]]; [[x upper]]", added)
+  expect text_of("[[x title]]; [[x capital]]; [[df]]; [[x title]]; [[x upper]]", rnas + added)
     == "Degree of Freedom for Degree of Freedom; Degree of freedom for degree of freedom; "
       + "degree of freedom (df); df for df; df FOR df"
 }
@@ -152,8 +126,9 @@ test "Greek letters go by the outer long form, fully spelled out" {
     term("y", "γδ [[latin]]"),
     term("z", "[[greek]] t"),
   ]
-  expect text_of("[[x upper]]; [[y upper]]; [[z upper]]", added) == "ΓΔ ΆΛΦΑ; γδ CELL; άλφα T"
-  expect text_of("[[greek]] [[latin]]; [[x upper]]; [[y upper]]", added)
+  expect text_of("[[x upper]]; [[y upper]]; [[z upper]]", rnas + added)
+    == "ΓΔ ΆΛΦΑ; γδ CELL; άλφα T"
+  expect text_of("[[greek]] [[latin]]; [[x upper]]; [[y upper]]", rnas + added)
     == "άλφα (G) cell (Λ); ΓΔ G; γδ Λ"
 }
 
@@ -169,7 +144,7 @@ const index = Term {
 }
 
 fn plural_of(long: Str) -> Text? {
-  text_of("[[x plural]]", [term("x", long), point_of_sale, index]) catch error {
+  text_of("[[x plural]]", rnas + [term("x", long), point_of_sale, index]) catch error {
     expect error == Error { at: :line(1), problem: :needs_long_plural("x") }
     return none
   }
@@ -193,23 +168,23 @@ test plural_of {
 
 test "a term's own long plural has its own references" {
   x = Term { ..term("x", "[[ix]] of [[rna]]"), long_plural: "[[ix plural]] of [[trna]]" }
-  expect text_of("[[x plural]]", [x, index]) == "indices of transfer ribonucleic acid"
-  expect text_of("[[ix]], [[x plural]]", [x, index])
+  expect text_of("[[x plural]]", rnas + [x, index]) == "indices of transfer ribonucleic acid"
+  expect text_of("[[ix]], [[x plural]]", rnas + [x, index])
     == "index (ix.), ixx. of transfer ribonucleic acid"
 }
 
 test "a possessive follows the whole phrase" {
-  expect text_of("[[mrna possessive]], [[trna plural possessive]]")
+  expect text_of("[[mrna possessive]], [[trna plural possessive]]", rnas)
     == "messenger ribonucleic acid's, transfer ribonucleic acids'"
-  expect text_of("[[rna]] [[rna]], [[mrna possessive upper]], [[trna plural possessive]]")
+  expect text_of("[[rna]] [[rna]], [[mrna possessive upper]], [[trna plural possessive]]", rnas)
     == "ribonucleic acid (RNA) RNA, MESSENGER RNA'S, transfer RNAs'"
 }
 
 test "a long form is its own plural only if its own long plural says so" {
   un = Term { ..term("un", "United Nations"), long_plural: "United Nations" }
   reformed = term("x", "reformed [[un]]")
-  expect text_of("[[x possessive]]", [un, reformed]) == "reformed United Nations's"
-  expect text_of("[[x possessive]]", [un, Term { ..reformed, long_plural: reformed.long }])
+  expect text_of("[[x possessive]]", rnas + [un, reformed]) == "reformed United Nations's"
+  expect text_of("[[x possessive]]", rnas + [un, Term { ..reformed, long_plural: reformed.long }])
     == "reformed United Nations'"
 }
 
@@ -224,15 +199,15 @@ test "a long form takes the article of the term whose words come first" {
     with_articles("y", "[[z]] y"),
     with_articles("z", "z [[mrna]]"),
   ]
-  expect text_of("[[x article]]", added) == "long_z z messenger ribonucleic acid y x"
-  expect text_of("[[z]] [[z]]; [[x article]]", added).ends_with("; short_z Z y x")
-  expect text_of("[[y]] [[y]]; [[x article upper]], [[x article]]", added)
+  expect text_of("[[x article]]", rnas + added) == "long_z z messenger ribonucleic acid y x"
+  expect text_of("[[z]] [[z]]; [[x article]]", rnas + added).ends_with("; short_z Z y x")
+  expect text_of("[[y]] [[y]]; [[x article upper]], [[x article]]", rnas + added)
     .ends_with("; SHORT_Y Y X (X), short_x X")
 }
 
 test "an inner plural brings the article of its own first words" {
   y = Term { ..with_articles("y", "y"), long_plural: "[[rna]] ys" }
-  expect text_of("[[x article]]", [with_articles("x", "[[y plural]] x"), y])
+  expect text_of("[[x article]]", rnas + [with_articles("x", "[[y plural]] x"), y])
     == "a ribonucleic acid ys x"
 }
 
@@ -256,19 +231,20 @@ test "an article is refused unless every term that could come first has both" {
       "mrna",
     ),
   )
-  expect refusal("[[x]] [[x]]", added) is none
-  expect refusal("[[x]]\n[[x article]]", added)
+  expect refusal("[[x]] [[x]]", rnas + added) is none
+  expect refusal("[[x]]\n[[x article]]", rnas + added)
     == Error { at: :line(2), problem: :needs_articles(key) }
 }
 
 test "a Greek article takes capitals in front of an inner reference" {
   greek = Term { ..term("greek", "γδ t"), short_article: "ένα", long_article: "ένα" }
-  expect text_of("[[x article upper]]", [with_articles("x", "[[greek]] x"), greek]) == "ΈΝΑ γδ T X"
+  expect text_of("[[x article upper]]", rnas + [with_articles("x", "[[greek]] x"), greek])
+    == "ΈΝΑ γδ T X"
 }
 
 test "verbatim marks let a long form have double brackets" {
   x = term("x", "[[#verbatim]]2-[[4-amino]methyl]phenol[[/verbatim]]")
-  expect text_of("[[x]]", [x]) == "2-[[4-amino]methyl]phenol"
+  expect text_of("[[x]]", rnas + [x]) == "2-[[4-amino]methyl]phenol"
 }
 
 test "the glossary spells each long form out, and sorts by that" {
@@ -276,7 +252,7 @@ test "the glossary spells each long form out, and sorts by that" {
     Term { key: "x", short: "X", long: "[[mrna]] cap", min_uses: 1 },
     Term { key: "y", short: "x", long: "gap", min_uses: 1 },
   ]
-  expect render("[[mrna]] [[mrna]] [[x]] [[y]]", terms + added).glossary == [
+  expect render("[[mrna]] [[mrna]] [[x]] [[y]]", rnas + added).glossary == [
     Entry { key: "mrna", short: "mRNA", long: "messenger ribonucleic acid" },
     Entry { key: "y", short: "x", long: "gap" },
     Entry { key: "x", short: "X", long: "messenger ribonucleic acid cap" },
@@ -311,8 +287,8 @@ test "a mistake in a long form or a long plural is reported at its term, used or
   markup = each("Hello", "[[x]]")
   for (long, problem) in mistakes {
     for x in [term("x", long), Term { ..term("x", "test"), long_plural: long }] {
-      expect refusal(markup, [x]) == Error { at: :term(3), problem }
-      expect refusal(markup, [term("y", "[[x]]"), x]) == Error { at: :term(4), problem }
+      expect refusal(markup, rnas + [x]) == Error { at: :term(3), problem }
+      expect refusal(markup, rnas + [term("y", "[[x]]"), x]) == Error { at: :term(4), problem }
     }
   }
 }
@@ -324,7 +300,7 @@ test "short forms and articles stay plain text" {
 
 test "a long form may take 100 references, and so may its plural" {
   long = each("[[mrna]]".repeat(50), "[[rna]]".repeat(100))
-  expect refusal("Hello", [Term { ..term("x", long), long_plural: long }]) is none
+  expect refusal("Hello", rnas + [Term { ..term("x", long), long_plural: long }]) is none
 }
 
 // Each term refers to the next, and the last has the long form `end`.
@@ -333,31 +309,31 @@ fn chain(size: Size, end: Str) -> List<Term> {
 }
 
 test "references count at every depth, in the form that's asked for" {
-  expect refusal("", chain(101, "end")) is none
-  expect refusal("", chain(102, "end"))
+  expect refusal("", rnas + chain(101, "end")) is none
+  expect refusal("", rnas + chain(102, "end"))
     == Error { at: :term(3), problem: :too_many_references("c0") }
 
   heavy = Term { ..term("heavy", "light"), long_plural: "[[mrna]]".repeat(50) }
-  expect refusal("", [term("x", "[[trna]] [[heavy]]"), heavy]) is none
-  expect refusal("", [term("x", "[[heavy plural]]"), heavy])
+  expect refusal("", rnas + [term("x", "[[trna]] [[heavy]]"), heavy]) is none
+  expect refusal("", rnas + [term("x", "[[heavy plural]]"), heavy])
     == Error { at: :term(3), problem: :too_many_references("x") }
 }
 
 test "a loop is reported at a term that's on it, however long it is" {
   size = each(1, 2, 3, 500)
-  error = try refusal("Hello", [term("x", "[[rna]] [[c0]]")] + chain(size, "[[c0]]"))
+  error = try refusal("Hello", rnas + [term("x", "[[rna]] [[c0]]")] + chain(size, "[[c0]]"))
   expect error.at is :term(at) and at >= 4 and error.problem == :circular_term("c{at - 4}")
 }
 
 test "a loop may go by way of long plurals" {
   a = Term { ..term("a", "alpha"), long_plural: "[[b]] as" }
   b = each(term("b", "[[a]] b"), Term { ..term("b", "beta"), long_plural: "[[a]] bs" })
-  expect refusal("", [a, b])?.problem is some(:circular_term(_))
+  expect refusal("", rnas + [a, b])?.problem is some(:circular_term(_))
 }
 
 test "two ways to the same term aren't a loop, and nor is a repeated term" {
   x = term("x", "[[mrna]] and [[trna]]")
-  expect refusal("", [x, x, rna]) is none
+  expect refusal("", rnas + [x, x, rna]) is none
 }
 
 test "a long form can't ask for a plural that a term lacks" {
@@ -367,9 +343,9 @@ test "a long form can't ask for a plural that a term lacks" {
     term("lw", "life with [[rna]]"),
   ]
   key = each("pos", "rpos", "lw")
-  expect refusal("", [term("x", "[[{key} plural]] test")] + added)
+  expect refusal("", rnas + [term("x", "[[{key} plural]] test")] + added)
     == Error { at: :term(3), problem: :needs_long_plural(key) }
-  expect refusal("", [term("x", "[[{key}]] test")] + added) is none
+  expect refusal("", rnas + [term("x", "[[{key}]] test")] + added) is none
 }
 
 const hiv: List<Term> = [
@@ -379,17 +355,19 @@ const hiv: List<Term> = [
 
 test "an explanation doesn't just repeat its short form" {
   markup = "[[hiv]], [[hiv]], [[one]], [[one]]"
-  expect text_of(markup, hiv)
+  expect text_of(markup, rnas + hiv)
     == "human immunodeficiency virus (HIV), HIV, human immunodeficiency virus-1 (HIV-1), HIV-1"
-  expect glossary_keys(markup, hiv) == ["hiv", "one"]
-  expect text_of(markup, [hiv[0], Term { ..hiv[1], short_first: true }])
+  expect glossary_keys(markup, rnas + hiv) == ["hiv", "one"]
+  expect text_of(markup, rnas + [hiv[0], Term { ..hiv[1], short_first: true }])
     == "human immunodeficiency virus (HIV), HIV, HIV-1 (human immunodeficiency virus-1), HIV-1"
 }
 
 test "nor does a single use, whose inner references add to no count" {
-  expect text_of("[[hiv]], [[one]]", hiv)
+  expect text_of("[[hiv]], [[one]]", rnas + hiv)
     == "human immunodeficiency virus, human immunodeficiency virus-1"
-  expect glossary_keys("[[hiv]], [[one]]", hiv) == []
-  expect text_of("[[hiv]], [[t]]", hiv + [Term { key: "t", short: "HT", long: "[[hiv]] test" }])
-    == "human immunodeficiency virus (HIV), HIV test"
+  expect glossary_keys("[[hiv]], [[one]]", rnas + hiv) == []
+  expect text_of(
+    "[[hiv]], [[t]]",
+    rnas + hiv + [Term { key: "t", short: "HT", long: "[[hiv]] test" }],
+  ) == "human immunodeficiency virus (HIV), HIV test"
 }

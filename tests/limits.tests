@@ -1,10 +1,9 @@
 // The examples that README.md gives under "Limits".
 
 import abbreviations { Options, Term, render }
+import ./helpers { term, text_of }
 
-fn text_for(markup: Str, long: Str) -> Text {
-  render(markup, [Term { key: "t", short: "T", long }]).text
-}
+fn text_for(markup: Str, long: Str) -> Text { text_of(markup, [term("t", long)]) }
 
 test text_for {
   "T is [[t]], [[t]]", "time"              => "T is time (T), T"

@@ -1,4 +1,5 @@
 import abbreviations { Error, Term, render }
+import ./helpers { text_of }
 
 const terms: List<Term> = [
   Term { key: "ca", short: "CA", long: "certificate authority" },
@@ -6,18 +7,16 @@ const terms: List<Term> = [
   Term { key: "qos", short: "QoS", long: "quality of service" },
 ]
 
-fn text_of(markup: Str) -> Text { render(markup, terms).text }
-
 test text_of {
-  ""                                  => ""
-  "né [ ] ]] [x]"                     => "né [ ] ]] [x]"
-  "[[ca]], [[ ca ]]"                  => "certificate authority (CA), CA"
-  "[[ca plural]]"                     => "certificate authorities"
-  "[[ca capital possessive\nplural]]" => "Certificate authorities'"
-  "[[qos title]], [[ca upper]]"       => "Quality of Service, CERTIFICATE AUTHORITY"
-  "[[[ca]]](ca.html)"                 => "[certificate authority](ca.html)"
-  "[[#verbatim]]a[[ca]][[/verbatim]]" => "a[[ca]]"
-  "[[#verbatim]][[/verbatim]]"        => ""
+  "", terms                                  => ""
+  "né [ ] ]] [x]", terms                     => "né [ ] ]] [x]"
+  "[[ca]], [[ ca ]]", terms                  => "certificate authority (CA), CA"
+  "[[ca plural]]", terms                     => "certificate authorities"
+  "[[ca capital possessive\nplural]]", terms => "Certificate authorities'"
+  "[[qos title]], [[ca upper]]", terms       => "Quality of Service, CERTIFICATE AUTHORITY"
+  "[[[ca]]](ca.html)", terms                 => "[certificate authority](ca.html)"
+  "[[#verbatim]]a[[ca]][[/verbatim]]", terms => "a[[ca]]"
+  "[[#verbatim]][[/verbatim]]", terms        => ""
 }
 
 test "capitals leave a Greek prefix alone, but not a long form that's all Greek" {
@@ -41,63 +40,77 @@ test "a plus sign makes a different short form" {
 }
 
 test "an article suits the form that follows it" {
-  expect text_of("[[ngo article]], [[ngo article]]") == "a nonprofit (NGO), an NGO"
-  expect text_of("[[ngo article capital]]. [[ngo article capital possessive]]")
+  expect text_of("[[ngo article]], [[ngo article]]", terms) == "a nonprofit (NGO), an NGO"
+  expect text_of("[[ngo article capital]]. [[ngo article capital possessive]]", terms)
     == "A nonprofit (NGO). An NGO's"
-  expect text_of("[[ca article]]") fails Error { at: :line(1), problem: :needs_articles("ca") }
-  expect text_of("[[ngo article plural]]") fails Error { at: :line(1), problem: :article_on_plural }
+  expect text_of("[[ca article]]", terms) fails Error {
+    at: :line(1),
+    problem: :needs_articles("ca"),
+  }
+
+  expect text_of("[[ngo article plural]]", terms) fails Error {
+    at: :line(1),
+    problem: :article_on_plural,
+  }
 }
 
 test "a verbatim parenthesis doesn't count" {
-  expect text_of("[[#verbatim]]([[/verbatim]] [[ca]] ) [[ca]]")
+  expect text_of("[[#verbatim]]([[/verbatim]] [[ca]] ) [[ca]]", terms)
     == "( certificate authority (CA) ) CA"
 }
 
 test "verbatim text ends at a mark that has spaces in it, like any other region" {
-  expect text_of("[[ #verbatim ]]a[[ /verbatim ]] [[ca]] [[#verbatim]]b[[/verbatim]]")
+  expect text_of("[[ #verbatim ]]a[[ /verbatim ]] [[ca]] [[#verbatim]]b[[/verbatim]]", terms)
     == "a certificate authority b"
 }
 
 test "a mark on a line of its own leaves no blank line" {
-  expect text_of("[[#standalone]]\na\n[[/standalone]]\r\nb") == "a\nb"
-  expect text_of("a\n[[#verbatim]]\n[[\n[[/verbatim]]\nb") == "a\n[[\nb"
-  expect text_of("[[#heading]]a[[/heading]]\nb") == "a\nb"
-  expect text_of("[[ca]]\nb") == "certificate authority\nb"
+  expect text_of("[[#standalone]]\na\n[[/standalone]]\r\nb", terms) == "a\nb"
+  expect text_of("a\n[[#verbatim]]\n[[\n[[/verbatim]]\nb", terms) == "a\n[[\nb"
+  expect text_of("[[#heading]]a[[/heading]]\nb", terms) == "a\nb"
+  expect text_of("[[ca]]\nb", terms) == "certificate authority\nb"
 }
 
 test "nor does one that's indented, or has spaces or other marks beside it" {
   table_rows = "| a |\n  [[#standalone]]\n| b |\n[[/standalone]] \t\r\n| c |\n"
     + "[[#standalone]][[#heading]]\nd\n[[/heading]] [[/standalone]]\n"
-  expect text_of(table_rows + "e") == "| a |\n| b |\n| c |\nd\ne"
-  expect text_of(table_rows + "[[nope]]") fails Error {
+  expect text_of(table_rows + "e", terms) == "| a |\n| b |\n| c |\nd\ne"
+  expect text_of(table_rows + "[[nope]]", terms) fails Error {
     at: :line(9),
     problem: :unknown_term("nope"),
   }
 }
 
 test "a line stays if it has words, or the whole of some verbatim text" {
-  expect text_of("a\n [[#footnote]]b[[/footnote]] \n[[#verbatim]] [[/verbatim]]\nc")
+  expect text_of("a\n [[#footnote]]b[[/footnote]] \n[[#verbatim]] [[/verbatim]]\nc", terms)
     == "a\n b \n \nc"
 }
 
 test "a mistake is reported with its line" {
-  expect text_of("\n[[ca") fails Error { at: :line(2), problem: :unclosed_tag }
-  expect text_of("[[ca]\n[[qos]]") fails Error { at: :line(1), problem: :unclosed_tag }
-  expect text_of("[[ ]]") fails Error { at: :line(1), problem: :empty_tag }
-  expect text_of("[[ca\n]][[ca plurals]]") fails Error {
+  expect text_of("\n[[ca", terms) fails Error { at: :line(2), problem: :unclosed_tag }
+  expect text_of("[[ca]\n[[qos]]", terms) fails Error { at: :line(1), problem: :unclosed_tag }
+  expect text_of("[[ ]]", terms) fails Error { at: :line(1), problem: :empty_tag }
+  expect text_of("[[ca\n]][[ca plurals]]", terms) fails Error {
     at: :line(2),
     problem: :unknown_request("plurals"),
   }
 
-  expect text_of("[[ca title upper]]") fails Error { at: :line(1), problem: :conflicting_capitals }
-  expect text_of("[[#box]]") fails Error { at: :line(1), problem: :unknown_mark("#box") }
-  expect text_of("[[#verbatim]]\n") fails Error { at: :line(1), problem: :unclosed_verbatim }
-  expect text_of("[[#standalone]]\n\n[[CA]]") fails Error {
+  expect text_of("[[ca title upper]]", terms) fails Error {
+    at: :line(1),
+    problem: :conflicting_capitals,
+  }
+
+  expect text_of("[[#box]]", terms) fails Error { at: :line(1), problem: :unknown_mark("#box") }
+  expect text_of("[[#verbatim]]\n", terms) fails Error { at: :line(1), problem: :unclosed_verbatim }
+  expect text_of("[[#standalone]]\n\n[[CA]]", terms) fails Error {
     at: :line(3),
     problem: :unknown_term("CA"),
   }
 
-  expect text_of("a\n[[#heading]]\nb") fails Error { at: :line(2), problem: :never_ended(:heading) }
+  expect text_of("a\n[[#heading]]\nb", terms) fails Error {
+    at: :line(2),
+    problem: :never_ended(:heading),
+  }
 }
 
 test "a mistake in a term is still reported by its position" {
@@ -125,13 +138,13 @@ test "an error reads as a sentence" {
 }
 
 test "text without a tag is returned as it is" (text: Text) {
-  if not text.contains("[[") { expect text_of(text) == text }
+  if not text.contains("[[") { expect text_of(text, terms) == text }
 }
 
 test "verbatim text is returned as it is" (text: Text) {
   squeezed = text.words().list().join(" ").replace("[[ ", "[[").replace(" ]]", "]]")
   if not squeezed.contains("[[/verbatim]]") {
-    expect text_of("<[[#verbatim]]{text}[[/verbatim]]>") == "<{text}>"
+    expect text_of("<[[#verbatim]]{text}[[/verbatim]]>", terms) == "<{text}>"
   }
 }
 

@@ -5,6 +5,7 @@ import abbreviations {
   Capitals, Entry, Form, Options, Piece, Reference, Region, Rendered, Term, Written,
 }
 import random
+import ./helpers { refusal }
 
 // A term, with what a reader should see for it worked out by hand. `looks` has the singular and
 // plural short forms, with each accented letter as one character. `echoes` says that the long form
@@ -709,9 +710,4 @@ test "a mistake anywhere in a document is reported at its line" (seed: u32) {
     expected = abbreviations.Error { at: :line(start.count("\n") + 1), problem }
     expect refusal(start + mistake + tags[at..].join(""), terms) == expected
   }
-}
-
-fn refusal(markup: Str, terms: [Term]) -> abbreviations.Error? {
-  _ = abbreviations.render(markup, terms) catch error { return error }
-  none
 }

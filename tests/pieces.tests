@@ -1,7 +1,5 @@
 import abbreviations { Entry, Error, Options, Piece, Reference, Term, Written, render_pieces }
-
-const authority = Term { key: "ca", short: "CA", long: "certificate authority" }
-const mention: Piece = :reference(Reference { key: "ca" })
+import ./helpers { authority, mention }
 
 test "the text and each reference's wording are returned" {
   plural: Piece = :reference(Reference { key: "ca", is_plural: true })

@@ -1,6 +1,7 @@
 // Terms whose explanations put the short form first.
 
 import abbreviations { Entry, Error, Term, Written, render }
+import ./helpers { refusal, text_of }
 
 const led = Term {
   key: "led",
@@ -23,14 +24,6 @@ const terms: List<Term> = [
 // Like `led`, but explained at its first use.
 fn term(key: Str, short: Str, long: Str) -> Term { Term { ..led, key, short, long, min_uses: 1 } }
 
-// These helpers list the `added` terms after the four above.
-fn text_of(markup: Str, added: [Term] = []) -> Text { render(markup, terms + added).text }
-
-fn refusal(markup: Str, added: [Term]) -> Error? {
-  _ = render(markup, terms + added) catch error { return error }
-  none
-}
-
 test "the short form comes first, and that's the term's explanation" {
   rendered = render("[[led]], [[ca]], [[led]], [[ca]]", terms)
   expect rendered.text == "LED (light-emitting diode), certificate authority (CA), LED, CA"
@@ -45,26 +38,27 @@ test "the short form comes first, and that's the term's explanation" {
 test "`capital` leaves the long form alone, unless it's only spelled out" {
   rendered = render("[[dna capital]] decays.", terms)
   expect rendered.text == "Deoxyribonucleic acid decays." and rendered.glossary.is_empty()
-  expect text_of("[[dna capital]] decays into shorter [[dna]].")
+  expect text_of("[[dna capital]] decays into shorter [[dna]].", terms)
     == "DNA (deoxyribonucleic acid) decays into shorter DNA."
-  expect text_of("[[cdna capital]], [[cdna]]") == "cDNA (complementary deoxyribonucleic acid), cDNA"
+  expect text_of("[[cdna capital]], [[cdna]]", terms)
+    == "cDNA (complementary deoxyribonucleic acid), cDNA"
 }
 
 test "the article is the short form's, unless the term is only spelled out" {
-  expect text_of("[[led article capital]] lit [[led article]].")
+  expect text_of("[[led article capital]] lit [[led article]].", terms)
     == "An LED (light-emitting diode) lit an LED."
-  expect text_of("[[led article capital]] lit up.") == "A light-emitting diode lit up."
+  expect text_of("[[led article capital]] lit up.", terms) == "A light-emitting diode lit up."
 }
 
 test "a plural or a possessive applies to both halves" {
-  expect text_of("[[led plural possessive]] cost, per [[led]]")
+  expect text_of("[[led plural possessive]] cost, per [[led]]", terms)
     == "LEDs' (light-emitting diodes') cost, per LED"
 }
 
 test "`title` and `upper` apply to the article and the long form" {
   markup = "[[#heading]][[led article title]] or [[led plural]][[/heading]]: "
     + "[[led possessive upper]], [[led]]"
-  expect text_of(markup)
+  expect text_of(markup, terms)
     == "An LED (Light-Emitting Diode) or LEDs: LED's (LIGHT-EMITTING DIODE'S), LED"
 }
 
@@ -75,19 +69,19 @@ test "the examples in README.md" {
     ("[[led article capital]]", "An LED (light-emitting diode)"),
     ("[[led article title]]", "An LED (Light-Emitting Diode)"),
   )
-  expect text_of("{reference}, [[led]]") == "{explanation}, LED"
+  expect text_of("{reference}, [[led]]", terms) == "{explanation}, LED"
 }
 
 test "the long form takes its capitals as if it stood by itself" {
-  expect text_of("[[x article title]]", [term("x", "ivt", "in vitro add-on")])
+  expect text_of("[[x article title]]", terms + [term("x", "ivt", "in vitro add-on")])
     == "An ivt (In Vitro Add-On)"
 
   greek = Term { ..term("x", "gd", "γδ t cell"), short_article: "ένα" }
-  expect text_of("[[x article upper]]", [greek]) == "ΈΝΑ gd (γδ T CELL)"
+  expect text_of("[[x article upper]]", terms + [greek]) == "ΈΝΑ gd (γδ T CELL)"
 }
 
 test "inner references are short or spelled out as in any long form" {
-  expect text_of("[[dna]], [[cdna upper]], [[cdna]]")
+  expect text_of("[[dna]], [[cdna upper]], [[cdna]]", terms)
     == "DNA (deoxyribonucleic acid), cDNA (COMPLEMENTARY DNA), cDNA"
 
   rendered = render("[[cdna]], [[dna]], [[cdna]]", terms)
@@ -97,20 +91,20 @@ test "inner references are short or spelled out as in any long form" {
 
 test "a long form that begins with a reference brings no article, but still needs one" {
   lamp = Term { ..term("x", "LL", "[[led]] lamp"), short_article: "one" }
-  expect text_of("[[x article capital]]", [lamp]) == "One LL (light-emitting diode lamp)"
-  expect refusal("[[x article]]", [term("x", "DP", "[[dna]] probe")])
+  expect text_of("[[x article capital]]", terms + [lamp]) == "One LL (light-emitting diode lamp)"
+  expect refusal("[[x article]]", terms + [term("x", "DP", "[[dna]] probe")])
     == Error { at: :line(1), problem: :needs_articles("dna") }
 }
 
 test "an article is still refused on a plural, or if the long form has none" {
-  expect refusal("[[led plural article]], [[led]]", [])
+  expect refusal("[[led plural article]], [[led]]", terms)
     == Error { at: :line(1), problem: :article_on_plural }
-  expect refusal("[[x article]]", [Term { ..term("x", "X", "ex"), long_article: none }])
+  expect refusal("[[x article]]", terms + [Term { ..term("x", "X", "ex"), long_article: none }])
     == Error { at: :line(1), problem: :needs_articles("x") }
 }
 
 test "two copies of a term can't differ in the setting" {
-  expect refusal("Hello", [Term { ..dna, short_first: false }])
+  expect refusal("Hello", terms + [Term { ..dna, short_first: false }])
     == Error { at: :term(4), problem: :conflicting_terms("dna") }
 }
 
@@ -122,7 +116,7 @@ const with_parentheses: List<Term> = [
   Term { ..term("key", "K", "key"), long_plural: "key(s)" },
 ]
 
-fn brackets_in(markup: Str) -> Text { text_of(markup, with_parentheses) }
+fn brackets_in(markup: Str) -> Text { text_of(markup, terms + with_parentheses) }
 
 // The added parentheses are never inside others, or around those of the long form as it's written.
 test brackets_in {
