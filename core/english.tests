@@ -22,80 +22,6 @@ test possessive_ending {
   "agency", false, "'", :upper       => "'S"
 }
 
-test with_capitals {
-  "quality of service", :as_written   => "quality of service"
-  "quality of service", :sentence     => "Quality of service"
-  "quality of service", :title        => "Quality of Service"
-  "quality of service", :upper        => "QUALITY OF SERVICE"
-  "in-flight sign-on", :title         => "In-Flight Sign-On"
-  "école normale", :sentence          => "École normale"
-  "*in vitro* test", :sentence        => "*In vitro* test"
-  "pH meter", :title                  => "pH Meter"
-  "3d printer", :sentence             => "3d printer"
-  "α-fetoprotein", :title             => "α-Fetoprotein"
-  "α-fetoprotein", :upper             => "α-FETOPROTEIN"
-  "β2-adrenergic receptor", :sentence => "β2-adrenergic receptor"
-  "\u{b5}-opioid receptor", :title    => "\u{b5}-Opioid Receptor"
-  "nuclear factor κB", :upper         => "NUCLEAR FACTOR κB"
-  "", :title                          => ""
-}
-
-// The letters between "<" and ">" are fixed.
-fn with_fixed_letters(sketch: Str, capitals: Capitals) -> Text {
-  var phrase = "", fixed = List<Bool>(), is_fixed = false
-  for c in sketch.chars {
-    if c is '<' | '>' {
-      is_fixed = c == '<'
-    } else {
-      phrase.push_char(c)
-      fixed.grow_to(phrase.size, is_fixed)
-    }
-  }
-
-  with_capitals(phrase, capitals, none, fixed)
-}
-
-test with_fixed_letters {
-  "<df> test", :sentence           => "df test"
-  "<df> test", :title              => "df Test"
-  "<df> test", :upper              => "df TEST"
-  "“<df>” test", :title            => "“df” Test"
-  "anti-<p-val sq> of use", :title => "Anti-p-val sq of Use"
-  "pre<df>", :title                => "Predf"
-  "pre<RNA> cap", :title           => "preRNA Cap"
-  "ŉé–pré<mé>ase <x>y", :upper     => "ʼNÉ–PRÉméASE xY"
-}
-
-test "a no-break space and a dash end a word" {
-  expect with_capitals("vitamin\u{a0}D receptor", :sentence) == "Vitamin\u{a0}D receptor"
-  expect with_capitals("gas chromatography–mass spectrometry", :title)
-    == "Gas Chromatography–Mass Spectrometry"
-}
-
-test "words get the same capitals whatever space or dash is between them" {
-  gap = each(
-    " ",
-    "\t",
-    "\n",
-    "\u{a0}",
-    "\u{2009}",
-    "\u{202f}",
-    "-",
-    "\u{2010}",
-    "\u{2011}",
-    "–",
-    "—",
-  )
-  phrase = ["rate", "of", "pH", "change"].join(gap)
-  expect with_capitals(phrase, :sentence) == ["Rate", "of", "pH", "change"].join(gap)
-  expect with_capitals(phrase, :title) == ["Rate", "of", "pH", "Change"].join(gap)
-}
-
-test "capitals change nothing but the case of letters" (phrase: Text, capitals: Capitals) {
-  expect with_capitals(phrase, :as_written) == phrase
-  expect unicode.upper(with_capitals(phrase, capitals)) == unicode.upper(phrase)
-}
-
 const linking_words = """
   about above across after against along among around as at before behind below beneath between
   beyond by during for from in inside into near of on onto outside over per through to toward

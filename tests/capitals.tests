@@ -1,7 +1,9 @@
-// Which letters `capital`, `title` and `upper` reach.
+// Which letters `capital`, `title` and `upper` reach. greek_letters.tests has the Greek ones.
 
-import abbreviations { Term, render }
+import abbreviations { Capitals, Options, Piece, Reference, Term, render, render_pieces }
 import unicode
+import ./helpers { authority, in_every_form, rnas, term, text_of }
+import ../core/english { with_capitals }
 
 // The long form with `capital`, `title` and `upper`, and a "|" between them.
 fn with_each_request(long: Str) -> Text {
@@ -92,4 +94,102 @@ test "capitals pass over every quotation mark and invisible character that Unico
       expect with_each_request("{c}ab {c}pH") == "{c}Ab {c}pH|{c}Ab {c}pH|{c}AB {c}pH"
     }
   }
+}
+
+test "capitals leave the short form alone" {
+  term = Term { key: "mirna", short: "miRNA", long: "micro RNA" }
+  expect in_every_form(term, Reference { key: "mirna", is_possessive: true, capitals: :upper })
+    == ["MICRO RNA'S", "MICRO RNA'S (miRNA's)", "miRNA's"]
+}
+
+test "capitals leave the apostrophe as it's given" {
+  shouted: Piece = :reference(Reference { key: "ca", is_possessive: true, capitals: :upper })
+  expect render_pieces([shouted], [authority], Options { apostrophe: "&rsquo;" }).text
+    == "CERTIFICATE AUTHORITY&rsquo;S"
+}
+
+test "capitals cover the whole phrase, except an inner short form" {
+  vaccine = Term { key: "vac", short: "MV", long: "[[mrna]] vaccine", min_uses: 9 }
+  expect text_of("[[mrna]] [[mrna]]; [[vac capital]]; [[vac title]]", rnas + [vaccine])
+    == "messenger ribonucleic acid (mRNA) mRNA; mRNA vaccine; mRNA Vaccine"
+
+  freedom = Term { key: "df", short: "df", long: "degree of freedom", min_uses: 1 }
+  added = [freedom, Term { ..term("x", "[[df]] for [[df]]"), min_uses: 9 }]
+  expect text_of("[[x title]]; [[x capital]]; [[df]]; [[x title]]; [[x upper]]", rnas + added)
+    == "Degree of Freedom for Degree of Freedom; Degree of freedom for degree of freedom; "
+      + "degree of freedom (df); df for df; df FOR df"
+}
+
+test with_capitals {
+  "quality of service", :as_written   => "quality of service"
+  "quality of service", :sentence     => "Quality of service"
+  "quality of service", :title        => "Quality of Service"
+  "quality of service", :upper        => "QUALITY OF SERVICE"
+  "in-flight sign-on", :title         => "In-Flight Sign-On"
+  "école normale", :sentence          => "École normale"
+  "*in vitro* test", :sentence        => "*In vitro* test"
+  "pH meter", :title                  => "pH Meter"
+  "3d printer", :sentence             => "3d printer"
+  "α-fetoprotein", :title             => "α-Fetoprotein"
+  "α-fetoprotein", :upper             => "α-FETOPROTEIN"
+  "β2-adrenergic receptor", :sentence => "β2-adrenergic receptor"
+  "\u{b5}-opioid receptor", :title    => "\u{b5}-Opioid Receptor"
+  "nuclear factor κB", :upper         => "NUCLEAR FACTOR κB"
+  "", :title                          => ""
+}
+
+// The letters between "<" and ">" are fixed.
+fn with_fixed_letters(sketch: Str, capitals: Capitals) -> Text {
+  var phrase = "", fixed = List<Bool>(), is_fixed = false
+  for c in sketch.chars {
+    if c is '<' | '>' {
+      is_fixed = c == '<'
+    } else {
+      phrase.push_char(c)
+      fixed.grow_to(phrase.size, is_fixed)
+    }
+  }
+
+  with_capitals(phrase, capitals, none, fixed)
+}
+
+test with_fixed_letters {
+  "<df> test", :sentence           => "df test"
+  "<df> test", :title              => "df Test"
+  "<df> test", :upper              => "df TEST"
+  "“<df>” test", :title            => "“df” Test"
+  "anti-<p-val sq> of use", :title => "Anti-p-val sq of Use"
+  "pre<df>", :title                => "Predf"
+  "pre<RNA> cap", :title           => "preRNA Cap"
+  "ŉé–pré<mé>ase <x>y", :upper     => "ʼNÉ–PRÉméASE xY"
+}
+
+test "a no-break space and a dash end a word" {
+  expect with_capitals("vitamin\u{a0}D receptor", :sentence) == "Vitamin\u{a0}D receptor"
+  expect with_capitals("gas chromatography–mass spectrometry", :title)
+    == "Gas Chromatography–Mass Spectrometry"
+}
+
+test "words get the same capitals whatever space or dash is between them" {
+  gap = each(
+    " ",
+    "\t",
+    "\n",
+    "\u{a0}",
+    "\u{2009}",
+    "\u{202f}",
+    "-",
+    "\u{2010}",
+    "\u{2011}",
+    "–",
+    "—",
+  )
+  phrase = ["rate", "of", "pH", "change"].join(gap)
+  expect with_capitals(phrase, :sentence) == ["Rate", "of", "pH", "change"].join(gap)
+  expect with_capitals(phrase, :title) == ["Rate", "of", "pH", "Change"].join(gap)
+}
+
+test "capitals change nothing but the case of letters" (phrase: Text, capitals: Capitals) {
+  expect with_capitals(phrase, :as_written) == phrase
+  expect unicode.upper(with_capitals(phrase, capitals)) == unicode.upper(phrase)
 }

@@ -1,6 +1,6 @@
 // Calls and terms that several files of tests use.
 
-import abbreviations { Error, Piece, Reference, Term, render }
+import abbreviations { Error, Piece, Reference, Term, render, render_pieces }
 
 pub fn text_of(markup: Str, terms: [Term]) -> Text { render(markup, terms).text }
 
@@ -36,3 +36,16 @@ pub const rnas: List<Term> = [
   Term { key: "mrna", short: "mRNA", long: "messenger [[rna]]" },
   Term { key: "trna", short: "tRNA", long: "transfer [[rna]]" },
 ]
+
+// Like `term`, but each of its articles says whose it is, and which form it's for.
+pub fn with_articles(key: Str, long: Str) -> Term {
+  Term { ..term(key, long), short_article: "short_{key}", long_article: "long_{key}" }
+}
+
+// What the reference becomes where it's spelled out, where it's explained and where it's short.
+pub fn in_every_form(named: Term, reference: Reference) -> List<Text> {
+  piece: Piece = :reference(reference)
+  spelled_out = render_pieces([piece], [named]).references
+  abbreviated = render_pieces([piece, piece], [named]).references
+  (spelled_out + abbreviated).map(written => written.text)
+}

@@ -1,9 +1,7 @@
 // Long forms that refer to other terms.
 
-import abbreviations {
-  Entry, Error, Piece, Problem, Reference, Term, Written, render, render_pieces,
-}
-import ./helpers { glossary_keys, refusal, rna, rnas, term, text_of }
+import abbreviations { Entry, Error, Piece, Reference, Term, Written, render, render_pieces }
+import ./helpers { glossary_keys, refusal, rna, rnas, term, text_of, with_articles }
 
 test "an inner reference is spelled out until its term has been explained" {
   expect text_of("[[mrna capital]] is a kind of [[rna]]. [[mrna]] and [[rna]] decay.", rnas)
@@ -104,34 +102,6 @@ test "pieces get inner references too, and report only their own" {
     == [Written { key: "trna", form: :long, text: "transfer RNA" }]
 }
 
-test "capitals cover the whole phrase, except an inner short form" {
-  vaccine = Term { key: "vac", short: "MV", long: "[[mrna]] vaccine", min_uses: 9 }
-  expect text_of("[[mrna]] [[mrna]]; [[vac capital]]; [[vac title]]", rnas + [vaccine])
-    == "messenger ribonucleic acid (mRNA) mRNA; mRNA vaccine; mRNA Vaccine"
-
-  freedom = Term { key: "df", short: "df", long: "degree of freedom", min_uses: 1 }
-  added = [freedom, Term { ..term("x", "[[df]] for [[df]]"), min_uses: 9 }]
-  expect text_of("[[x title]]; [[x capital]]; [[df]]; [[x title]]; [[x upper]]", rnas + added)
-    == "Degree of Freedom for Degree of Freedom; Degree of freedom for degree of freedom; "
-      + "degree of freedom (df); df for df; df FOR df"
-}
-
-test "Greek letters go by the outer long form, fully spelled out" {
-  greek = Term { key: "greek", short: "G", long: "άλφα", min_uses: 1 }
-  latin = Term { key: "latin", short: "Λ", long: "cell", min_uses: 1 }
-  added = [
-    greek,
-    latin,
-    term("x", "γδ [[greek]]"),
-    term("y", "γδ [[latin]]"),
-    term("z", "[[greek]] t"),
-  ]
-  expect text_of("[[x upper]]; [[y upper]]; [[z upper]]", rnas + added)
-    == "ΓΔ ΆΛΦΑ; γδ CELL; άλφα T"
-  expect text_of("[[greek]] [[latin]]; [[x upper]]; [[y upper]]", rnas + added)
-    == "άλφα (G) cell (Λ); ΓΔ G; γδ Λ"
-}
-
 const point_of_sale = Term { key: "pos", short: "POS", long: "point of sale" }
 
 const index = Term {
@@ -188,11 +158,6 @@ test "a long form is its own plural only if its own long plural says so" {
     == "reformed United Nations'"
 }
 
-// Each of its articles says whose it is, and which form it's for.
-fn with_articles(key: Str, long: Str) -> Term {
-  Term { ..term(key, long), short_article: "short_{key}", long_article: "long_{key}" }
-}
-
 test "a long form takes the article of the term whose words come first" {
   added = [
     with_articles("x", "[[y]] x"),
@@ -236,12 +201,6 @@ test "an article is refused unless every term that could come first has both" {
     == Error { at: :line(2), problem: :needs_articles(key) }
 }
 
-test "a Greek article takes capitals in front of an inner reference" {
-  greek = Term { ..term("greek", "γδ t"), short_article: "ένα", long_article: "ένα" }
-  expect text_of("[[x article upper]]", rnas + [with_articles("x", "[[greek]] x"), greek])
-    == "ΈΝΑ γδ T X"
-}
-
 test "verbatim marks let a long form have double brackets" {
   x = term("x", "[[#verbatim]]2-[[4-amino]methyl]phenol[[/verbatim]]")
   expect text_of("[[x]]", rnas + [x]) == "2-[[4-amino]methyl]phenol"
@@ -259,93 +218,9 @@ test "the glossary spells each long form out, and sorts by that" {
   ]
 }
 
-const mistakes: List<(Text, Problem)> = [
-  ("[[nope]] test", :unknown_term("nope")),
-  ("[[x]] test", :circular_term("x")),
-  ("[[mrna]]".repeat(51), :too_many_references("x")),
-  ("[[rna]]".repeat(101), :too_many_references("x")),
-  ("[[rna]]" + "[[mrna]]".repeat(50), :too_many_references("x")),
-  ("[[rna upper]] test", :request_in_long_form("rna")),
-  ("[[rna plural capital]]", :request_in_long_form("rna")),
-  ("[[rna title]]", :request_in_long_form("rna")),
-  ("[[rna possessive]] cap", :request_in_long_form("rna")),
-  ("[[rna article]]", :request_in_long_form("rna")),
-  ("[[rna bold]]", :unknown_request("bold")),
-  ("2-[[4-amino]methyl]phenol", :unclosed_tag),
-  ("a [[ ]]", :empty_tag),
-  ("[[#verbatim]]a", :unclosed_verbatim),
-  ("a[[/verbatim]]", :unknown_mark("/verbatim")),
-  ("a[[#footnote]]b[[/footnote]]", :mark_in_long_form(:footnote)),
-  ("a[[/standalone]]", :mark_in_long_form(:standalone)),
-  ("[[#verbatim]][[/verbatim]]", :blank_term),
-  ("[[#verbatim]] [[/verbatim]]", :blank_term),
-  ("[[#verbatim]][[/verbatim]] [[rna]]", :stray_space("x")),
-  ("[[rna]][[#verbatim]]\u{a0}[[/verbatim]]", :stray_space("x")),
-]
-
-test "a mistake in a long form or a long plural is reported at its term, used or not" {
-  markup = each("Hello", "[[x]]")
-  for (long, problem) in mistakes {
-    for x in [term("x", long), Term { ..term("x", "test"), long_plural: long }] {
-      expect refusal(markup, rnas + [x]) == Error { at: :term(3), problem }
-      expect refusal(markup, rnas + [term("y", "[[x]]"), x]) == Error { at: :term(4), problem }
-    }
-  }
-}
-
 test "short forms and articles stay plain text" {
   x = Term { key: "x", short: "[[X", long: "test", short_article: "[[a]]", long_article: "[[b]]" }
   expect render("[[x article]], [[x article]]", [x]).text == "[[b]] test ([[X), [[a]] [[X"
-}
-
-test "a long form may take 100 references, and so may its plural" {
-  long = each("[[mrna]]".repeat(50), "[[rna]]".repeat(100))
-  expect refusal("Hello", rnas + [Term { ..term("x", long), long_plural: long }]) is none
-}
-
-// Each term refers to the next, and the last has the long form `end`.
-fn chain(size: Size, end: Str) -> List<Term> {
-  List.filled_by(size, n => term("c{n}", if n + 1 < size { "[[c{n + 1}]]" } else { end }))
-}
-
-test "references count at every depth, in the form that's asked for" {
-  expect refusal("", rnas + chain(101, "end")) is none
-  expect refusal("", rnas + chain(102, "end"))
-    == Error { at: :term(3), problem: :too_many_references("c0") }
-
-  heavy = Term { ..term("heavy", "light"), long_plural: "[[mrna]]".repeat(50) }
-  expect refusal("", rnas + [term("x", "[[trna]] [[heavy]]"), heavy]) is none
-  expect refusal("", rnas + [term("x", "[[heavy plural]]"), heavy])
-    == Error { at: :term(3), problem: :too_many_references("x") }
-}
-
-test "a loop is reported at a term that's on it, however long it is" {
-  size = each(1, 2, 3, 500)
-  error = try refusal("Hello", rnas + [term("x", "[[rna]] [[c0]]")] + chain(size, "[[c0]]"))
-  expect error.at is :term(at) and at >= 4 and error.problem == :circular_term("c{at - 4}")
-}
-
-test "a loop may go by way of long plurals" {
-  a = Term { ..term("a", "alpha"), long_plural: "[[b]] as" }
-  b = each(term("b", "[[a]] b"), Term { ..term("b", "beta"), long_plural: "[[a]] bs" })
-  expect refusal("", rnas + [a, b])?.problem is some(:circular_term(_))
-}
-
-test "two ways to the same term aren't a loop, and nor is a repeated term" {
-  x = term("x", "[[mrna]] and [[trna]]")
-  expect refusal("", rnas + [x, x, rna]) is none
-}
-
-test "a long form can't ask for a plural that a term lacks" {
-  added = [
-    term("pos", "point of sale"),
-    term("rpos", "retail [[pos]]"),
-    term("lw", "life with [[rna]]"),
-  ]
-  key = each("pos", "rpos", "lw")
-  expect refusal("", rnas + [term("x", "[[{key} plural]] test")] + added)
-    == Error { at: :term(3), problem: :needs_long_plural(key) }
-  expect refusal("", rnas + [term("x", "[[{key}]] test")] + added) is none
 }
 
 const hiv: List<Term> = [

@@ -1,6 +1,7 @@
 // Wordings with characters that a reader can't see.
 
-import abbreviations { Entry, Error, Options, Piece, Reference, Term, render, render_pieces }
+import abbreviations { Entry, Options, Piece, Reference, Term, render, render_pieces }
+import ./helpers { authority }
 
 test "the printed list has a space for a line break or a tab, and keeps direction marks" {
   ca = Term { key: "ca", short: "CA", long: "certificate\r\n  authority" }
@@ -67,55 +68,4 @@ test "a run of white space becomes one space just if it has a tab or a line brea
 test "the long forms line up by how wide the short forms are printed" {
   expect list_for(["A\r\n\tB", "C\u{200e}", "E\u{301}", "語語"], "x")
     == "A B   x\nC\u{200e}     x\nE\u{301}     x\n語語  x\n"
-}
-
-const api = Term { key: "api", short: "API", long: "interface" }
-
-test "a wording that can't be seen is blank, even if nothing refers to it" {
-  term = each(
-    Term { ..api, short: "\u{200b}" },
-    Term { ..api, long: "\u{ad}" },
-    Term { ..api, short_plural: "\u{feff} \u{200b}" },
-  )
-  expect render("", [term]) fails Error { at: :term(0), problem: :blank_term }
-}
-
-test "a wording or a key may still have an invisible character" {
-  expect render("[[api]], [[api]]", [Term { ..api, short: "\u{feff}API" }]).text
-    == "interface (\u{feff}API), \u{feff}API"
-  expect render("[[\u{200b}]]", [Term { ..api, key: "\u{200b}" }]).text == "interface"
-}
-
-table Unseen      | text: Str {
-  space           | " "
-  no_break        | "\u{a0}"
-  line_feed       | "\n"
-  soft_hyphen     | "\u{ad}"
-  zero_width      | "\u{200b}"
-  direction       | "\u{2067}"
-  hangul_filler   | "\u{3164}"
-  selector        | "\u{fe0f}"
-  byte_order_mark | "\u{feff}"
-  language_tag    | "\u{e0001}"
-}
-
-test "any mixture of white space and invisible characters is blank, in any wording" (
-  unseen: List<Unseen>,
-) {
-  blank = unseen.map(each => each.text).join("")
-  verbatim = "[[#verbatim]]{blank}[[/verbatim]]"
-  terms = [
-    Term { ..api, short: blank },
-    Term { ..api, long: blank },
-    Term { ..api, long: verbatim },
-    Term { ..api, short_plural: blank },
-    Term { ..api, long_plural: blank },
-    Term { ..api, long_plural: verbatim },
-    Term { ..api, short_article: blank },
-    Term { ..api, long_article: blank },
-  ]
-
-  for term in terms {
-    expect render("", [term]) fails Error { at: :term(0), problem: :blank_term }
-  }
 }

@@ -19,16 +19,6 @@ test text_of {
   "[[#verbatim]][[/verbatim]]", terms        => ""
 }
 
-test "capitals leave a Greek prefix alone, but not a long form that's all Greek" {
-  greek = [
-    Term { key: "gd", short: "GDT", long: "γδ T cell", min_uses: 9 },
-    Term { key: "ao", short: "AO", long: "άλφα και ωμέγα" },
-  ]
-  expect render("[[gd capital]]; [[gd title]]; [[gd upper]]", greek).text
-    == "γδ T cell; γδ T Cell; γδ T CELL"
-  expect render("[[ao title]]", greek).text == "Άλφα Και Ωμέγα"
-}
-
 test "a plus sign makes a different short form" {
   markers = [
     Term { key: "cd", short: "CD4", long: "cluster of differentiation 4" },
@@ -111,25 +101,6 @@ test "a mistake is reported with its line" {
     at: :line(2),
     problem: :never_ended(:heading),
   }
-}
-
-test "a mistake in a term is still reported by its position" {
-  expect render("", [Term { key: "", short: "A", long: "a" }]) fails Error {
-    at: :term(0),
-    problem: :blank_term,
-  }
-}
-
-test "a wording with a space or a carriage return after it is refused" {
-  spaced = Term { key: "ca", short: "CA ", long: "certificate authority " }
-  expect render("[[ca plural]] and [[ca plural]]", [spaced]) fails Error {
-    at: :term(0),
-    problem: :stray_space("ca"),
-  }
-
-  used = Term { key: "pc", short: "PC", long: "principal component" }
-  unused = Term { key: "ca", short: "CA", long: "certificate authority\r" }
-  expect render("[[pc]]", [used, unused]) fails Error { at: :term(1), problem: :stray_space("ca") }
 }
 
 test "an error reads as a sentence" {

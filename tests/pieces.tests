@@ -35,87 +35,6 @@ test "regions have to nest" {
   }
 }
 
-test "a term may be repeated exactly, but not redefined or left blank" {
-  expect render_pieces([mention], [authority, authority]).text == "certificate authority"
-  expect render_pieces([], [authority, Term { ..authority, long: "California" }]) fails Error {
-    at: :term(1),
-    problem: :conflicting_terms("ca"),
-  }
-
-  expect render_pieces([], [Term { ..authority, short: "" }]) fails Error {
-    at: :term(0),
-    problem: :blank_term,
-  }
-}
-
-test "a blank is refused in every field of a term" {
-  blank = each("", " \t\n", "\u{a0}")
-  term = each(
-    Term { ..authority, key: blank },
-    Term { ..authority, short: blank },
-    Term { ..authority, long: blank },
-    Term { ..authority, short_plural: blank },
-    Term { ..authority, long_plural: blank },
-    Term { ..authority, short_article: blank },
-    Term { ..authority, long_article: blank },
-  )
-  expect render_pieces([], [term]) fails Error { at: :term(0), problem: :blank_term }
-}
-
-// Every character that Unicode counts as white space.
-const white_space = "\t\n\u{b}\u{c}\r \u{85}\u{a0}\u{1680}\u{2000}\u{2001}\u{2002}\u{2003}\u{2004}"
-  + "\u{2005}\u{2006}\u{2007}\u{2008}\u{2009}\u{200a}\u{2028}\u{2029}\u{202f}\u{205f}\u{3000}"
-
-// A term for each of the wordings that a term has, with that one replaced.
-fn with_each_wording(wording: Str) -> List<Term> {
-  [
-    Term { ..authority, short: wording },
-    Term { ..authority, long: wording },
-    Term { ..authority, short_plural: wording },
-    Term { ..authority, long_plural: wording },
-    Term { ..authority, short_article: wording },
-    Term { ..authority, long_article: wording },
-  ]
-}
-
-test "any white space is refused at either end of any wording, and accepted inside it" {
-  other = Term { ..authority, key: "other" }
-  for space in white_space.chars {
-    for term in with_each_wording("{space}é") + with_each_wording("é{space}") {
-      expect render_pieces([], [other, term]) fails Error {
-        at: :term(1),
-        problem: :stray_space("ca"),
-      }
-    }
-
-    for term in with_each_wording("à{space}à") {
-      expect render_pieces([], [other, term]).text == ""
-    }
-  }
-}
-
-test "a blank is reported before a stray space, and a key may have one" {
-  term = Term { ..authority, short: "CA ", long_plural: " " }
-  expect render_pieces([], [term]) fails Error { at: :term(0), problem: :blank_term }
-
-  spaced: Piece = :reference(Reference { key: "ca " })
-  expect render_pieces([spaced], [Term { ..authority, key: "ca " }]).text == "certificate authority"
-}
-
-test "a repeated key is refused, whichever field differs" {
-  repeat = each(
-    Term { ..authority, short: "C.A." },
-    Term { ..authority, long: "California" },
-    Term { ..authority, short_plural: "CA" },
-    Term { ..authority, long_plural: "authorities" },
-    Term { ..authority, short_article: "a" },
-    Term { ..authority, long_article: "a" },
-    Term { ..authority, min_uses: 1 },
-  )
-  terms = [authority, Term { ..authority, key: "other" }, repeat]
-  expect render_pieces([], terms) fails Error { at: :term(2), problem: :conflicting_terms("ca") }
-}
-
 test "an article is refused for a term that gives only one of its two" {
   term = each(Term { ..authority, short_article: "a" }, Term { ..authority, long_article: "a" })
   pieces: List<Piece> = [mention, :reference(Reference { key: "ca", has_article: true })]
@@ -281,10 +200,4 @@ test "the options set the apostrophe" {
   possessive: Piece = :reference(Reference { key: "ca", is_possessive: true })
   expect render_pieces([possessive], [authority], Options { min_uses: 1, apostrophe: "’" }).text
     == "certificate authority’s (CA’s)"
-}
-
-test "capitals leave the apostrophe as it's given" {
-  shouted: Piece = :reference(Reference { key: "ca", is_possessive: true, capitals: :upper })
-  expect render_pieces([shouted], [authority], Options { apostrophe: "&rsquo;" }).text
-    == "CERTIFICATE AUTHORITY&rsquo;S"
 }

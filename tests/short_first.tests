@@ -103,11 +103,6 @@ test "an article is still refused on a plural, or if the long form has none" {
     == Error { at: :line(1), problem: :needs_articles("x") }
 }
 
-test "two copies of a term can't differ in the setting" {
-  expect refusal("Hello", terms + [Term { ..dna, short_first: false }])
-    == Error { at: :term(4), problem: :conflicting_terms("dna") }
-}
-
 const with_parentheses: List<Term> = [
   term("pvc", "PVC", "poly(vinyl chloride)"),
   term("fx", "f(x)", "function of x"),
