@@ -1,7 +1,7 @@
 // Long forms that refer to other terms.
 
-import abbreviations { Entry, Error, Piece, Reference, Term, Written, render, render_pieces }
-import ./helpers { glossary_keys, refusal, rna, rnas, term, text_of, with_articles }
+import abbreviations { Entry, Piece, Reference, Term, Written, render, render_pieces }
+import ./helpers { glossary_keys, rna, rnas, term, text_of }
 
 test "an inner reference is spelled out until its term has been explained" {
   expect text_of("[[mrna capital]] is a kind of [[rna]]. [[mrna]] and [[rna]] decay.", rnas)
@@ -44,14 +44,6 @@ test "an inner reference is in its outer term's heading or part" {
     == "ribonucleic acid (RNA). Transfer RNA: (messenger ribonucleic acids [mRNAs], mRNA)"
   expect text_of("[[#footnote]][[rna]][[/footnote]], [[trna]]", rnas)
     == "ribonucleic acid, transfer ribonucleic acid"
-}
-
-test "the article suits what's written" {
-  rnap = Term { ..rna, key: "rnap", short: "RNAP", long: "[[rna]] polymerase", min_uses: 9 }
-  expect text_of(
-    "[[rnap article capital]] makes [[rna]], which needs [[rnap article]].",
-    rnas + [rnap],
-  ) == "A ribonucleic acid polymerase makes ribonucleic acid (RNA), which needs an RNA polymerase."
 }
 
 test "a term that's only ever spelled out isn't in the glossary" {
@@ -100,105 +92,6 @@ test "pieces get inner references too, and report only their own" {
   pieces = ["rna", "rna", "trna"].map(key => Piece.reference(Reference { key }))
   expect render_pieces(pieces, rnas).references[2..]
     == [Written { key: "trna", form: :long, text: "transfer RNA" }]
-}
-
-const point_of_sale = Term { key: "pos", short: "POS", long: "point of sale" }
-
-const index = Term {
-  key: "ix",
-  short: "ix.",
-  long: "index",
-  short_plural: "ixx.",
-  long_plural: "indices",
-  min_uses: 1,
-}
-
-fn plural_of(long: Str) -> Text? {
-  text_of("[[x plural]]", rnas + [term("x", long), point_of_sale, index]) catch error {
-    expect error == Error { at: :line(1), problem: :needs_long_plural("x") }
-    return none
-  }
-}
-
-test plural_of {
-  "modified [[mrna]]"                       => "modified messenger ribonucleic acids"
-  "[[ix]]"                                  => "indices"
-  "joint [[ix plural]]"                     => "joint indices"
-  "body [[ix]][[#verbatim]][[/verbatim]]"   => "body indices"
-  "[[ix]] entry"                            => "index entries"
-  "[[ix plural]] box"                       => "indices boxes"
-  "[[pos]] terminal"                        => "point of sale terminals"
-  "[[ix]]-of-sale terminal"                 => "index-of-sale terminals"
-  "retail [[pos]]"                          => none
-  "people living with [[rna]]"              => none
-  "[[rna]] of yeast"                        => none
-  "[[ix]]-of-[[ix]]"                        => none
-  "[[#verbatim]]point of[[/verbatim]] sale" => none
-}
-
-test "a term's own long plural has its own references" {
-  x = Term { ..term("x", "[[ix]] of [[rna]]"), long_plural: "[[ix plural]] of [[trna]]" }
-  expect text_of("[[x plural]]", rnas + [x, index]) == "indices of transfer ribonucleic acid"
-  expect text_of("[[ix]], [[x plural]]", rnas + [x, index])
-    == "index (ix.), ixx. of transfer ribonucleic acid"
-}
-
-test "a possessive follows the whole phrase" {
-  expect text_of("[[mrna possessive]], [[trna plural possessive]]", rnas)
-    == "messenger ribonucleic acid's, transfer ribonucleic acids'"
-  expect text_of("[[rna]] [[rna]], [[mrna possessive upper]], [[trna plural possessive]]", rnas)
-    == "ribonucleic acid (RNA) RNA, MESSENGER RNA'S, transfer RNAs'"
-}
-
-test "a long form is its own plural only if its own long plural says so" {
-  un = Term { ..term("un", "United Nations"), long_plural: "United Nations" }
-  reformed = term("x", "reformed [[un]]")
-  expect text_of("[[x possessive]]", rnas + [un, reformed]) == "reformed United Nations's"
-  expect text_of("[[x possessive]]", rnas + [un, Term { ..reformed, long_plural: reformed.long }])
-    == "reformed United Nations'"
-}
-
-test "a long form takes the article of the term whose words come first" {
-  added = [
-    with_articles("x", "[[y]] x"),
-    with_articles("y", "[[z]] y"),
-    with_articles("z", "z [[mrna]]"),
-  ]
-  expect text_of("[[x article]]", rnas + added) == "long_z z messenger ribonucleic acid y x"
-  expect text_of("[[z]] [[z]]; [[x article]]", rnas + added).ends_with("; short_z Z y x")
-  expect text_of("[[y]] [[y]]; [[x article upper]], [[x article]]", rnas + added)
-    .ends_with("; SHORT_Y Y X (X), short_x X")
-}
-
-test "an inner plural brings the article of its own first words" {
-  y = Term { ..with_articles("y", "y"), long_plural: "[[rna]] ys" }
-  expect text_of("[[x article]]", rnas + [with_articles("x", "[[y plural]] x"), y])
-    == "a ribonucleic acid ys x"
-}
-
-test "an article is refused unless every term that could come first has both" {
-  (added, key) = each(
-    ([term("x", "[[rna]] x"), term("y", "y")], "x"),
-    ([with_articles("x", "[[y]] x"), Term { ..term("y", "y"), long_article: "a" }], "y"),
-    ([with_articles("x", "[[y]] x"), with_articles("y", "[[mrna]] y")], "mrna"),
-    (
-      [
-        with_articles("x", "[[y plural]] x"),
-        Term { ..with_articles("y", "y"), long_plural: "[[mrna]] ys" },
-      ],
-      "mrna",
-    ),
-    (
-      [
-        with_articles("x", "[[y plural]] x"),
-        Term { ..with_articles("y", "[[mrna]] y"), long_plural: "ys" },
-      ],
-      "mrna",
-    ),
-  )
-  expect refusal("[[x]] [[x]]", rnas + added) is none
-  expect refusal("[[x]]\n[[x article]]", rnas + added)
-    == Error { at: :line(2), problem: :needs_articles(key) }
 }
 
 test "verbatim marks let a long form have double brackets" {

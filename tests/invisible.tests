@@ -1,7 +1,6 @@
 // Wordings with characters that a reader can't see.
 
 import abbreviations { Entry, Options, Piece, Reference, Term, render, render_pieces }
-import ./helpers { authority }
 
 test "the printed list has a space for a line break or a tab, and keeps direction marks" {
   ca = Term { key: "ca", short: "CA", long: "certificate\r\n  authority" }

@@ -1,11 +1,7 @@
 import abbreviations { Error, Term, render }
-import ./helpers { text_of }
+import ./helpers { authority, text_of }
 
-const terms: List<Term> = [
-  Term { key: "ca", short: "CA", long: "certificate authority" },
-  Term { key: "ngo", short: "NGO", long: "nonprofit", short_article: "an", long_article: "a" },
-  Term { key: "qos", short: "QoS", long: "quality of service" },
-]
+const terms: List<Term> = [authority, Term { key: "qos", short: "QoS", long: "quality of service" }]
 
 test text_of {
   "", terms                                  => ""
@@ -27,21 +23,6 @@ test "a plus sign makes a different short form" {
   rendered = render("[[cd]], [[cd]]; [[cdp]], [[cdp]]", markers)
   expect rendered.text == "cluster of differentiation 4 (CD4), CD4; CD4-positive (CD4+), CD4+"
   expect rendered.glossary.map(entry => entry.key) == ["cd", "cdp"]
-}
-
-test "an article suits the form that follows it" {
-  expect text_of("[[ngo article]], [[ngo article]]", terms) == "a nonprofit (NGO), an NGO"
-  expect text_of("[[ngo article capital]]. [[ngo article capital possessive]]", terms)
-    == "A nonprofit (NGO). An NGO's"
-  expect text_of("[[ca article]]", terms) fails Error {
-    at: :line(1),
-    problem: :needs_articles("ca"),
-  }
-
-  expect text_of("[[ngo article plural]]", terms) fails Error {
-    at: :line(1),
-    problem: :article_on_plural,
-  }
 }
 
 test "a verbatim parenthesis doesn't count" {

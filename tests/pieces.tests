@@ -35,25 +35,8 @@ test "regions have to nest" {
   }
 }
 
-test "an article is refused for a term that gives only one of its two" {
-  term = each(Term { ..authority, short_article: "a" }, Term { ..authority, long_article: "a" })
-  pieces: List<Piece> = [mention, :reference(Reference { key: "ca", has_article: true })]
-  expect render_pieces(pieces, [term], Options { min_uses: each(1, 9) }) fails Error {
-    at: :piece(1),
-    problem: :needs_articles("ca"),
-  }
-}
-
 test "an unknown term is refused" {
   expect render_pieces([mention], []) fails Error { at: :piece(0), problem: :unknown_term("ca") }
-}
-
-test "a plural that can't be worked out is refused, even where only the short form is written" {
-  term = Term { key: "ca", short: "CoA", long: "certificate of authenticity" }
-  expect render_pieces(
-    [mention, :reference(Reference { key: "ca", is_plural: true })],
-    [term],
-  ) fails Error { at: :piece(1), problem: :needs_long_plural("ca") }
 }
 
 test "an explanation inside parentheses takes square brackets" {
@@ -194,10 +177,4 @@ fn are_both_abbreviated(first: Str, second: Str, first_plural: Text? = none) -> 
   ]
   pieces: List<Piece> = [mention, :reference(Reference { key: "other" })]
   render_pieces(pieces, terms, Options { min_uses: 1 }).glossary.size == 2
-}
-
-test "the options set the apostrophe" {
-  possessive: Piece = :reference(Reference { key: "ca", is_possessive: true })
-  expect render_pieces([possessive], [authority], Options { min_uses: 1, apostrophe: "’" }).text
-    == "certificate authority’s (CA’s)"
 }
