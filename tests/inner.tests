@@ -46,14 +46,6 @@ test "an inner reference is in its outer term's heading or part" {
     == "ribonucleic acid, transfer ribonucleic acid"
 }
 
-test "a term that's only ever spelled out isn't in the glossary" {
-  vaccine = Term { key: "vac", short: "MV", long: "[[mrna]] vaccine", min_uses: 9 }
-  markup = "[[vac title]]; [[mrna]]; [[vac upper]]"
-  expect text_of(markup, rnas + [vaccine])
-    == "Messenger Ribonucleic Acid Vaccine; messenger ribonucleic acid (mRNA); mRNA VACCINE"
-  expect glossary_keys(markup, rnas + [vaccine]) == ["mrna"]
-}
-
 const aide = Term { key: "aide", short: "RNA", long: "registered nursing assistant" }
 
 test "an inner reference is spelled out if its term lost the short form" {
@@ -97,18 +89,6 @@ test "pieces get inner references too, and report only their own" {
 test "verbatim marks let a long form have double brackets" {
   x = term("x", "[[#verbatim]]2-[[4-amino]methyl]phenol[[/verbatim]]")
   expect text_of("[[x]]", rnas + [x]) == "2-[[4-amino]methyl]phenol"
-}
-
-test "the glossary spells each long form out, and sorts by that" {
-  added = [
-    Term { key: "x", short: "X", long: "[[mrna]] cap", min_uses: 1 },
-    Term { key: "y", short: "x", long: "gap", min_uses: 1 },
-  ]
-  expect render("[[mrna]] [[mrna]] [[x]] [[y]]", rnas + added).glossary == [
-    Entry { key: "mrna", short: "mRNA", long: "messenger ribonucleic acid" },
-    Entry { key: "y", short: "x", long: "gap" },
-    Entry { key: "x", short: "X", long: "messenger ribonucleic acid cap" },
-  ]
 }
 
 test "short forms and articles stay plain text" {

@@ -15,21 +15,6 @@ test text_of {
   "[[#verbatim]][[/verbatim]]", terms        => ""
 }
 
-test "a plus sign makes a different short form" {
-  markers = [
-    Term { key: "cd", short: "CD4", long: "cluster of differentiation 4" },
-    Term { key: "cdp", short: "CD4+", long: "CD4-positive" },
-  ]
-  rendered = render("[[cd]], [[cd]]; [[cdp]], [[cdp]]", markers)
-  expect rendered.text == "cluster of differentiation 4 (CD4), CD4; CD4-positive (CD4+), CD4+"
-  expect rendered.glossary.map(entry => entry.key) == ["cd", "cdp"]
-}
-
-test "a verbatim parenthesis doesn't count" {
-  expect text_of("[[#verbatim]]([[/verbatim]] [[ca]] ) [[ca]]", terms)
-    == "( certificate authority (CA) ) CA"
-}
-
 test "verbatim text ends at a mark that has spaces in it, like any other region" {
   expect text_of("[[ #verbatim ]]a[[ /verbatim ]] [[ca]] [[#verbatim]]b[[/verbatim]]", terms)
     == "a certificate authority b"

@@ -1,6 +1,34 @@
-// Wordings with characters that a reader can't see.
+// What the glossary lists, and how `glossary_text()` prints it. core/glossary.tests has its order.
 
 import abbreviations { Entry, Options, Piece, Reference, Term, render, render_pieces }
+import ./helpers { authority, glossary_keys, mention, rnas, text_of }
+
+test "the glossary has only the abbreviations that were written" {
+  terms = [authority, Term { key: "eu", short: "EU", long: "European Union" }]
+  rendered = render_pieces([mention, :reference(Reference { key: "eu" }), mention], terms)
+  expect rendered.glossary == [Entry { key: "ca", short: "CA", long: "certificate authority" }]
+  expect rendered.glossary_text() == "CA  certificate authority\n"
+}
+
+test "a term that's only ever spelled out isn't in the glossary" {
+  vaccine = Term { key: "vac", short: "MV", long: "[[mrna]] vaccine", min_uses: 9 }
+  markup = "[[vac title]]; [[mrna]]; [[vac upper]]"
+  expect text_of(markup, rnas + [vaccine])
+    == "Messenger Ribonucleic Acid Vaccine; messenger ribonucleic acid (mRNA); mRNA VACCINE"
+  expect glossary_keys(markup, rnas + [vaccine]) == ["mrna"]
+}
+
+test "the glossary spells each long form out, and sorts by that" {
+  added = [
+    Term { key: "x", short: "X", long: "[[mrna]] cap", min_uses: 1 },
+    Term { key: "y", short: "x", long: "gap", min_uses: 1 },
+  ]
+  expect render("[[mrna]] [[mrna]] [[x]] [[y]]", rnas + added).glossary == [
+    Entry { key: "mrna", short: "mRNA", long: "messenger ribonucleic acid" },
+    Entry { key: "y", short: "x", long: "gap" },
+    Entry { key: "x", short: "X", long: "messenger ribonucleic acid cap" },
+  ]
+}
 
 test "the printed list has a space for a line break or a tab, and keeps direction marks" {
   ca = Term { key: "ca", short: "CA", long: "certificate\r\n  authority" }
@@ -21,7 +49,7 @@ fn list_for(shorts: [Text], long: Str) -> Text {
 
 const breaks = "\t\n\u{b}\u{c}\r\u{85}\u{2028}\u{2029}"
 
-test "every other character is printed as it's given" {
+test "any character but a line break or a tab is printed as it's given" {
   // These have every control and mark of direction, and most other invisible characters.
   (first, last) = each((0, 0x7ff), (0x1680, 0x180f), (0x2000, 0x206f), (0xfe00, 0xffff))
   for code in first..=last {
