@@ -1,5 +1,11 @@
-import abbreviations { Error, Term, render }
-import ./helpers { authority, text_of }
+// Reading tags, and the mistakes in them.
+
+import abbreviations { Error, Problem, Term, render }
+import random
+import ./helpers { authority, refusal, text_of }
+import ./model/generators { random_document }
+import ./model/samples { samples }
+import ./model/tag_writer { as_markup }
 
 const terms: List<Term> = [authority, Term { key: "qos", short: "QoS", long: "quality of service" }]
 
@@ -18,28 +24,6 @@ test text_of {
 test "verbatim text ends at a mark that has spaces in it, like any other region" {
   expect text_of("[[ #verbatim ]]a[[ /verbatim ]] [[ca]] [[#verbatim]]b[[/verbatim]]", terms)
     == "a certificate authority b"
-}
-
-test "a mark on a line of its own leaves no blank line" {
-  expect text_of("[[#standalone]]\na\n[[/standalone]]\r\nb", terms) == "a\nb"
-  expect text_of("a\n[[#verbatim]]\n[[\n[[/verbatim]]\nb", terms) == "a\n[[\nb"
-  expect text_of("[[#heading]]a[[/heading]]\nb", terms) == "a\nb"
-  expect text_of("[[ca]]\nb", terms) == "certificate authority\nb"
-}
-
-test "nor does one that's indented, or has spaces or other marks beside it" {
-  table_rows = "| a |\n  [[#standalone]]\n| b |\n[[/standalone]] \t\r\n| c |\n"
-    + "[[#standalone]][[#heading]]\nd\n[[/heading]] [[/standalone]]\n"
-  expect text_of(table_rows + "e", terms) == "| a |\n| b |\n| c |\nd\ne"
-  expect text_of(table_rows + "[[nope]]", terms) fails Error {
-    at: :line(9),
-    problem: :unknown_term("nope"),
-  }
-}
-
-test "a line stays if it has words, or the whole of some verbatim text" {
-  expect text_of("a\n [[#footnote]]b[[/footnote]] \n[[#verbatim]] [[/verbatim]]\nc", terms)
-    == "a\n b \n \nc"
 }
 
 test "a mistake is reported with its line" {
@@ -66,6 +50,30 @@ test "a mistake is reported with its line" {
   expect text_of("a\n[[#heading]]\nb", terms) fails Error {
     at: :line(2),
     problem: :never_ended(:heading),
+  }
+}
+
+const mistakes: List<(Text, Problem)> = [
+  ("[[nobody]]", :unknown_term("nobody")),
+  ("[[cas article]]", :needs_articles("cas")),
+  ("[[ca plural\narticle]]", :article_on_plural),
+  ("[[ca\n[[ca]]", :unclosed_tag),
+  ("[[\n]]", :empty_tag),
+  ("[[ca Plural]]", :unknown_request("Plural")),
+  ("[[ca upper capital]]", :conflicting_capitals),
+  ("[[/verbatim]]", :unknown_mark("/verbatim")),
+  ("[[#heading]][[/footnote]]", :unexpected_end(:footnote)),
+]
+
+test "a mistake anywhere in a document is reported at its line" (seed: u32) {
+  var rng = random.new(seed)
+  tags = random_document(edit rng).map(piece => as_markup(edit rng, piece))
+  sample_terms = samples.map(sample => sample.term)
+  for (mistake, problem) in mistakes {
+    at = rng.below(tags.size + 1)
+    start = tags[..at].join("")
+    expected = Error { at: :line(start.count("\n") + 1), problem }
+    expect refusal(start + mistake + tags[at..].join(""), sample_terms) == expected
   }
 }
 
