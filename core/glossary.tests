@@ -10,7 +10,7 @@ fn entries_for(terms: [Term], uses: [(Size, Form)]) -> List<Entry> {
   )
 }
 
-test "the order ignores case and accents, and then goes by the long form" {
+test "the glossary's order ignores case and accents, and then goes by the long form" {
   terms = [
     Term { key: "1", short: "PC", long: "principal component" },
     Term { key: "2", short: "EU", long: "European Union" },
@@ -36,7 +36,7 @@ test "two keys for the same words make one line" {
   expect format([]) == ""
 }
 
-test "they make one line even if an entry that differs only in case sorts between them" {
+test "two keys for the same words make one line, even if another entry sorts between them" {
   term = Term { key: "a", short: "IoT", long: "internet of things" }
   terms = [term, Term { ..term, key: "b", short: "IOT" }, Term { ..term, key: "c" }]
   entries = entries_for(terms, [(0, :explained), (1, :explained), (2, :explained)])

@@ -9,6 +9,7 @@ import ./model/rendering { model }
 import ./model/samples { Sample, all_samples, nested_samples, samples }
 import ./model/tag_writer { as_markup }
 
+// Each document is rendered both as pieces and as tags.
 fn compare_with_model(seed: u32, choices: [Sample], short_first: [Text] = []) {
   var rng = random.new(seed)
   for _ in 0..5 {
@@ -28,17 +29,19 @@ fn compare_with_model(seed: u32, choices: [Sample], short_first: [Text] = []) {
   }
 }
 
-test "pieces and tags both give the model's text, glossary and references" (seed: u32) {
+test "terms without tags get the model's text, glossary and references" (seed: u32) {
   compare_with_model(seed, samples)
 }
 
-test "so do terms whose long forms refer to one another" (seed: u32) {
+test "terms whose long forms refer to one another agree with the model" (seed: u32) {
   compare_with_model(seed, nested_samples)
 }
 
-test "and so does a mixture of the two kinds" (seed: u32) { compare_with_model(seed, all_samples) }
+test "a mixture of terms with and without tags agrees with the model" (seed: u32) {
+  compare_with_model(seed, all_samples)
+}
 
-test "and so they do when some of the terms put their short forms first" (
+test "terms agree with the model when some put their short forms first" (
   seed: u32,
   setting_seed: u32,
 ) {

@@ -43,6 +43,7 @@ pub fn with_articles(key: Str, long: Str) -> Term {
 }
 
 // What the reference becomes where it's spelled out, where it's explained and where it's short.
+// By default, one use is too few to explain a term, and two are enough.
 pub fn in_every_form(named: Term, reference: Reference) -> List<Text> {
   piece: Piece = :reference(reference)
   spelled_out = render_pieces([piece], [named]).references

@@ -9,7 +9,7 @@ test "an inner reference is spelled out until its term has been explained" {
   expect text_of("[[rna]], [[rna]], [[trna]]", rnas) == "ribonucleic acid (RNA), RNA, transfer RNA"
 }
 
-test "the examples in README.md" {
+test "README.md's examples of inner references come out as shown" {
   expect text_of("[[mrna]] is a kind of [[rna]]", rnas)
     == "messenger ribonucleic acid is a kind of ribonucleic acid"
   expect text_of("[[rna]] includes [[mrna plural]]", rnas)
@@ -110,7 +110,7 @@ test "an explanation doesn't just repeat its short form" {
     == "human immunodeficiency virus (HIV), HIV, HIV-1 (human immunodeficiency virus-1), HIV-1"
 }
 
-test "nor does a single use, whose inner references add to no count" {
+test "a single use doesn't repeat its short form, and its inner references add to no count" {
   expect text_of("[[hiv]], [[one]]", rnas + hiv)
     == "human immunodeficiency virus, human immunodeficiency virus-1"
   expect glossary_keys("[[hiv]], [[one]]", rnas + hiv) == []

@@ -24,7 +24,7 @@ const terms: List<Term> = [
 // Like `led`, but explained at its first use.
 fn term(key: Str, short: Str, long: Str) -> Term { Term { ..led, key, short, long, min_uses: 1 } }
 
-test "the short form comes first, and that's the term's explanation" {
+test "with `short_first`, an explanation is the short form and then the long one" {
   rendered = render("[[led]], [[ca]], [[led]], [[ca]]", terms)
   expect rendered.text == "LED (light-emitting diode), certificate authority (CA), LED, CA"
   expect rendered.references[0]
@@ -35,7 +35,7 @@ test "the short form comes first, and that's the term's explanation" {
   ]
 }
 
-test "`capital` leaves the long form alone, unless it's only spelled out" {
+test "`capital` leaves alone a long form that follows its short form" {
   rendered = render("[[dna capital]] decays.", terms)
   expect rendered.text == "Deoxyribonucleic acid decays." and rendered.glossary.is_empty()
   expect text_of("[[dna capital]] decays into shorter [[dna]].", terms)
@@ -44,25 +44,25 @@ test "`capital` leaves the long form alone, unless it's only spelled out" {
     == "cDNA (complementary deoxyribonucleic acid), cDNA"
 }
 
-test "the article is the short form's, unless the term is only spelled out" {
+test "a short form that comes first takes its own article" {
   expect text_of("[[led article capital]] lit [[led article]].", terms)
     == "An LED (light-emitting diode) lit an LED."
   expect text_of("[[led article capital]] lit up.", terms) == "A light-emitting diode lit up."
 }
 
-test "a plural or a possessive applies to both halves" {
+test "a plural or a possessive applies to both halves with `short_first` too" {
   expect text_of("[[led plural possessive]] cost, per [[led]]", terms)
     == "LEDs' (light-emitting diodes') cost, per LED"
 }
 
-test "`title` and `upper` apply to the article and the long form" {
+test "`title` and `upper` apply to the article and to a long form in brackets" {
   markup = "[[#heading]][[led article title]] or [[led plural]][[/heading]]: "
     + "[[led possessive upper]], [[led]]"
   expect text_of(markup, terms)
     == "An LED (Light-Emitting Diode) or LEDs: LED's (LIGHT-EMITTING DIODE'S), LED"
 }
 
-test "the examples in README.md" {
+test "README.md's examples of `short_first` come out as shown" {
   (reference, explanation) = each(
     ("[[led]]", "LED (light-emitting diode)"),
     ("[[led plural possessive]]", "LEDs' (light-emitting diodes')"),
@@ -72,7 +72,7 @@ test "the examples in README.md" {
   expect text_of("{reference}, [[led]]", terms) == "{explanation}, LED"
 }
 
-test "the long form takes its capitals as if it stood by itself" {
+test "a long form in brackets takes its capitals as if it stood by itself" {
   expect text_of("[[x article title]]", terms + [term("x", "ivt", "in vitro add-on")])
     == "An ivt (In Vitro Add-On)"
 
@@ -80,7 +80,7 @@ test "the long form takes its capitals as if it stood by itself" {
   expect text_of("[[x article upper]]", terms + [greek]) == "ΈΝΑ gd (γδ T CELL)"
 }
 
-test "inner references are short or spelled out as in any long form" {
+test "inner references are short or spelled out in brackets as in any long form" {
   expect text_of("[[dna]], [[cdna upper]], [[cdna]]", terms)
     == "DNA (deoxyribonucleic acid), cDNA (COMPLEMENTARY DNA), cDNA"
 
@@ -89,14 +89,14 @@ test "inner references are short or spelled out as in any long form" {
   expect rendered.glossary.map(entry => entry.key) == ["cdna"]
 }
 
-test "a long form that begins with a reference brings no article, but still needs one" {
+test "a reference that begins a long form in brackets brings no article, but needs one" {
   lamp = Term { ..term("x", "LL", "[[led]] lamp"), short_article: "one" }
   expect text_of("[[x article capital]]", terms + [lamp]) == "One LL (light-emitting diode lamp)"
   expect refusal("[[x article]]", terms + [term("x", "DP", "[[dna]] probe")])
     == Error { at: :line(1), problem: :needs_articles("dna") }
 }
 
-test "an article is still refused on a plural, or if the long form has none" {
+test "with `short_first`, an article is refused on a plural, or if the long form has none" {
   expect refusal("[[led plural article]], [[led]]", terms)
     == Error { at: :line(1), problem: :article_on_plural }
   expect refusal("[[x article]]", terms + [Term { ..term("x", "X", "ex"), long_article: none }])

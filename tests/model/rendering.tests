@@ -240,17 +240,19 @@ fn Use.wording(
   is_left_alone = begins_short and @reference.capitals is not :title | :upper
   capitals = if is_left_alone { Capitals.as_written } else { @reference.capitals }
   long = with_capitals(words, capitals).join(" ") + ending
+
+  // The brackets are square wherever parentheses would nest, as around the short form "f(x)".
   match form {
     :long => long
     :short => short
     :explained if is_short_first and (is_enclosed or long.contains("(")) => "{short} [{long}]"
     :explained if is_short_first => "{short} ({long})"
-    :explained if is_enclosed or term.key == "fx" or term.key == "zx" => "{long} [{short}]"
+    :explained if is_enclosed or short.contains("(") => "{long} [{short}]"
     :explained => "{long} ({short})"
   }
 }
 
-// `short_first` has the keys of the terms with that setting.
+// `short_first` has the keys of the terms that put their short forms first.
 pub fn model(pieces: [Piece], short_first: [Text], options: Options) -> Rendered {
   uses = list_uses(pieces)
   forms = model_forms(uses, options.min_uses)
