@@ -29,6 +29,16 @@ test "capitals find the first letter, and leave a word such as pH alone" {
   expect with_each_request(long) == expected
 }
 
+fn as_requested(long: Str, requests: Str) -> Text { text_of("[[t {requests}]]", [term("t", long)]) }
+
+// What counts as the start of a word such as "pH" or "p53".
+test as_requested {
+  "p\u{ff15}\u{ff13} level", "capital" => "p\u{ff15}\u{ff13} level"
+  "r² value", "capital"                => "R² value"
+  "(pH) [pH] 5mM", "upper"             => "(pH) [PH] 5MM"
+  "p53", "upper possessive"            => "p53'S"
+}
+
 // A word of each kind, with what it should become worked out by hand.
 table Stem          | text: Str      | with_initial: Str | in_upper_case: Str {
   plain             | "data"         | "Data"            | "DATA"

@@ -119,3 +119,13 @@ test "a single use doesn't repeat its short form, and its inner references add t
     rnas + hiv + [Term { key: "t", short: "HT", long: "[[hiv]] test" }],
   ) == "human immunodeficiency virus (HIV), HIV test"
 }
+
+test "an inner plural is tried as a plural, to see if a long form would repeat its short form" {
+  ic = term("ic", "integrated circuit")
+  market = Term { key: "m", short: "ICs market", long: "[[ic plural]] market" }
+  markup = "[[ic]], [[ic]], [[m]], [[m]]"
+  expect text_of(markup, [ic, market])
+    == "integrated circuit (IC), IC, integrated circuits market (ICs market), ICs market"
+  expect text_of(markup, [ic, Term { ..market, short: "IC market" }])
+    == "integrated circuit (IC), IC, ICs market (IC market), IC market"
+}

@@ -2,7 +2,7 @@
 
 import abbreviations { Error }
 import random
-import ./helpers { authority, refusal, text_of }
+import ./helpers { authority, refusal, term, text_of }
 import ./model/generators { random_layout }
 import ./model/lines { text_from_tags }
 import ./model/samples { sample_for }
@@ -28,6 +28,16 @@ test "a mark that's indented, or has spaces or other marks beside it, leaves no 
 test "a line stays if it has words, or the whole of some verbatim text" {
   expect text_of("a\n [[#footnote]]b[[/footnote]] \n[[#verbatim]] [[/verbatim]]\nc", [authority])
     == "a\n b \n \nc"
+}
+
+test "a line goes if one verbatim text ends on it and another begins" {
+  expect text_of("a\n[[#verbatim]]\nx\n[[/verbatim]] [[#verbatim]]\ny\n[[/verbatim]]", [])
+    == "a\nx\ny\n"
+}
+
+test "a line of marks goes from a long form too" {
+  phenol = term("x", "[[#verbatim]]\n2-[[4-amino]methyl]phenol[[/verbatim]]")
+  expect text_of("[[x]]", [phenol]) == "2-[[4-amino]methyl]phenol"
 }
 
 test "a line of marks goes, every other is kept, and errors count them all" (seed: u32) {

@@ -2,7 +2,7 @@
 
 import abbreviations { Error, Problem, Term, render }
 import random
-import ./helpers { authority, refusal, text_of }
+import ./helpers { authority, refusal, rna, text_of }
 import ./model/generators { random_document }
 import ./model/samples { samples }
 import ./model/tag_writer { as_markup }
@@ -24,6 +24,14 @@ test text_of {
 test "verbatim text ends at a mark that has spaces in it, like any other region" {
   expect text_of("[[ #verbatim ]]a[[ /verbatim ]] [[ca]] [[#verbatim]]b[[/verbatim]]", terms)
     == "a certificate authority b"
+}
+
+test "a request may be repeated" {
+  expect text_of("[[rna capital capital plural plural]]", [rna]) == "Ribonucleic acids"
+}
+
+test "a broken tag is reported before an earlier reference to an unknown term" {
+  expect refusal("[[nope]]\n[[#box]]", []) == Error { at: :line(2), problem: :unknown_mark("#box") }
 }
 
 test "a mistake is reported with its line" {

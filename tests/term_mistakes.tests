@@ -204,6 +204,11 @@ test "a mistake in a long form or a long plural is reported at its term, used or
   }
 }
 
+test "a mistake in any term's fields is reported before one in a long form's tags" {
+  terms = [term("a", "[[nope]] test"), Term { ..term("b", "beta"), short: "B " }]
+  expect refusal("", terms) == Error { at: :term(1), problem: :stray_space("b") }
+}
+
 test "a long form may take 100 references, and so may its plural" {
   long = each("[[mrna]]".repeat(50), "[[rna]]".repeat(100))
   expect refusal("Hello", rnas + [Term { ..term("x", long), long_plural: long }]) is none
