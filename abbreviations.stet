@@ -19,7 +19,7 @@ import ./core/markup
 import ./core/mistakes
 import ./core/outline
 import ./core/parentheses
-import ./core/phrases { Setting }
+import ./core/phrases { Point }
 import ./core/pieces
 import ./core/plan { Explanations, Mention }
 import ./core/reading { Use, counts_for }
@@ -214,18 +214,11 @@ fn write_document(
       :reference(reference) => {
         n = references.size
         form = forms[n]
-        setting = Setting { place: mentions[n].place, count: n, explanations }
-        words = phrases.write(
-          lexicon,
-          mentions[n].term,
-          reference,
-          form,
-          enclosed[at],
-          apostrophe,
-          setting,
-        )
+        point = Point { place: mentions[n].place, references_before: n, explanations }
+        words =
+          phrases.write(lexicon, mentions[n].term, reference, form, enclosed[at], apostrophe, point)
         proof wording_keeps_rules(
-          words, document, lexicon, uses, mentions, forms, apostrophe, setting,
+          words, document, lexicon, uses, mentions, forms, apostrophe, point,
         )
         text.add(words)
         references.push(Written { key: reference.key, form, text: words })

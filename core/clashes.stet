@@ -110,7 +110,8 @@ fn rank_contenders(mentions: [Mention], inner_uses: [Size], draft: [Form]) -> Li
       if draft[done] != :long { uses.has(contender_of(mentions[done])) }
     }
 
-    invariant every _, count in uses { 0 < count <= at * (1 << 57) }
+    // Each mention adds one for itself and a Size for its inner references, so no count overflows.
+    invariant every _, count in uses { 0 < count <= at * (1 + Size.largest()) }
     invariant every contender, _ in uses {
       any done in 0..at {
         draft[done] != :long and contender_of(mentions[done]) == contender

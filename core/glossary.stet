@@ -55,7 +55,7 @@ pub spec fn is_entry_for(entry: Entry, lexicon: Lexicon, at: Size) -> Bool {
   lexicon.terms.get(at) is some(term)
     and entry.key == term.key
     and entry.short == term.short
-    and phrases.is_spelled_out(entry.long, lexicon, at)
+    and phrases.is_unabbreviated(entry.long, lexicon, at)
 }
 
 fn entry_for(lexicon: Lexicon, at: Size) -> Entry {
@@ -63,7 +63,7 @@ fn entry_for(lexicon: Lexicon, at: Size) -> Entry {
   claim is_entry_for(result, lexicon, at)
 
   term = lexicon.terms[at]
-  Entry { key: term.key, short: term.short, long: phrases.spelled_out(lexicon, at) }
+  Entry { key: term.key, short: term.short, long: phrases.unabbreviated(lexicon, at) }
 }
 
 // A sort key that ignores case and accents.

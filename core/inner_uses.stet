@@ -2,7 +2,7 @@
 // form.
 
 import ./lexicon { Lexicon }
-import ./long_forms { Inner, references_in }
+import ./long_forms { Noun, references_in }
 import ./outline { are_mentions_of }
 import ./pieces { Piece }
 import ./plan { Candidate, Explanations, Mention }
@@ -26,7 +26,7 @@ spec fn are_appearances_of(
         mentions[each.at].term == term
       })
       and if has_tags(lexicon.terms[term]) {
-        lexicon.links.long_form(Inner { term, is_plural: each.is_plural }) is not none
+        lexicon.links.long_form(Noun { term, is_plural: each.is_plural }) is not none
       }
   }
 }
@@ -63,7 +63,7 @@ pub fn count(
     appearances.sort_by_int(each => each.at)
     prove are_appearances_of(appearances, term, mentions, lexicon)
     count_ahead(edit counts, term, appearances, mentions)
-    if not has_tags(lexicon.terms[term]) or lexicon.links.is_written_in_full(term) { continue }
+    if not has_tags(lexicon.terms[term]) or lexicon.links.would_repeat_short_form(term) { continue }
 
     outers = not_short(term, appearances, mentions, counts, candidates)
     pass_inward(edit waiting, term, outers, mentions, lexicon)
@@ -88,7 +88,7 @@ fn pass_inward(
   for outer in outers {
     invariant every key, list in waiting { are_appearances_of(list, key, mentions, lexicon) }
 
-    long_form = lexicon.links.long_form(Inner { term, is_plural: outer.is_plural })
+    long_form = lexicon.links.long_form(Noun { term, is_plural: outer.is_plural })
       else panic("the reference was checked")
     for inner in references_in(long_form.segments) {
       invariant every key, list in waiting { are_appearances_of(list, key, mentions, lexicon) }

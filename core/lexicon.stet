@@ -2,7 +2,7 @@
 
 import ./errors { Error }
 import ./links { Links }
-import ./long_forms { Inner }
+import ./long_forms { Noun }
 import ./mistakes
 import ./terms {
   Reference, Term, can_write, gives_articles, has_blank, has_padded_wording, has_stray_space,
@@ -36,9 +36,9 @@ pub fn Lexicon.new(terms: [Term]) -> Lexicon {
 pub spec fn Lexicon.can_write(self, at: Size, reference: Reference) -> Bool {
   if at >= @terms.size { return false }
   if not has_tags(@terms[at]) { return can_write(@terms[at], reference) }
-  @links.long_form(Inner { term: at, is_plural: reference.is_plural }) is not none
+  @links.long_form(Noun { term: at, is_plural: reference.is_plural }) is not none
     and (not reference.has_article
-      or (@links.takes_article(Inner { term: at }) and not reference.is_plural))
+      or (@links.takes_article(Noun { term: at }) and not reference.is_plural))
 }
 
 // Most lists have no tags at all, and this saves searching their long forms at each reference.
@@ -53,7 +53,7 @@ pub fn Lexicon.has_plural(self, at: Size) -> Bool {
   require at < @terms.size
 
   if not @has_tags(at) { return plural_of_long(@terms[at]) is not none }
-  @links.long_form(Inner { term: at, is_plural: true }) is not none
+  @links.long_form(Noun { term: at, is_plural: true }) is not none
 }
 
 // Returns the key of a term whose articles the one at `at` needs, and which doesn't give both.
@@ -62,7 +62,7 @@ pub fn Lexicon.lacks_articles(self, at: Size) -> Text? {
 
   if not gives_articles(@terms[at]) { return @terms[at].key }
   if not @has_tags(at) { return none }
-  @links.long_form(Inner { term: at })?.lacks_articles
+  @links.long_form(Noun { term: at })?.lacks_articles
 }
 
 pub spec fn is_first_with_key(terms: [Term], at: Int, key: Str) -> Bool {
@@ -74,7 +74,7 @@ pub spec fn is_first_with_key(terms: [Term], at: Int, key: Str) -> Bool {
 // An exact repeat of a term is accepted, since each reusable section may bring the terms it needs.
 fn index_by_key(terms: [Term]) -> Map<Text, Size> {
   claim succeeds == mistakes.are_valid_terms(terms)
-  claim if fails error { mistakes.is_mistake_in_term(error, terms) }
+  claim if fails error { mistakes.is_mistake_in_fields(error, terms) }
   claim if succeeds {
     every term in terms { result.has(term.key) }
   }

@@ -1,7 +1,7 @@
 // Follows the references from one long form to another.
 
 import ./errors { Error, Problem }
-import ./long_forms { Given, Inner, Segment, max_references, references_in, refers_to }
+import ./long_forms { Given, Noun, Segment, max_references, references_in, refers_to }
 import ./looks
 import ./terms { Term, gives_articles, has_both_articles, has_tags, short_form }
 
@@ -13,7 +13,7 @@ pub data LongForm {
 }
 
 // `plural` is none if the term has none. A term's rank is above that of any that it refers to.
-pub data Linked { singular: LongForm, plural: LongForm?, rank: Size, is_written_in_full: Bool }
+pub data Linked { singular: LongForm, plural: LongForm?, rank: Size, would_repeat_short_form: Bool }
 
 // The terms that have tags and those that they refer to, by position and in order of rank.
 pub type Links { pub readonly terms: Map<Size, Linked> }
@@ -35,14 +35,14 @@ spec fn refers_below(segments: [Segment], rank: Int, terms: Map<Size, Linked>) -
   }
 }
 
-pub fn Links.long_form(self, inner: Inner) -> read LongForm? {
-  linked = try @terms.get(inner.term)
-  if inner.is_plural { linked.plural } else { linked.singular }
+pub fn Links.long_form(self, noun: Noun) -> read LongForm? {
+  linked = try @terms.get(noun.term)
+  if noun.is_plural { linked.plural } else { linked.singular }
 }
 
-// Whether nothing in the term's long form or long plural is ever short, at any depth.
-pub fn Links.is_written_in_full(self, term: Size) -> Bool {
-  @terms.get(term) is some(linked) and linked.is_written_in_full
+// Rule 9: if so, nothing in the term's long form or long plural is ever short, at any depth.
+pub fn Links.would_repeat_short_form(self, term: Size) -> Bool {
+  @terms.get(term) is some(linked) and linked.would_repeat_short_form
 }
 
 pub spec fn Links.rank_of(self, term: Size) -> Int { @terms.get(term)?.rank else 0 }
@@ -63,29 +63,29 @@ pub spec fn Links.height(self, segments: [Segment]) -> Int {
   if last is :inner(inner) { max(earlier, @rank_of(inner.term) + 1) } else { earlier }
 }
 
-pub spec fn Links.segments_of(self, inner: Inner) -> [Segment] {
-  claim @height(result) <= @rank_of(inner.term)
+pub spec fn Links.segments_of(self, noun: Noun) -> [Segment] {
+  claim @height(result) <= @rank_of(noun.term)
 
-  if @long_form(inner) is some(long_form) { long_form.segments } else { [] }
+  if @long_form(noun) is some(long_form) { long_form.segments } else { [] }
 }
 
 // Whether some long form or long plural refers to the term.
 pub spec fn Links.refer_to(self, term: Size) -> Bool {
-  any outer: Inner {
+  any outer: Noun {
     @long_form(outer) is some(long_form)
       and any segment in long_form.segments { segment is :inner(inner) and inner.term == term }
   }
 }
 
-pub spec fn Links.takes_article(self, inner: Inner) -> Bool {
-  @long_form(inner) is some(long_form) and long_form.lacks_articles is none
+pub spec fn Links.takes_article(self, noun: Noun) -> Bool {
+  @long_form(noun) is some(long_form) and long_form.lacks_articles is none
 }
 
 // Whether `lacks_articles` is right for this long form of the term.
 spec fn Links.knows_articles(self, long_form: LongForm, term: Term, terms: [Term]) -> Bool {
   can_take_one = has_both_articles(term)
     and if long_form.segments.first() is some(:inner(first)) {
-      @takes_article(Inner { term: first.term }) and @takes_article(first)
+      @takes_article(Noun { term: first.term }) and @takes_article(first)
     }
 
   (long_form.lacks_articles is none) == can_take_one
@@ -106,7 +106,7 @@ pub spec fn Links.are_for(self, terms: [Term]) -> Bool {
 data Visit { term: Size, given: Given }
 
 spec fn Visit.is_for(self, terms: [Term]) -> Bool {
-  @term < terms.size and every inner: Inner {
+  @term < terms.size and every inner: Noun {
     if refers_to(@given, inner) { has_tags(terms[@term]) and inner.term < terms.size }
   }
 }
@@ -190,7 +190,7 @@ fn visit(term: Size, terms: [Term], positions: Map<Text, Size>) -> Visit {
 
 fn Links.first_unlinked(self, given: Given) -> Size? {
   claim if result is some(term) {
-    not @terms.has(term) and any inner: Inner { refers_to(given, inner) and inner.term == term }
+    not @terms.has(term) and any inner: Noun { refers_to(given, inner) and inner.term == term }
   }
 
   var references = references_in(given.singular)
@@ -219,14 +219,18 @@ fn Links.add(edit self, visit: Visit, terms: [Term]) fails Problem {
   }
 
   singular = @complete(visit.given.singular, term)
-  is_written_in_full = repeats_short_form(visit.given.singular, term, terms)
-  @terms[visit.term] = Linked { singular, plural, rank: @terms.size, is_written_in_full }
+  @terms[visit.term] = Linked {
+    singular,
+    plural,
+    rank: @terms.size,
+    would_repeat_short_form: would_repeat_short_form(visit.given.singular, term, terms),
+  }
 }
 
 // Whether the long form looks like the term's short form once its own references are short, as
 // "[[hiv]]-1" looks like "HIV-1".
-fn repeats_short_form(singular: [Segment], term: Term, terms: [Term]) -> Bool {
-  proved require every inner: Inner {
+fn would_repeat_short_form(singular: [Segment], term: Term, terms: [Term]) -> Bool {
+  proved require every inner: Noun {
     if singular.has(:inner(inner)) { inner.term < terms.size }
   }
 
@@ -248,20 +252,20 @@ fn Links.complete(self, take segments: List<Segment>, term: Term) -> LongForm {
   } else if segments.first() is some(:inner(first)) {
     // The inner term has to be able to take one, and so does its plural if that's what's written.
     lacks_articles =
-      @long_form(Inner { term: first.term })?.lacks_articles else @long_form(first)?.lacks_articles
+      @long_form(Noun { term: first.term })?.lacks_articles else @long_form(first)?.lacks_articles
   }
 
   LongForm { segments, lacks_articles }
 }
 
 fn Links.check(self, segments: [Segment], key: Str, terms: [Term]) fails Problem {
-  proved require every inner: Inner {
+  proved require every inner: Noun {
     if segments.has(:inner(inner)) { inner.term < terms.size }
   }
 
   claim if succeeds { refers_below(segments, @terms.size, @terms) }
   claim if fails {
-    any inner: Inner { segments.has(:inner(inner)) }
+    any inner: Noun { segments.has(:inner(inner)) }
   }
 
   if @first_missing_plural(segments) is some(inner) {
@@ -276,7 +280,7 @@ fn Links.regular_plural(self, singular: [Segment]) -> List<Segment>? {
   if @first_missing_plural(plural) is none { plural } else { none }
 }
 
-fn Links.first_missing_plural(self, segments: [Segment]) -> Inner? {
+fn Links.first_missing_plural(self, segments: [Segment]) -> Noun? {
   claim if result is some(inner) {
     segments.has(:inner(inner))
   } else {
@@ -290,13 +294,13 @@ fn Links.first_missing_plural(self, segments: [Segment]) -> Inner? {
 fn Links.takes_too_many(self, segments: [Segment]) -> Bool {
   proved require refers_below(segments, @terms.size, @terms)
   claim if result {
-    any inner: Inner { segments.has(:inner(inner)) }
+    any inner: Noun { segments.has(:inner(inner)) }
   }
 
   var found = references_in(segments)
   for next in 0..=max_references {
     invariant every each in found { @long_form(each) is not none }
-    invariant found.is_empty() or any inner: Inner { segments.has(:inner(inner)) }
+    invariant found.is_empty() or any inner: Noun { segments.has(:inner(inner)) }
 
     inner = found.get(next) else return false
     long_form = @long_form(inner) else panic("its references were checked")

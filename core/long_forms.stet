@@ -9,27 +9,29 @@ import ./terms { Reference, Term, has_tags, looks_blank }
 // The most references that a long form may take to spell out, at all depths together.
 pub const max_references = 100
 
-// A reference inside a long form. `term` is a position in the list of terms.
-pub data Inner { term: Size, is_plural: Bool = false }
+// What a reference names: a term, in the singular or the plural. `term` is a position in the list
+// of terms.
+pub data Noun { term: Size, is_plural: Bool = false }
 
-// Words are never empty, and never follow other words.
-pub type Segment = words(Text) | inner(Inner)
+// A long form's own words, or an inner reference. Words are never empty, and never follow other
+// words.
+pub type Segment = words(Text) | inner(Noun)
 
 // The long forms that a term gives.
 pub data Given { singular: List<Segment>, plural: List<Segment>? }
 
-pub spec fn refers_to(given: Given, inner: Inner) -> Bool {
+pub spec fn refers_to(given: Given, inner: Noun) -> Bool {
   given.singular.has(:inner(inner)) or (given.plural is some(plural) and plural.has(:inner(inner)))
 }
 
-spec fn is_listed(inner: Inner, positions: Map<Text, Size>) -> Bool {
+spec fn is_listed(inner: Noun, positions: Map<Text, Size>) -> Bool {
   any _, at in positions { at == inner.term }
 }
 
 pub fn parse(term: Term, positions: Map<Text, Size>) -> Given fails Problem {
   claim if not has_tags(term) { succeeds }
   claim if succeeds {
-    every inner: Inner {
+    every inner: Noun {
       if refers_to(result, inner) { has_tags(term) and is_listed(inner, positions) }
     }
   }
@@ -75,17 +77,17 @@ fn parse_one(long: Str, key: Str, positions: Map<Text, Size>) -> List<Segment> f
   segments
 }
 
-fn resolve(reference: Reference, positions: Map<Text, Size>) -> Inner fails Problem {
+fn resolve(reference: Reference, positions: Map<Text, Size>) -> Noun fails Problem {
   term = positions.get(reference.key) else fail :unknown_term(reference.key)
   if reference != (Reference { key: reference.key, is_plural: reference.is_plural }) {
     fail :request_in_long_form(reference.key)
   }
 
-  Inner { term, is_plural: reference.is_plural }
+  Noun { term, is_plural: reference.is_plural }
 }
 
-pub fn references_in(segments: [Segment]) -> List<Inner> {
-  claim every inner: Inner { result.has(inner) == segments.has(:inner(inner)) }
+pub fn references_in(segments: [Segment]) -> List<Noun> {
+  claim every inner: Noun { result.has(inner) == segments.has(:inner(inner)) }
 
   segments.filter_map(segment => if segment is :inner(inner) { inner } else { none })
 }
@@ -96,7 +98,7 @@ pub fn regular_plural(singular: [Segment]) -> List<Segment>? {
   if english.may_end_in_an_object(with_references_as_words(singular)) { return none }
   ending: Segment = match try singular.last() {
     :words(words) => :words(english.with_plural_ending(words))
-    :inner(inner) => :inner(Inner { ..inner, is_plural: true })
+    :inner(inner) => :inner(Noun { ..inner, is_plural: true })
   }
 
   singular[..singular.size - 1] + [ending]

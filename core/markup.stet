@@ -28,7 +28,7 @@ spec fn Reader.last_line_at_most(self) -> Int { @line + @rest.size }
 spec fn Reader.can_read(self, size: Int) -> Bool {
   0 <= size <= @rest.size
     and not is_continuation_byte(@rest, size)
-    and @last_line_at_most() <= 1 << 56
+    and @last_line_at_most() <= Size.largest()
 }
 
 pub fn parse(markup: Str) -> Parsed {

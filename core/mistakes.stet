@@ -27,8 +27,8 @@ pub spec fn has_no_mistake(pieces: [Piece], lexicon: Lexicon) -> Bool {
     and every at in 0..pieces.size { is_valid_piece(pieces, at, lexicon) }
 }
 
-// Whether the error is at one of the terms, which really has that problem.
-pub spec fn is_mistake_in_term(error: Error, terms: [Term]) -> Bool {
+// Whether the error is at a term whose own fields really have that problem.
+pub spec fn is_mistake_in_fields(error: Error, terms: [Term]) -> Bool {
   error.at is :term(at) and at < terms.size and match error.problem {
     :blank_term => is_incomplete(terms[at])
     :stray_space(key) =>
@@ -41,7 +41,7 @@ pub spec fn is_mistake_in_term(error: Error, terms: [Term]) -> Bool {
 
 // Once every term's own fields are right, only one that has tags can be at fault.
 pub spec fn is_mistake_in_terms(error: Error, terms: [Term]) -> Bool {
-  if not are_valid_terms(terms) { return is_mistake_in_term(error, terms) }
+  if not are_valid_terms(terms) { return is_mistake_in_fields(error, terms) }
   error.at is :term(at) and at < terms.size and has_tags(terms[at])
 }
 

@@ -2,32 +2,31 @@
 
 import ./lexicon { Lexicon }
 import ./links { Links }
-import ./long_forms { Inner, Segment }
+import ./long_forms { Noun, Segment }
 import ./plan { Explanations, Form, Mention, Place }
 import ./terms { Phrase, Reference }
 
-// Where a long form is written: in the place of one of the document's references, with `count` of
-// the others before it.
-pub data Setting { place: Place, count: Size, explanations: read Explanations }
+// A point in the document, at which one of its own references is written.
+pub data Point { place: Place, references_before: Size, explanations: read Explanations }
 
-fn is_short(term: Size, setting: Setting) -> Bool {
-  setting.explanations.serve(Mention { term, place: setting.place }, setting.count)
+fn is_short(term: Size, point: Point) -> Bool {
+  point.explanations.serve(Mention { term, place: point.place }, point.references_before)
 }
 
-pub spec fn short_terms(lexicon: Lexicon, setting: Setting) -> [Int] {
+pub spec fn short_terms(lexicon: Lexicon, point: Point) -> [Int] {
   opaque
 
   claim every term: Size {
-    result.has(term) == (term < lexicon.terms.size and is_short(term, setting))
+    result.has(term) == (term < lexicon.terms.size and is_short(term, point))
   }
 
   range_list(0, lexicon.terms.size)
-    .filter(term => Size.of(term) is some(at) and is_short(at, setting))
+    .filter(term => Size.of(term) is some(at) and is_short(at, point))
 }
 
 // Which of those terms are short inside the long form of `term`.
 spec fn short_inside(lexicon: Lexicon, term: Size, short: [Int]) -> [Int] {
-  if lexicon.links.is_written_in_full(term) { [] } else { short }
+  if lexicon.links.would_repeat_short_form(term) { [] } else { short }
 }
 
 // Rules 1 and 8: an inner reference is its term's short form if `short` lists that term, and
@@ -46,7 +45,7 @@ pub spec fn words_for(lexicon: Lexicon, segments: [Segment], short: [Int]) -> [u
 }
 
 // What goes in front of those words, if the reference asks for an article.
-pub spec fn article_of(lexicon: Lexicon, inner: Inner, short: [Int]) -> Text? {
+pub spec fn article_of(lexicon: Lexicon, inner: Noun, short: [Int]) -> Text? {
   decreases lexicon.links.rank_of(inner.term)
 
   long_form = try lexicon.links.long_form(inner)
@@ -65,17 +64,17 @@ pub spec fn is_phrase_for(
   reference: Reference,
   short: [Int],
 ) -> Bool {
-  outer = Inner { term: at, is_plural: reference.is_plural }
+  outer = Noun { term: at, is_plural: reference.is_plural }
   words = words_for(lexicon, [:inner(outer)], short)
   if not reference.has_article { return text == words }
   article_of(lexicon, outer, short) is some(article) and text == article.bytes + [' '] + words
 }
 
-pub spec fn is_spelled_out(text: [u8], lexicon: Lexicon, at: Size) -> Bool {
+pub spec fn is_unabbreviated(text: [u8], lexicon: Lexicon, at: Size) -> Bool {
   at < lexicon.terms.size
     and text
       == if terms.has_tags(lexicon.terms[at]) {
-        words_for(lexicon, [:inner(Inner { term: at })], [])
+        words_for(lexicon, [:inner(Noun { term: at })], [])
       } else {
         lexicon.terms[at].long.bytes
       }
@@ -111,7 +110,7 @@ pub fn write(
   form: Form,
   is_in_parentheses: Bool,
   apostrophe: Str,
-  setting: Setting,
+  point: Point,
 ) -> Text {
   proved require lexicon.can_write(at, reference)
   require at < lexicon.terms.size
@@ -123,7 +122,7 @@ pub fn write(
     form,
     is_in_parentheses,
     apostrophe,
-    short_terms(lexicon, setting),
+    short_terms(lexicon, point),
   )
 
   term = lexicon.terms[at]
@@ -131,44 +130,44 @@ pub fn write(
     return terms.write(term, reference, form, is_in_parentheses, apostrophe)
   }
 
-  phrase = build(lexicon, at, terms.for_long_form(term, reference, form), setting)
+  phrase = build(lexicon, at, terms.for_long_form(term, reference, form), point)
   terms.write(term, reference, form, is_in_parentheses, apostrophe, phrase)
 }
 
 // The long form of the term at `at`, as the reference asks for it.
-fn build(lexicon: Lexicon, at: Size, reference: Reference, setting: Setting) -> Phrase {
+fn build(lexicon: Lexicon, at: Size, reference: Reference, point: Point) -> Phrase {
   proved require lexicon.can_write(at, reference) and terms.has_tags(lexicon.terms[at])
-  claim is_phrase_for(result.text, lexicon, at, reference, short_terms(lexicon, setting))
+  claim is_phrase_for(result.text, lexicon, at, reference, short_terms(lexicon, point))
 
-  outer = Inner { term: at, is_plural: reference.is_plural }
+  outer = Noun { term: at, is_plural: reference.is_plural }
   var phrase = Phrase { text: "" }
-  if reference.has_article { phrase.text = "{article_for(lexicon, outer, setting)} " }
-  if reference.capitals != :as_written and terms.has_latin_letter(spelled_out(lexicon, at)) {
+  if reference.has_article { phrase.text = "{article_for(lexicon, outer, point)} " }
+  if reference.capitals != :as_written and terms.has_latin_letter(unabbreviated(lexicon, at)) {
     phrase.symbols_from = phrase.text.size
   }
 
-  add_words(edit phrase, lexicon, outer, setting)
+  add_words(edit phrase, lexicon, outer, point)
   phrase
 }
 
 // The long form of the term at `at`, with no inner reference abbreviated.
-pub fn spelled_out(lexicon: Lexicon, at: Size) -> Text {
+pub fn unabbreviated(lexicon: Lexicon, at: Size) -> Text {
   require at < lexicon.terms.size
-  claim is_spelled_out(result, lexicon, at)
+  claim is_unabbreviated(result, lexicon, at)
 
   if not lexicon.has_tags(at) { return lexicon.terms[at].long }
-  in_full(lexicon, Inner { term: at })
+  in_full(lexicon, Noun { term: at })
 }
 
 // The article is that of the term whose own words come first.
-fn article_for(lexicon: Lexicon, outer: Inner, setting: Setting) -> Text {
-  spec short = short_terms(lexicon, setting)
+fn article_for(lexicon: Lexicon, outer: Noun, point: Point) -> Text {
+  spec short = short_terms(lexicon, point)
 
   proved require lexicon.links.takes_article(outer)
   claim article_of(lexicon, outer, short) == result
 
   var first = outer, is_in_full = false
-  while is_in_full or not is_short(first.term, setting) {
+  while is_in_full or not is_short(first.term, point) {
     invariant lexicon.links.takes_article(first)
     invariant article_of(lexicon, first, if is_in_full { [] } else { short })
       == article_of(lexicon, outer, short)
@@ -179,7 +178,7 @@ fn article_for(lexicon: Lexicon, outer: Inner, setting: Setting) -> Text {
       return lexicon.terms[first.term].long_article else panic("the reference was checked")
     }
 
-    if lexicon.links.is_written_in_full(first.term) { is_in_full = true }
+    if lexicon.links.would_repeat_short_form(first.term) { is_in_full = true }
     first = inner
   }
 
@@ -220,8 +219,8 @@ proof fn stacking_keeps_the_order(
   }
 }
 
-fn add_words(edit phrase: Phrase, lexicon: Lexicon, outer: Inner, setting: Setting) {
-  spec short = short_terms(lexicon, setting)
+fn add_words(edit phrase: Phrase, lexicon: Lexicon, outer: Noun, point: Point) {
+  spec short = short_terms(lexicon, point)
 
   proved require lexicon.links.long_form(outer) is not none
   claim phrase.text == (old phrase.text).bytes + words_for(lexicon, [:inner(outer)], short)
@@ -239,12 +238,12 @@ fn add_words(edit phrase: Phrase, lexicon: Lexicon, outer: Inner, setting: Setti
 
     match segment {
       :words(words) => phrase.text.add(words)
-      :inner(inner) if is_short(inner.term, setting) => {
+      :inner(inner) if is_short(inner.term, point) => {
         phrase.is_in_short_form.grow_to(phrase.text.size, false)
         phrase.text.add(terms.short_form(lexicon.terms[inner.term], inner.is_plural))
         phrase.is_in_short_form.grow_to(phrase.text.size, true)
       }
-      :inner(inner) if lexicon.links.is_written_in_full(inner.term) =>
+      :inner(inner) if lexicon.links.would_repeat_short_form(inner.term) =>
         phrase.text.add(in_full(lexicon, inner))
       :inner(inner) => {
         long_form = lexicon.links.long_form(inner) else panic("the reference was checked")
@@ -258,7 +257,7 @@ fn add_words(edit phrase: Phrase, lexicon: Lexicon, outer: Inner, setting: Setti
 
 // A long form with nothing short in it. `add_words` can't call itself for this, since an importer
 // couldn't claim that a recursion never panics.
-fn in_full(lexicon: Lexicon, outer: Inner) -> Text {
+fn in_full(lexicon: Lexicon, outer: Noun) -> Text {
   proved require lexicon.links.long_form(outer) is not none
   claim result == words_for(lexicon, [:inner(outer)], [])
 

@@ -110,7 +110,7 @@ spec fn is_explained_for_inner(
   }
 }
 
-// Rule 1: just these terms are short there, except inside a term that is written in full.
+// Rule 1: just these terms are short there, except inside one that would repeat its short form.
 spec fn explained_terms(uses: [Use], forms: [Form], n: Int, lexicon: Lexicon) -> [Int] {
   range_list(0, lexicon.terms.size)
     .filter(term => is_explained_for_inner(uses, forms, n, lexicon, term))
@@ -285,16 +285,16 @@ proof fn lookups_find_explained_terms(
   uses: [Use],
   mentions: [Mention],
   forms: [Form],
-  setting: Setting,
+  point: Point,
 ) {
-  spec n = setting.count
+  spec n = point.references_before
 
   require n < uses.size, forms.size == uses.size
   require every use in uses { reading.is_use_in(use, document) }
   require outline.are_mentions_of(mentions, uses, lexicon)
-  require setting.place == mentions[n].place, setting.explanations.are_in(mentions, forms)
+  require point.place == mentions[n].place, point.explanations.are_in(mentions, forms)
 
-  claim phrases.short_terms(lexicon, setting) == explained_terms(uses, forms, n, lexicon)
+  claim phrases.short_terms(lexicon, point) == explained_terms(uses, forms, n, lexicon)
 
   prove every earlier in 0..n {
     plan.serves(mentions[earlier], Mention { ..mentions[n], term: mentions[earlier].term })
@@ -311,7 +311,7 @@ proof fn lookups_find_explained_terms(
   }
 
   prove every term: Size {
-    setting.explanations.serve(Mention { term, place: setting.place }, n)
+    point.explanations.serve(Mention { term, place: point.place }, n)
       == is_explained_for_inner(uses, forms, n, lexicon, term)
   }
 }
@@ -324,15 +324,15 @@ proof fn wording_keeps_rules(
   mentions: [Mention],
   forms: [Form],
   apostrophe: Str,
-  setting: Setting,
+  point: Point,
 ) {
-  spec n = setting.count
+  spec n = point.references_before
 
   require n < uses.size, forms.size == uses.size
   require every use in uses { reading.is_use_in(use, document) }
   require outline.are_mentions_of(mentions, uses, lexicon)
-  require setting.place == mentions[n].place
-  require lexicon.links.terms.is_empty() or setting.explanations.are_in(mentions, forms)
+  require point.place == mentions[n].place
+  require lexicon.links.terms.is_empty() or point.explanations.are_in(mentions, forms)
   require phrases.is_wording(
     text,
     lexicon,
@@ -341,14 +341,14 @@ proof fn wording_keeps_rules(
     forms[n],
     parentheses.is_enclosed(document, uses[n].at),
     apostrophe,
-    phrases.short_terms(lexicon, setting),
+    phrases.short_terms(lexicon, point),
   )
 
   claim words_reference(text, document, uses, forms, n, lexicon, apostrophe)
 
   prove lexicon.positions.get(uses[n].reference.key) == mentions[n].term
   if terms.has_tags(lexicon.terms[mentions[n].term]) {
-    lookups_find_explained_terms(document, lexicon, uses, mentions, forms, setting)
+    lookups_find_explained_terms(document, lexicon, uses, mentions, forms, point)
   }
 }
 
