@@ -1,13 +1,11 @@
 // A list of terms that has been checked.
 
 import ./errors { Error }
+import ./fields
 import ./links { Links }
 import ./long_forms { Noun }
 import ./mistakes
-import ./terms {
-  Reference, Term, can_write, gives_articles, has_blank, has_padded_wording, has_stray_space,
-  has_tags, is_incomplete, plural_of_long,
-}
+import ./terms { Reference, Term, can_write, gives_articles, has_tags, plural_of_long }
 
 pub type Lexicon {
   pub readonly terms: [Term],
@@ -87,16 +85,13 @@ fn index_by_key(terms: [Term]) -> Map<Text, Size> {
   for at, term in terms {
     invariant every key, first in positions { first < at and is_first_with_key(terms, first, key) }
     invariant every done in 0..at {
-      not is_incomplete(terms[done])
-        and not has_padded_wording(terms[done])
+      not fields.has_blank(terms[done])
+        and not fields.has_stray_space(terms[done])
         and positions.get(terms[done].key) is some(first)
         and terms[first] == terms[done]
     }
 
-    if has_blank(term) { fail Error { at: :term(at), problem: :blank_term } }
-    if has_stray_space(term) {
-      fail Error { at: :term(at), problem: :stray_space(term.key) }
-    }
+    fields.check(term) catch problem { fail Error { at: :term(at), problem } }
 
     first = positions.get_or_insert(term.key, at)
     if terms[first] != term {

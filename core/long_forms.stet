@@ -1,10 +1,10 @@
 // Reads the tags in a term's long form and long plural.
 
-import unicode
 import ./english
 import ./errors { Problem }
+import ./fields
 import ./markup
-import ./terms { Reference, Term, has_tags, looks_blank }
+import ./terms { Reference, Term, has_tags }
 
 // The most references that a long form may take to spell out, at all depths together.
 pub const max_references = 100
@@ -66,10 +66,9 @@ fn parse_one(long: Str, key: Str, positions: Map<Text, Size>) -> List<Segment> f
 
   if not words.is_empty() { segments.push(:words(words)) }
 
-  // Verbatim marks could hide these two mistakes from the check on the term's own fields.
+  // Verbatim marks could hide a blank or a stray space from the check on the term's own fields.
   outline = with_references_as_words(segments)
-  if looks_blank(outline) { fail :blank_term }
-  if unicode.trim(outline).size < outline.size { fail :stray_space(key) }
+  fields.check_wordings([outline], key)
 
   // Refusing this early keeps the search through the other terms quick.
   if references_in(segments).size > max_references { fail :too_many_references(key) }

@@ -1,13 +1,14 @@
 // What counts as a mistake in a document or its terms. Only claims use this module.
 
 import ./errors { Error }
+import ./fields { has_blank, has_stray_space }
 import ./lexicon { Lexicon }
 import ./pieces { Piece, can_end, regions_around }
-import ./terms { Reference, Term, has_both_articles, has_padded_wording, has_tags, is_incomplete }
+import ./terms { Reference, Term, has_both_articles, has_tags }
 
 pub spec fn are_valid_terms(terms: [Term]) -> Bool {
   every a in terms {
-    not is_incomplete(a) and not has_padded_wording(a) and every b in terms {
+    not has_blank(a) and not has_stray_space(a) and every b in terms {
       if a.key == b.key { a == b }
     }
   }
@@ -30,9 +31,9 @@ pub spec fn has_no_mistake(pieces: [Piece], lexicon: Lexicon) -> Bool {
 // Whether the error is at a term whose own fields really have that problem.
 pub spec fn is_mistake_in_fields(error: Error, terms: [Term]) -> Bool {
   error.at is :term(at) and at < terms.size and match error.problem {
-    :blank_term => is_incomplete(terms[at])
+    :blank_term => has_blank(terms[at])
     :stray_space(key) =>
-      terms[at].key == key and has_padded_wording(terms[at]) and not is_incomplete(terms[at])
+      terms[at].key == key and has_stray_space(terms[at]) and not has_blank(terms[at])
     :conflicting_terms(key) => terms[at].key == key
       and any earlier in 0..at { terms[earlier].key == key and terms[earlier] != terms[at] }
     else => false

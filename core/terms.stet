@@ -1,7 +1,6 @@
 // Terms, references to them, and the words that a reference becomes. These are functions and not
 // methods, because a Term's methods would be part of the package's interface.
 
-import unicode
 import ./english { Capitals }
 import ./looks
 import ./plan { Candidate, Form, MinUses }
@@ -46,34 +45,6 @@ pub data Phrase {
   symbols_from: Int? = none,
 }
 
-// Whether a reader would see nothing.
-spec fn is_blank(text: Str) -> Bool {
-  every c in text.chars { c.is_space() or unicode.is_default_ignorable(c) }
-}
-
-// A key is never printed, so it needn't be visible.
-pub spec fn is_incomplete(term: Term) -> Bool {
-  unicode.trim(term.key).size == 0
-    or is_blank(term.short)
-    or is_blank(term.long)
-    or (term.short_plural is some(text) and is_blank(text))
-    or (term.long_plural is some(text) and is_blank(text))
-    or (term.short_article is some(text) and is_blank(text))
-    or (term.long_article is some(text) and is_blank(text))
-}
-
-spec fn is_padded(text: Str) -> Bool { unicode.trim(text).size < text.size }
-
-// Whether a wording begins or ends with white space. The key isn't one, since it's never printed.
-pub spec fn has_padded_wording(term: Term) -> Bool {
-  is_padded(term.short)
-    or is_padded(term.long)
-    or (term.short_plural is some(text) and is_padded(text))
-    or (term.long_plural is some(text) and is_padded(text))
-    or (term.short_article is some(text) and is_padded(text))
-    or (term.long_article is some(text) and is_padded(text))
-}
-
 pub spec fn has_both_articles(term: Term) -> Bool {
   term.short_article is not none and term.long_article is not none
 }
@@ -82,41 +53,6 @@ pub spec fn has_both_articles(term: Term) -> Bool {
 pub spec fn can_write(term: Term, reference: Reference) -> Bool {
   (not reference.is_plural or plural_of_long(term) is not none)
     and (not reference.has_article or (has_both_articles(term) and not reference.is_plural))
-}
-
-pub fn has_blank(term: Term) -> Bool {
-  claim result == is_incomplete(term)
-
-  wordings: [Text?; 6] = [
-    term.short,
-    term.long,
-    term.short_plural,
-    term.long_plural,
-    term.short_article,
-    term.long_article,
-  ]
-  unicode.trim(term.key).is_empty()
-    or wordings.any(wording => wording is some(text) and looks_blank(text))
-}
-
-pub fn looks_blank(text: Str) -> Bool {
-  claim result == is_blank(text)
-
-  text.chars.all(c => c.is_space() or unicode.is_default_ignorable(c))
-}
-
-pub fn has_stray_space(term: Term) -> Bool {
-  claim result == has_padded_wording(term)
-
-  wordings: [Text?; 6] = [
-    term.short,
-    term.long,
-    term.short_plural,
-    term.long_plural,
-    term.short_article,
-    term.long_article,
-  ]
-  wordings.any(wording => wording is some(text) and unicode.trim(text).size < text.size)
 }
 
 pub fn gives_articles(term: Term) -> Bool {
