@@ -23,6 +23,7 @@ import ./core/phrases { Point }
 import ./core/pieces
 import ./core/plan { Explanations, Mention }
 import ./core/reading { Use, counts_for }
+import ./core/short_forms
 import ./core/terms
 
 pub type Term = terms.Term
@@ -132,7 +133,7 @@ pub fn render_pieces(document: [Piece], known: [Term], options: Options = Option
 
   lexicon = Lexicon(known)
   mentions = outline.find_mentions(document, lexicon)
-  candidates = known.map(term => terms.candidate(term, options.min_uses))
+  candidates = known.map(term => short_forms.candidate(term, options.min_uses))
   proof mentions_stand_for_uses(document, lexicon, uses, mentions, candidates, options.min_uses)
   prove every n in 0..uses.size {
     plan.uses_served(mentions[n], mentions[n..]) == count_served(uses, n)

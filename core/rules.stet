@@ -22,7 +22,7 @@ spec fn look_alike(a: Use, b: Use, known: [Term]) -> Bool {
     any b_term in known {
       a_term.key == a.reference.key
         and b_term.key == b.reference.key
-        and terms.share_a_short_form(a_term, b_term)
+        and short_forms.share_a_short_form(a_term, b_term)
     }
   }
 }
@@ -211,7 +211,7 @@ spec fn covers_inner_abbreviations(
           if (uses[a].parts.first() == uses[b].parts.first() or uses[b].parts.size == 0)
               and may_abbreviate(uses, forms, a, lexicon, a_at)
               and may_abbreviate(uses, forms, b, lexicon, b_at) {
-            a_term.key == b_term.key or not terms.share_a_short_form(a_term, b_term)
+            a_term.key == b_term.key or not short_forms.share_a_short_form(a_term, b_term)
           }
         }
       }
@@ -245,7 +245,10 @@ proof fn mentions_stand_for_uses(
   require every use in uses { reading.is_use_in(use, document) }
   require outline.are_mentions_of(mentions, uses, lexicon)
   require candidates.size == lexicon.terms.size
-  require every at, term in lexicon.terms { terms.is_candidate_for(candidates[at], term, min_uses) }
+  require every at, term in lexicon.terms {
+    short_forms.is_candidate_for(candidates[at], term, min_uses)
+  }
+
   claim every a in 0..uses.size {
     every b in 0..uses.size {
       plan.serves(mentions[a], mentions[b]) == counts_for(uses[a], uses[b])

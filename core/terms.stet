@@ -2,8 +2,7 @@
 // methods, because a Term's methods would be part of the package's interface.
 
 import ./english { Capitals }
-import ./looks
-import ./plan { Candidate, Form, MinUses }
+import ./plan { Form, MinUses }
 
 pub data Term {
   // What references call the term. It's never printed.
@@ -63,46 +62,6 @@ pub fn gives_articles(term: Term) -> Bool {
 
 pub fn has_tags(term: Term) -> Bool {
   term.long.contains("[[") or (term.long_plural is some(plural) and plural.contains("[["))
-}
-
-// What a reader sees for the short form.
-spec fn singular_as_seen(term: Term) -> [u8] { looks.appearance(term.short) }
-
-// This mustn't call `plural_of_short`, which isn't known to return for the very largest text. A
-// program that imports the package couldn't then be proved.
-spec fn plural_as_seen(term: Term) -> [u8] {
-  if term.short_plural is some(own) { return looks.appearance(own) }
-  regular = term.short + "s"
-  if regular.size <= Size.max_items() { looks.appearance(regular) } else { regular.bytes }
-}
-
-pub spec fn share_a_short_form(a: Term, b: Term) -> Bool {
-  singular_as_seen(a) == singular_as_seen(b)
-    or singular_as_seen(a) == plural_as_seen(b)
-    or plural_as_seen(a) == singular_as_seen(b)
-    or plural_as_seen(a) == plural_as_seen(b)
-}
-
-pub spec fn is_candidate_for(candidate: Candidate, term: Term, default_min_uses: Int) -> Bool {
-  candidate.short == singular_as_seen(term)
-    and candidate.short_plural == plural_as_seen(term)
-    and candidate.min_uses == if term.min_uses is some(own) { own } else { default_min_uses }
-}
-
-pub fn candidate(term: Term, default_min_uses: MinUses) -> Candidate {
-  claim is_candidate_for(result, term, default_min_uses)
-
-  Candidate {
-    short: looks.as_seen(term.short),
-    short_plural: looks.as_seen(plural_of_short(term)),
-    min_uses: term.min_uses else default_min_uses,
-  }
-}
-
-fn plural_of_short(term: Term) -> Text {
-  claim result == if term.short_plural is some(own) { own.bytes } else { term.short.bytes + ['s'] }
-
-  term.short_plural else "{term.short}s"
 }
 
 // Returns none if the term gives no plural, and its long form has no regular one.
@@ -389,7 +348,7 @@ pub fn has_latin_letter(long: Str) -> Bool { long.bytes.any(byte => byte.is_lett
 pub fn short_form(term: Term, is_plural: Bool) -> Text {
   claim result == short_noun(term, is_plural)
 
-  if is_plural { plural_of_short(term) } else { term.short }
+  if is_plural { term.short_plural else "{term.short}s" } else { term.short }
 }
 
 fn write_short(term: Term, reference: Reference, apostrophe: Str) -> Text {
