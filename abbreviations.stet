@@ -9,8 +9,8 @@ must terminate
 
 part core/rules
 
+import ./core/capitals
 import ./core/clashes
-import ./core/english
 import ./core/errors
 import ./core/glossary
 import ./core/inner_uses
@@ -31,7 +31,7 @@ pub type MinUses = plan.MinUses
 pub type Piece = pieces.Piece
 pub type Region = pieces.Region
 pub type Reference = terms.Reference
-pub type Capitals = english.Capitals
+pub type Capitals = capitals.Capitals
 pub type Form = plan.Form
 pub type Entry = glossary.Entry
 pub type Error = errors.Error

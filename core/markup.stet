@@ -1,7 +1,7 @@
 // Reads text with tags such as [[api plural]] and [[#heading]] into pieces.
 
 import unicode
-import ./english { Capitals }
+import ./capitals { Capitals }
 import ./errors { Error, Problem }
 import ./pieces { Piece, Region }
 import ./terms { Reference }

@@ -1,10 +1,11 @@
 // Writes a reference, putting its long form together if the term has tags.
 
+import ./capitals { Phrase }
 import ./lexicon { Lexicon }
 import ./links { Links }
 import ./long_forms { Noun, Segment }
 import ./plan { Explanations, Form, Mention, Place }
-import ./terms { Phrase, Reference }
+import ./terms { Reference }
 
 // A point in the document, at which one of its own references is written.
 pub data Point { place: Place, references_before: Size, explanations: read Explanations }
@@ -143,7 +144,7 @@ fn build(lexicon: Lexicon, at: Size, reference: Reference, point: Point) -> Phra
   var phrase = Phrase { text: "" }
   if reference.has_article { phrase.text = "{article_for(lexicon, outer, point)} " }
   if reference.capitals != :as_written and terms.has_latin_letter(unabbreviated(lexicon, at)) {
-    phrase.symbols_from = phrase.text.size
+    phrase.greek_symbols_from = phrase.text.size
   }
 
   add_words(edit phrase, lexicon, outer, point)

@@ -1,7 +1,8 @@
 // Terms, references to them, and the words that a reference becomes. These are functions and not
 // methods, because a Term's methods would be part of the package's interface.
 
-import ./english { Capitals }
+import ./capitals { Capitals, Phrase, with_capitals }
+import ./english
 import ./plan { Form, MinUses }
 
 pub data Term {
@@ -33,15 +34,6 @@ pub data Reference {
   // This applies to the long form and an article alone, since "mRNA" and "MRNA" aren't the same
   // abbreviation.
   capitals: Capitals = :as_written,
-}
-
-// A long form and any article as they're written in one place, before capitals or a possessive.
-pub data Phrase {
-  text: Text,
-  // Marks the bytes of inner references that are short. It may end after the last of those.
-  is_in_short_form: List<Bool> = [],
-  // Where Greek letters start to keep their case, if they do.
-  symbols_from: Int? = none,
 }
 
 pub spec fn has_both_articles(term: Term) -> Bool {
@@ -112,14 +104,18 @@ spec fn is_capitalized(
   text: [u8],
   phrase: [u8],
   capitals: Capitals,
-  symbols_from: Int?,
+  greek_symbols_from: Size?,
   fixed: [Bool],
   rest: [u8],
 ) -> Bool {
   if capitals == :as_written { return text == phrase + rest }
   any words: Text {
     words.bytes == phrase
-      and text == english.with_capitals(words, capitals, symbols_from, fixed).bytes + rest
+      and text
+        == with_capitals(
+          Phrase { text: words, is_in_short_form: fixed, greek_symbols_from },
+          capitals,
+        ).bytes + rest
   }
 }
 
@@ -181,8 +177,8 @@ pub spec fn is_wording(
 
   asked = long_request(term, reference, form)
   long = if built is some(phrase) { phrase.text.bytes } else { long_phrase(term, asked) }
-  symbols_from = if built is some(phrase) {
-    phrase.symbols_from
+  greek_symbols_from = if built is some(phrase) {
+    phrase.greek_symbols_from
   } else {
     start_of_symbols(term, asked)
   }
@@ -190,10 +186,10 @@ pub spec fn is_wording(
   fixed: [Bool] = if built is some(phrase) { phrase.is_in_short_form } else { [] }
   ending = long_ending(long, term, asked, apostrophe)
   match form {
-    :long => is_capitalized(text, long, asked.capitals, symbols_from, fixed, ending)
+    :long => is_capitalized(text, long, asked.capitals, greek_symbols_from, fixed, ending)
     :short => is_abbreviated(text, term, reference, apostrophe, [])
     :explained if term.short_first => any second: Text {
-      is_capitalized(second, long, asked.capitals, symbols_from, fixed, ending)
+      is_capitalized(second, long, asked.capitals, greek_symbols_from, fixed, ending)
         and is_abbreviated(
           text,
           term,
@@ -206,7 +202,7 @@ pub spec fn is_wording(
       text,
       long,
       asked.capitals,
-      symbols_from,
+      greek_symbols_from,
       fixed,
       ending + in_brackets(short_wording(term, reference, apostrophe), is_in_parentheses),
     )
@@ -285,7 +281,7 @@ fn write_short_with_article(term: Term, reference: Reference, apostrophe: Str) -
 fn after_article(article: Text, capitals: Capitals, short: Str) -> Text {
   claim is_capitalized(result, article, capitals, none, [], [' '] + short.bytes)
 
-  "{english.with_capitals(article, capitals)} {short}"
+  "{with_capitals(Phrase { text: article }, capitals)} {short}"
 }
 
 // Square brackets stand in for parentheses that would nest, as the Chicago and APA styles ask.
@@ -301,7 +297,8 @@ fn explanation(first: Str, second: Str, is_in_parentheses: Bool) -> Text {
 fn plain_phrase(term: Term, reference: Reference) -> Phrase {
   proved require can_write(term, reference)
   claim result.text == long_phrase(term, reference)
-  claim result.symbols_from == start_of_symbols(term, reference) and result.is_in_short_form == []
+  claim result.greek_symbols_from == start_of_symbols(term, reference)
+    and result.is_in_short_form == []
 
   var text = term.long
   if reference.is_plural {
@@ -313,7 +310,7 @@ fn plain_phrase(term: Term, reference: Reference) -> Phrase {
     text = "{article} {text}"
   }
 
-  Phrase { text, symbols_from: start_of_symbols(term, reference) }
+  Phrase { text, greek_symbols_from: start_of_symbols(term, reference) }
 }
 
 fn write_long(phrase: Phrase, term: Term, reference: Reference, apostrophe: Str) -> Text {
@@ -321,14 +318,13 @@ fn write_long(phrase: Phrase, term: Term, reference: Reference, apostrophe: Str)
     result,
     phrase.text,
     reference.capitals,
-    phrase.symbols_from,
+    phrase.greek_symbols_from,
     phrase.is_in_short_form,
     long_ending(phrase.text, term, reference, apostrophe),
   )
 
   capitals = reference.capitals
-  written =
-    english.with_capitals(phrase.text, capitals, phrase.symbols_from, phrase.is_in_short_form)
+  written = with_capitals(phrase, capitals)
   if not reference.is_possessive { return written }
 
   // A name that is its own plural, such as "United Nations", takes a plural's possessive.
@@ -338,7 +334,7 @@ fn write_long(phrase: Phrase, term: Term, reference: Reference, apostrophe: Str)
 
 // In a long form that has a letter from A to Z, such as "γδ T cell", the Greek letters are symbols
 // and not words. Returns where such a long form starts, after any article and its space.
-fn start_of_symbols(term: Term, reference: Reference) -> Int? {
+fn start_of_symbols(term: Term, reference: Reference) -> Size? {
   if not has_latin_letter(term.long) { return none }
   if reference.has_article and term.long_article is some(article) { article.size + 1 } else { 0 }
 }

@@ -3,7 +3,7 @@
 import abbreviations { Capitals, Options, Piece, Reference, Term, render, render_pieces }
 import unicode
 import ./helpers { authority, in_every_form, rnas, term, text_of }
-import ../core/english { with_capitals }
+import ../core/capitals { Phrase, with_capitals }
 
 // The long form with `capital`, `title` and `upper`, and a "|" between them.
 fn with_each_request(long: Str) -> Text {
@@ -130,7 +130,10 @@ test "capitals cover the whole phrase, except an inner short form" {
       + "degree of freedom (df); df for df; df FOR df"
 }
 
-test with_capitals {
+// Unlike a long form, this text may be blank, and only its lone Greek letters are symbols.
+fn capitalized(text: Str, capitals: Capitals) -> Text { with_capitals(Phrase { text }, capitals) }
+
+test capitalized {
   "quality of service", :as_written   => "quality of service"
   "quality of service", :sentence     => "Quality of service"
   "quality of service", :title        => "Quality of Service"
@@ -148,22 +151,22 @@ test with_capitals {
   "", :title                          => ""
 }
 
-// The letters between "<" and ">" are fixed.
-fn with_fixed_letters(sketch: Str, capitals: Capitals) -> Text {
-  var phrase = "", fixed = List<Bool>(), is_fixed = false
+// The letters between "<" and ">" are a short form.
+fn with_short_forms(sketch: Str, capitals: Capitals) -> Text {
+  var phrase = "", is_in_short_form = List<Bool>(), is_inside = false
   for c in sketch.chars {
     if c is '<' | '>' {
-      is_fixed = c == '<'
+      is_inside = c == '<'
     } else {
       phrase.push_char(c)
-      fixed.grow_to(phrase.size, is_fixed)
+      is_in_short_form.grow_to(phrase.size, is_inside)
     }
   }
 
-  with_capitals(phrase, capitals, none, fixed)
+  with_capitals(Phrase { text: phrase, is_in_short_form }, capitals)
 }
 
-test with_fixed_letters {
+test with_short_forms {
   "<df> test", :sentence           => "df test"
   "<df> test", :title              => "df Test"
   "<df> test", :upper              => "df TEST"
@@ -175,8 +178,8 @@ test with_fixed_letters {
 }
 
 test "a no-break space and a dash end a word" {
-  expect with_capitals("vitamin\u{a0}D receptor", :sentence) == "Vitamin\u{a0}D receptor"
-  expect with_capitals("gas chromatography–mass spectrometry", :title)
+  expect capitalized("vitamin\u{a0}D receptor", :sentence) == "Vitamin\u{a0}D receptor"
+  expect capitalized("gas chromatography–mass spectrometry", :title)
     == "Gas Chromatography–Mass Spectrometry"
 }
 
@@ -195,11 +198,11 @@ test "words get the same capitals whatever space or dash is between them" {
     "—",
   )
   phrase = ["rate", "of", "pH", "change"].join(gap)
-  expect with_capitals(phrase, :sentence) == ["Rate", "of", "pH", "change"].join(gap)
-  expect with_capitals(phrase, :title) == ["Rate", "of", "pH", "Change"].join(gap)
+  expect capitalized(phrase, :sentence) == ["Rate", "of", "pH", "change"].join(gap)
+  expect capitalized(phrase, :title) == ["Rate", "of", "pH", "Change"].join(gap)
 }
 
 test "capitals change nothing but the case of letters" (phrase: Text, capitals: Capitals) {
-  expect with_capitals(phrase, :as_written) == phrase
-  expect unicode.upper(with_capitals(phrase, capitals)) == unicode.upper(phrase)
+  expect capitalized(phrase, :as_written) == phrase
+  expect unicode.upper(capitalized(phrase, capitals)) == unicode.upper(phrase)
 }
