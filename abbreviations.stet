@@ -25,6 +25,7 @@ import ./core/plan { Explanations, Mention }
 import ./core/reading { Use, counts_for }
 import ./core/short_forms
 import ./core/terms
+import ./core/wording
 
 pub type Term = terms.Term
 pub type MinUses = plan.MinUses
@@ -217,7 +218,7 @@ fn write_document(
         form = forms[n]
         point = Point { place: mentions[n].place, references_before: n, explanations }
         words =
-          phrases.write(lexicon, mentions[n].term, reference, form, enclosed[at], apostrophe, point)
+          wording.write(lexicon, mentions[n].term, reference, form, enclosed[at], apostrophe, point)
         proof wording_keeps_rules(
           words, document, lexicon, uses, mentions, forms, apostrophe, point,
         )

@@ -55,7 +55,7 @@ pub spec fn is_entry_for(entry: Entry, lexicon: Lexicon, at: Size) -> Bool {
   lexicon.terms.get(at) is some(term)
     and entry.key == term.key
     and entry.short == term.short
-    and phrases.is_unabbreviated(entry.long, lexicon, at)
+    and entry.long == phrases.unabbreviated_spec(lexicon, at)
 }
 
 fn entry_for(lexicon: Lexicon, at: Size) -> Entry {

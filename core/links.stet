@@ -3,7 +3,7 @@
 import ./errors { Error, Problem }
 import ./long_forms { Given, Noun, Segment, max_references, references_in, refers_to }
 import ./looks
-import ./terms { Term, gives_articles, has_both_articles, has_tags, short_form }
+import ./terms { Term, gives_articles, gives_articles_spec, has_tags, short_form }
 
 pub data LongForm {
   segments: List<Segment>,
@@ -83,14 +83,14 @@ pub spec fn Links.takes_article(self, noun: Noun) -> Bool {
 
 // Whether `lacks_articles` is right for this long form of the term.
 spec fn Links.knows_articles(self, long_form: LongForm, term: Term, terms: [Term]) -> Bool {
-  can_take_one = has_both_articles(term)
+  can_take_one = gives_articles_spec(term)
     and if long_form.segments.first() is some(:inner(first)) {
       @takes_article(Noun { term: first.term }) and @takes_article(first)
     }
 
   (long_form.lacks_articles is none) == can_take_one
     and if long_form.lacks_articles is some(key) {
-      any other in terms { other.key == key and not has_both_articles(other) }
+      any other in terms { other.key == key and not gives_articles_spec(other) }
     }
 }
 

@@ -4,7 +4,7 @@ import ./errors { Error }
 import ./fields { has_blank, has_stray_space }
 import ./lexicon { Lexicon }
 import ./pieces { Piece, can_end, regions_around }
-import ./terms { Reference, Term, has_both_articles, has_tags }
+import ./terms { Reference, Term, gives_articles_spec, has_tags }
 
 pub spec fn are_valid_terms(terms: [Term]) -> Bool {
   every a in terms {
@@ -60,7 +60,7 @@ pub spec fn is_mistake_in_piece(error: Error, pieces: [Piece], lexicon: Lexicon)
       and lexicon.positions.get(reference.key) is some(named)
       and not lexicon.can_write(named, Reference { key, has_article: true })
       and (reference.key == key or has_tags(terms[named]))
-      and any term in terms { term.key == key and not has_both_articles(term) }
+      and any term in terms { term.key == key and not gives_articles_spec(term) }
     (:reference(reference), :article_on_plural) => reference.has_article and reference.is_plural
     (:begin(region), :never_ended(named)) =>
       region == named and regions_around(pieces, pieces.size).has(at)

@@ -131,7 +131,7 @@ spec fn words_reference(
   0 <= n < uses.size
     and n < forms.size
     and lexicon.positions.get(uses[n].reference.key) is some(at)
-    and phrases.is_wording(
+    and wording.is_wording(
       text,
       lexicon,
       at,
@@ -336,7 +336,7 @@ proof fn wording_keeps_rules(
   require outline.are_mentions_of(mentions, uses, lexicon)
   require point.place == mentions[n].place
   require lexicon.links.terms.is_empty() or point.explanations.are_in(mentions, forms)
-  require phrases.is_wording(
+  require wording.is_wording(
     text,
     lexicon,
     mentions[n].term,
