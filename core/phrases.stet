@@ -61,6 +61,7 @@ fn article_for(lexicon: Lexicon, outer: Noun, outer_point: Point) -> Text {
       == article_for_spec(lexicon, outer, short_terms(lexicon, outer_point))
     decreases lexicon.links.rank_of(noun.term)
 
+    prove takes_article(lexicon, first)
     point = point_inside(lexicon, noun.term, point)
     if is_short(first.term, point) {
       return lexicon.terms[first.term].short_article else panic("the reference was checked")
