@@ -34,12 +34,13 @@ const minor_words: List<Text> = [
   "the", "to", "with",
 ]
 
-pub fn with_capitals(phrase: Phrase, capitals: Capitals) -> Text {
-  claim if capitals == :as_written { result == phrase.text }
+pub fn with_capitals(take phrase: Phrase, capitals: Capitals) -> Text {
+  claim if capitals == :as_written { result == old phrase.text }
 
   if capitals == :as_written { return phrase.text }
 
   var written = "", rest: Str = phrase.text
+  written.reserve(phrase.text.size)
   loop {
     invariant rest.size <= phrase.text.size
     decreases rest.size

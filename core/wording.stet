@@ -62,20 +62,20 @@ fn long_request(term: Term, reference: Reference, form: Form) -> Request {
   }
 }
 
-fn long_wording(phrase: Phrase, term: Term, request: Request, apostrophe: Str) -> Text {
+fn long_wording(take phrase: Phrase, term: Term, request: Request, apostrophe: Str) -> Text {
   claim is_capitalized(
     result,
-    phrase,
+    old phrase,
     request.capitals,
-    long_ending(phrase.text, term, request, apostrophe),
+    long_ending(old phrase.text, term, request, apostrophe),
   )
 
-  written = with_capitals(phrase, request.capitals)
-  if not request.is_possessive { return written }
+  if not request.is_possessive { return with_capitals(phrase, request.capitals) }
 
   // A name that is its own plural, such as "United Nations", takes a plural's possessive.
   is_plural = request.is_plural or term.long_plural == term.long
-  written + english.possessive_ending(phrase.text, is_plural, apostrophe, request.capitals)
+  ending = english.possessive_ending(phrase.text, is_plural, apostrophe, request.capitals)
+  with_capitals(phrase, request.capitals) + ending
 }
 
 fn short_wording(term: Term, reference: Reference, apostrophe: Str) -> Text {
