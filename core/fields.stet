@@ -1,5 +1,4 @@
-// Checks a term's own fields for blanks and stray spaces. A function whose name ends in `_spec` is
-// what claims use in place of the one without that ending, and shares no code with it.
+// Checks a term's own fields for blanks and stray spaces.
 
 import unicode
 import ./errors { Problem }

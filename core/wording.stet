@@ -1,5 +1,4 @@
-// Writes one reference in the form that was chosen for it. A function whose name ends in `_spec` is
-// what claims use in place of the one without that ending, and shares no code with it.
+// Writes one reference in the form that was chosen for it.
 
 import ./capitals { Capitals, Phrase, with_capitals }
 import ./english
