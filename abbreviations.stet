@@ -139,6 +139,7 @@ pub fn render_pieces(document: [Piece], known: [Term], options: Options = Option
   prove every n in 0..uses.size {
     plan.uses_served(mentions[n], mentions[n..]) == count_served(uses, n)
   } by {
+    // The two sides count the same references, taken one at a time.
     counts_agree(mentions[n], mentions[n..], uses[n], uses[n..])
   }
 

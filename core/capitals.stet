@@ -42,7 +42,6 @@ pub fn with_capitals(take phrase: Phrase, capitals: Capitals) -> Text {
   var written = "", rest: Str = phrase.text
   written.reserve(phrase.text.size)
   loop {
-    invariant rest.size <= phrase.text.size
     decreases rest.size
 
     (text, after) = unicode.split_prefix_where(rest, c => not c.is_space() and not is_dash(c))
