@@ -73,8 +73,9 @@ fn Reader.read_tag(edit self) -> Piece {
   if tag.name.starts_with("#") { :begin(region) } else { :end(region) }
 }
 
-// Reads the text up to a tag or the end, and returns what isn't on a line of marks.
-fn Reader.read_words(edit self, size: Size) -> Text {
+// Reads the text up to a tag or the end, and returns what isn't on a line of marks. This is inline
+// because there's often no text at all, as between two marks.
+inline fn Reader.read_words(edit self, size: Size) -> Text {
   proved require @can_read(size)
   claim @last_line_at_most() <= (old self).last_line_at_most()
 
@@ -84,7 +85,7 @@ fn Reader.read_words(edit self, size: Size) -> Text {
   words
 }
 
-fn Reader.read(edit self, size: Size) -> Str {
+inline fn Reader.read(edit self, size: Size) -> Str {
   proved require @can_read(size)
   claim @last_line_at_most() <= (old self).last_line_at_most()
 
